@@ -1,0 +1,6 @@
+# Event field collector
+
+A TCP server that collects tracking events, and reports how their fields changed between releases.
+
+    EVENT source release event {json}     saves a record, and replies with its number
+    RECORD source release event number    returns a record as it was sent

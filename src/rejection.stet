@@ -1,0 +1,10 @@
+// Why a request was rejected. The client gets "ERR", the case's name and its message.
+pub table Rejection | message: Str                                 | ends_connection: Bool {
+  // After a line that isn't a command, the client may be speaking another protocol.
+  unknown           | "there's no such command"                    | true
+  usage             | "the command has the wrong arguments"        | false
+  label             | "a label is 1 to 100 bytes, with no spaces or control characters" | false
+  too_long          | "a line is at most 65,536 bytes"             | false
+  record            | "a record is one JSON object, which doesn't repeat a name" | false
+  missing           | "nothing has been collected under that name" | false
+}
