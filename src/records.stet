@@ -2,8 +2,18 @@
 import json
 import ./labels { ProfileKey }
 import ./rejection { Rejection }
+import ./values { Value }
 
-pub type Record { pub readonly key: ProfileKey, pub readonly original: Text }
+// This also limits how deep `add_fields` recurses.
+pub const max_path_size = 256
+
+// A field is named by its path, such as `cart.total` or `items[].price`. It has several values if
+// it's in a list. A null, an empty list and an empty object hold no value, so they make no field.
+pub type Record {
+  pub readonly key: ProfileKey,
+  pub readonly original: Text,
+  pub readonly fields: Map<Text, List<Value>>,
+}
 
 pub fn parse(key: ProfileKey, text: Str) -> Record {
   claim if succeeds { result.key == key and result.original == text }
@@ -12,6 +22,36 @@ pub fn parse(key: ProfileKey, text: Str) -> Record {
     fail Rejection.record
   }
 
-  if document.root().value() is not :object(_) { fail Rejection.record }
-  Record { key, original: text }
+  :object(members) = document.root().value() else fail Rejection.record
+  var fields = Map<Text, List<Value>>()
+  for member in members { add_fields(edit fields, escape(member.name), member.value) }
+
+  Record { key, original: text, fields }
+}
+
+fn add_fields(edit fields: Map<Text, List<Value>>, path: Str, node: json.Node) {
+  if path.size > max_path_size { fail Rejection.path }
+  match node.value() {
+    :number(written) => fields.get_or_insert(path, []).push(values.of_number(written))
+    :text(text) => fields.get_or_insert(path, []).push(values.of_text(text))
+    :bool(flag) => fields.get_or_insert(path, []).push(values.of_boolean(flag))
+    :list(items) => {
+      item_path = "{path}[]"
+      for item in items { add_fields(edit fields, item_path, item) }
+    }
+    :object(members) => for member in members {
+      add_fields(edit fields, "{path}.{escape(member.name)}", member.value)
+    }
+    :null => {}
+    :missing | :raw => panic("the whole record was parsed")
+  }
+}
+
+const path_syntax = ascii_set(`\.[`)
+
+// Without this, {"a.b": 1} and {"a": {"b": 1}} would have the same path, though a report that reads
+// one can't read the other.
+fn escape(name: Str) -> Text {
+  if name.find_in(path_syntax) is none { return name }
+  name.replace(`\`, `\\`).replace(".", `\.`).replace("[", `\[`)
 }

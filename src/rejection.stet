@@ -5,6 +5,7 @@ pub table Rejection | message: Str                                 | ends_connec
   usage             | "the command has the wrong arguments"        | false
   label             | "a label is 1 to 100 bytes, with no spaces or control characters" | false
   too_long          | "a line is at most 65,536 bytes"             | false
-  record            | "a record is one JSON object, which doesn't repeat a name" | false
+  record            | "a record is one JSON object, at most 100 deep, with no repeated name" | false
+  path              | "a field's path is at most 256 bytes"        | false
   missing           | "nothing has been collected under that name" | false
 }

@@ -1,0 +1,47 @@
+const key = ProfileKey { source: "shop", release: "v1", event: "buy" }
+
+fn paths_of(text: Str) -> List<Text> { parse(key, text).fields.keys() }
+
+fn forms_of(value: Str) -> List<values.Form> {
+  (parse(key, "\{\"a\":[{value}]}").fields.get("a[]") else []).map(each => each.form)
+}
+
+test "nested objects and lists give paths" {
+  expect paths_of(`{"id":1,"cart":{"total":2,"items":[{"sku":"a"},{"sku":"b","tags":[["x"]]}]}}`)
+    == ["id", "cart.total", "cart.items[].sku", "cart.items[].tags[][]"]
+}
+
+expect paths_of(`{"a":null,"b":[],"c":{},"d":[null]}`).is_empty()
+
+test "a name that looks like a path is a different field" {
+  expect paths_of(`{"a.b":1,"a":{"b":1},"c[]":1,"c":[1],"a\\":{"b":1}}`)
+    == [`a\.b`, "a.b", `c\[]`, "c[]", `a\\.b`]
+}
+
+test "any two names give two fields" (first: Text, second: Text) {
+  expect (escape(first) == escape(second)) == (first == second)
+}
+
+test "each value has a form" {
+  expect forms_of("19.99, -3, 1e999") == [:number, :number, :number]
+  expect forms_of("0, -0.00") == [:zero, :zero]
+  expect forms_of(`"19.99", "0", "", "nan", true`) == [:numeral, :text, :text, :text, :boolean]
+}
+
+test "a long value is cut between two characters" {
+  record = parse(key, "\{\"a\":\"{"☕".repeat(50)}\"}")
+  expect record.fields.get("a") == [Value { form: :text, text: "{"☕".repeat(33)}…" }]
+}
+
+test "a path has a longest size" {
+  expect paths_of("\{\"{"a".repeat(256)}\":1}").size == 1
+  expect paths_of("\{\"{"a".repeat(255)}\":[1]}") fails Rejection.path
+  expect paths_of("\{\"a\":{"[".repeat(9000)}{"]".repeat(9000)}}") fails Rejection.record
+}
+
+test "any JSON is kept as it was written, or rejected" (sample: json.Sample) {
+  text = "\{\"a\": {json.encode(sample.tree())}}"
+  record = parse(key, text) catch _ { return }
+  expect record.original == text
+  expect record.fields.all((_, found) => not found.is_empty())
+}

@@ -1,0 +1,37 @@
+// One value of a field, reduced to what a profile needs.
+
+const max_text_size = 100
+
+// What an analyst calls a field's type. Whole numbers and fractions are one kind, since a price may
+// be 20 in one record and 19.99 in the next.
+pub type Kind = number | text | boolean
+
+// Each form is counted and sampled by itself. So a discount that's nearly always 0 still has a
+// sample of its real amounts, and a kind that's rare still has examples. A numeral is a text that
+// spells a number other than 0, such as "19.99".
+pub table Form | kind: Kind {
+  number       | :number
+  zero         | :number
+  numeral      | :text
+  text         | :text
+  boolean      | :boolean
+}
+
+// `text` is how the value was written, without quotes. A long one is cut, and ends with "…".
+pub data Value { form: Form, text: Text }
+
+pub fn of_number(written: Str) -> Value {
+  Value { form: if written.to_float() == 0.0 { :zero } else { :number }, text: shorten(written) }
+}
+
+pub fn of_text(whole: Str) -> Value {
+  text = shorten(whole)
+  is_numeral = text.to_float() is some(number) and number != 0.0
+  Value { form: if is_numeral { :numeral } else { :text }, text }
+}
+
+pub fn of_boolean(flag: Bool) -> Value { Value { form: :boolean, text: "{flag}" } }
+
+fn shorten(text: Str) -> Text {
+  if text.size <= max_text_size { text } else { "{text.first_bytes(max_text_size)}…" }
+}
