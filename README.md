@@ -4,3 +4,5 @@ A TCP server that collects tracking events, and reports how their fields changed
 
     EVENT source release event {json}     saves a record, and replies with its number
     RECORD source release event number    returns a record as it was sent
+    PROFILES [source [release]]           lists the profiles
+    PROFILE source release event          shows a profile's fields

@@ -10,3 +10,15 @@ fn is_label(text: Str) -> Bool {
 pub data ProfileKey { source: Label, release: Label, event: Label }
 
 pub ProfileKey is Ordered
+
+// A table can only be walked by the first parts of its keys if they're tuples.
+pub type KeyParts = (Label, Label, Label)
+
+pub fn ProfileKey.parts(self) -> KeyParts { (@source, @release, @event) }
+
+pub fn ProfileKey.of_parts(parts: KeyParts) -> ProfileKey {
+  ProfileKey { source: parts.0, release: parts.1, event: parts.2 }
+}
+
+// A group of profiles.
+pub type Scope = everything | source(Label) | release(source: Label, release: Label)

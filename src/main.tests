@@ -1,4 +1,5 @@
 // These tests run the real main on a simulated network, disk and clock.
+import json
 import tasks
 import server/scenarios { power_loss, set_disk_fault, start, write_bytes }
 
@@ -12,6 +13,19 @@ fn with_server(scenario: fn()) {
 // there wasn't one.
 fn send(connection: Str, request: Str) -> Text {
   write_bytes(connection, "{request}\n", 10s).bytes().utf8_lossy().trim_end()
+}
+
+// Sends a query, and returns the named members of each line in its reply, with spaces between them.
+fn query(request: Str, names: [Str]) -> List<Text> {
+  var lines = send("analyst", request).lines().map(line => "{line}")
+  expect lines.pop() == "OK"
+  lines.map(line => {
+    document = json.parse(line)
+    members = names.filter_map(name => document.root().get(name))
+    members
+      .map(member => if member.as_text() is some(text) { "{text}" } else { member.json() })
+      .join(" ")
+  })
 }
 
 // ## Collecting
@@ -75,5 +89,51 @@ test "records that arrive at once each get a number of their own" {
       expect send("reader", "RECORD shop v1 buy {reply.trim_prefix("OK ")}")
         == "\{\"from\":{i}}\nOK"
     }
+  })
+}
+
+// ## Profiles
+
+test "releases that run together keep separate profiles" {
+  with_server(() => {
+    senders = [
+      `EVENT shop v1 buy {"price":5}`,
+      `EVENT shop v2 buy {"price":"5","tax":1}`,
+      `EVENT shop v1 buy {"price":0}`,
+    ]
+    simulate(only: [], () => { _ = tasks.map_index(3, i => send("client-{i}", senders[i])) })
+
+    names = ["records", "field", "present", "kinds"]
+    expect query("PROFILE shop v1 buy", names) == ["2", `price 2 {"number":2}`]
+    expect query("PROFILE shop v2 buy", names) == ["1", `price 1 {"text":1}`, `tax 1 {"number":1}`]
+    expect send("analyst", "PROFILE shop v3 buy").starts_with("ERR missing")
+  })
+}
+
+test "profiles are listed for everyone, for a source or for a release" {
+  with_server(() => {
+    all: List<Text> = ["shop v1 buy", "shop v1 view", "shop v10 buy", "shop2 v1 buy"]
+    for labels in all { expect send("client", "EVENT {labels} \{}") == "OK 1" }
+
+    names = ["source", "release", "event"]
+    expect query("PROFILES", names) == all
+    expect query("PROFILES shop", names) == all[..3]
+    expect query("PROFILES shop v1", names) == all[..2]
+    expect query("PROFILES nobody", names).is_empty()
+  })
+}
+
+// This runs many times, with a crash, a power loss, a full disk or a failed sync at each step.
+test "whatever fails, a record is saved with its count or not at all, and a confirmed one is kept" {
+  with_server(() => {
+    expect send("first", `EVENT shop v1 buy {"a":1}`) == "OK 1"
+    reply = simulate(() => send("second", `EVENT shop v1 buy {"a":2}`))
+
+    counts = query("PROFILE shop v1 buy", ["records", "present"])
+    second = send("analyst", "RECORD shop v1 buy 2")
+    was_saved = counts == ["2", "2"] and second == "\{\"a\":2}\nOK"
+    was_dropped = counts == ["1", "1"] and second.starts_with("ERR missing")
+    expect was_saved or (was_dropped and reply != "OK 2")
+    expect send("analyst", "RECORD shop v1 buy 1") == "\{\"a\":1}\nOK"
   })
 }

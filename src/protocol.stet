@@ -1,5 +1,5 @@
 // Parses a line into a request. README.md lists the commands.
-import ./labels { Label, ProfileKey }
+import ./labels { Label, ProfileKey, Scope }
 import ./records { Record }
 import ./rejection { Rejection }
 
@@ -7,37 +7,59 @@ pub const max_line_size = 65_536
 
 pub type Request = event(Record) | query(Query)
 
-pub type Query = record(key: ProfileKey, number: Int)
+pub type Query = record(key: ProfileKey, number: Int) | profiles(Scope) | profile(ProfileKey)
 
 pub fn parse(line: [u8]) -> Request {
-  (command, arguments) = line.cut(' ')
-  rest = arguments else []
+  (command, rest) = line.cut(' ')
+  arguments = rest else []
   match command.utf8_lossy()[..] {
-    "EVENT" => {
-      (key, body) = parse_key(rest)
-      :event(records.parse(key, body.utf8() else fail Rejection.record))
+    "EVENT" => :event(parse_event(arguments))
+    "RECORD" => match arguments.words().list() {
+      [source, release, event, number] => :query(
+        :record(
+          parse_key(source, release, event),
+          number.parse_digits(10) else fail Rejection.usage,
+        )
+      )
+      else => fail Rejection.usage
     }
-    "RECORD" => {
-      (key, number) = parse_key(rest)
-      :query(:record(key, number.parse_digits(10) else fail Rejection.usage))
+    "PROFILES" => match arguments.words().map(word => parse_label(word)) {
+      [] => :query(:profiles(:everything))
+      [source] => :query(:profiles(:source(source)))
+      [source, release] => :query(:profiles(:release(source, release)))
+      else => fail Rejection.usage
+    }
+    "PROFILE" => match arguments.words().list() {
+      [source, release, event] => :query(:profile(parse_key(source, release, event)))
+      else => fail Rejection.usage
     }
     else => fail Rejection.unknown
   }
 }
 
-// Returns the three labels at the start of `words`, and what follows them.
-fn parse_key(words: [u8]) -> (ProfileKey, [u8]) {
-  (source, after_source) = parse_label(words)
-  (release, after_release) = parse_label(after_source)
-  (event, rest) = parse_label(after_release)
-  (ProfileKey { source, release, event }, rest)
+fn parse_event(arguments: [u8]) -> Record {
+  (source, after_source) = first_word(arguments)
+  (release, after_release) = first_word(after_source)
+  (event, body) = first_word(after_release)
+  records.parse(parse_key(source, release, event), body.utf8() else fail Rejection.record)
 }
 
-// Returns the label at the start of `words`, and what follows it.
-fn parse_label(words: [u8]) -> (Label, [u8]) {
-  if words.is_empty() { fail Rejection.usage }
-  (word, rest) = words.cut(' ')
+// Returns the first word, and all that follows the space after it.
+fn first_word(arguments: [u8]) -> ([u8], [u8]) {
+  if arguments.is_empty() { fail Rejection.usage }
+  (word, rest) = arguments.cut(' ')
+  (word, rest else [])
+}
+
+fn parse_key(source: [u8], release: [u8], event: [u8]) -> ProfileKey {
+  ProfileKey {
+    source: parse_label(source),
+    release: parse_label(release),
+    event: parse_label(event),
+  }
+}
+
+fn parse_label(word: [u8]) -> Label {
   text = word.utf8() else fail Rejection.label
-  label = Label.of(text) else fail Rejection.label
-  (label, rest else [])
+  Label.of(text) else fail Rejection.label
 }

@@ -43,7 +43,7 @@ fn serve_request(edit connection: listener.Connection) {
 
   match protocol.parse(line) {
     :event(record) => {
-      number = database.change(rules.no_caller(), (state, _) => state.collect(record))
+      number = database.change(rules.no_caller(), (state, tx) => state.collect(record, tx.now))
       connection.send("OK {number}\n")
     }
     :query(query) => {

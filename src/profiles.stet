@@ -1,0 +1,78 @@
+// What has been learned about one kind of event in one release: which fields its records have, how
+// often, and in which forms.
+import bytes { Bytes }
+import ./values { Form, Kind, Value }
+
+// An event whose names are data, such as product ids, would otherwise grow without end.
+pub const max_fields = 500
+
+// How many records had a field, in each form.
+pub data Tally {
+  numbers: Size = 0,
+  zeros: Size = 0,
+  numerals: Size = 0,
+  texts: Size = 0,
+  booleans: Size = 0,
+}
+
+pub fn Tally.total(self) -> Size { @numbers + @zeros + @numerals + @texts + @booleans }
+
+pub fn Tally.of_form(self, form: Form) -> Size {
+  match form {
+    :number => @numbers
+    :zero => @zeros
+    :numeral => @numerals
+    :text => @texts
+    :boolean => @booleans
+  }
+}
+
+pub fn Tally.of_kind(self, kind: Kind) -> Size {
+  Form.all.sum(form => if form.kind == kind { @of_form(form) } else { 0 })
+}
+
+fn Tally.add(edit self, form: Form) {
+  match form {
+    :number => @numbers += 1
+    :zero => @zeros += 1
+    :numeral => @numerals += 1
+    :text => @texts += 1
+    :boolean => @booleans += 1
+  }
+}
+
+pub type Profile {
+  pub readonly records: Size = 0,
+  pub readonly first_seen: Moment,
+  pub readonly last_seen: Moment,
+  pub readonly fields: Map<Text, Tally> = Map(),
+  pub readonly has_uncounted_fields: Bool = false,  // A field came after there were `max_fields`.
+}
+
+pub Profile is Bytes, Equal
+
+pub fn Profile.new(now: Moment) -> Profile { Profile { first_seen: now, last_seen: now } }
+
+// Returns how many records had a field, or none if it may be one of those that weren't counted.
+pub fn Profile.sightings(self, path: Str) -> Size? {
+  if @fields.get(path) is some(tally) { return tally.total() }
+  if @has_uncounted_fields { none } else { 0 }
+}
+
+// Counts one record, given one value for each of its fields.
+pub fn Profile.add(edit self, chosen: Map<Text, Value>, now: Moment) {
+  claim @records == old @records + 1
+
+  @records += 1
+  @last_seen = now
+  for path, value in chosen { @count_field(path, value.form) }
+}
+
+fn Profile.count_field(edit self, path: Str, form: Form) {
+  if @fields.size >= max_fields and not @fields.has(path) {
+    @has_uncounted_fields = true
+    return
+  }
+
+  @fields.get_or_insert(path, Tally {}).add(form)
+}

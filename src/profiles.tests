@@ -1,0 +1,29 @@
+type Name = a | b | c
+
+fn Profile.add_forms(edit self, forms: [(Text, Form)]) {
+  @add(Map.of(forms, ((path, form)) => (path, Value { form, text: "" })), Moment.epoch())
+}
+
+test "a profile counts the records that had each field" (sent: List<Map<Name, Form>>, name: Name) {
+  var profile = Profile(Moment.epoch())
+  for forms in sent {
+    profile.add_forms(forms.map((each, form) => ("{each}", form)))
+  }
+
+  expect profile.records == sent.size
+  expect profile.sightings(name.name) == sent.count(forms => forms.has(name))
+  tally = profile.fields.get(name.name) else Tally {}
+  for kind in Kind.all {
+    expect tally.of_kind(kind) == sent.count(forms => forms.get(name)?.kind == kind)
+  }
+}
+
+test "a field that a full profile has no room for isn't taken to be absent" {
+  var profile = Profile(Moment.epoch())
+  for i in 0..500 { profile.add_forms([("id{i}", :text)]) }
+  expect profile.sightings("late") == 0
+
+  profile.add_forms([("late", :text), ("id0", :text)])
+  expect profile.sightings("late") is none
+  expect profile.sightings("id0") == 2
+}
