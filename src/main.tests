@@ -110,6 +110,17 @@ test "releases that run together keep separate profiles" {
   })
 }
 
+test "a profile shows each field's usual values" {
+  with_server(() => {
+    for (id, price) in [("a", "0"), ("b", "9.5"), ("c", "9.5"), ("d", "30")] {
+      _ = send("client", "EVENT shop v1 buy \{\"id\":\"{id}\",\"price\":{price}}")
+    }
+
+    expect query("PROFILE shop v1 buy", ["field", "common", "amounts"])[1..]
+      == ["id []", `price [{"value":"9.5","percent":50}] {"low":9.5,"median":9.5,"high":30}`]
+  })
+}
+
 test "profiles are listed for everyone, for a source or for a release" {
   with_server(() => {
     all: List<Text> = ["shop v1 buy", "shop v1 view", "shop v10 buy", "shop2 v1 buy"]

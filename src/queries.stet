@@ -19,10 +19,10 @@ pub fn run(edit connection: listener.Connection, query: Query) {
       send_json(edit connection, summaries.of_profile(key, profile))
     })
     :profile(key) => {
-      profile = look_up(state => state.profile(key)) else fail Rejection.missing
-      send_json(edit connection, summaries.of_profile(key, profile))
-      for path in profile.fields.keys().sorted() {
-        send_json(edit connection, summaries.of_field(path, profile.fields[path]))
+      sampled = look_up(state => state.sampled_profile(key)) else fail Rejection.missing
+      send_json(edit connection, summaries.of_profile(key, sampled.profile))
+      for path in sampled.fields.keys().sorted() {
+        send_json(edit connection, summaries.of_field(sampled.fields[path]))
       }
     }
   }

@@ -11,3 +11,19 @@ pub fn one_of_each(fields: Map<Text, List<Value>>, record: Int) -> Map<Text, Val
 
   chosen
 }
+
+pub const sample_size = 100
+
+// Returns the slot of the sample that the nth value goes in, or none if it's passed over. This is
+// reservoir sampling: every value so far is equally likely to be in the sample, and few cost a
+// write.
+pub fn slot_for(nth: Int) -> Int? {
+  require nth >= 1
+  claim if nth <= sample_size { result == nth - 1 }
+  claim if result is some(slot) { 0 <= slot < sample_size }
+
+  if nth <= sample_size { return nth - 1 }
+  var rng = random.new(-nth)  // These are other seeds than those of `one_of_each`.
+  slot = rng.below(nth)
+  if slot < sample_size { slot } else { none }
+}

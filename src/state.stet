@@ -1,17 +1,24 @@
 // The stored data, and the rules that every change to it has to follow.
 import server/saved_state
 import server/store
+import ./fields { Example, Field, SampledProfile }
 import ./labels { KeyParts, ProfileKey, Scope }
 import ./profiles { Profile }
 import ./records { Record }
 import ./sampling
+import ./values { Form, Value }
 
 data Original { text: Text }
+
+// A sample has a row for each value, so that a record only writes the few that it replaces.
+type SampleKey = (ProfileKey, Text, Text, Int)  // The field's path, the form's name and the slot.
+data Sampled { record: Int, text: Text }
 
 pub type State {
   profiles: store.Table<KeyParts, Profile, store.OnDisk> = store.Table(),
   // Each profile's records are numbered from 1, in the order that they arrived.
   originals: store.Table<(ProfileKey, Int), Original, store.OnDisk> = store.Table(),
+  samples: store.Table<SampleKey, Sampled, store.OnDisk> = store.Table(),
 }
 
 pub State is store.Tables
@@ -29,6 +36,12 @@ pub State is saved_state.Stored {
     })
 
     tx.guard_rule("a profile counts just the records that carry its labels", counts_match)
+
+    samples_are_own = after.samples.all_changes(before.samples, ((key, _, _, _), _, row) => {
+      row is some(sampled) and after.originals.has((key, sampled.record))
+    })
+
+    tx.guard_rule("a sampled value names a record of its own profile", samples_are_own)
   }
 }
 
@@ -38,6 +51,15 @@ pub fn State.collect(edit self, record: Record, now: Moment) -> Int {
   number = profile.records + 1
   chosen = sampling.one_of_each(record.fields, number)
   profile.add(chosen, now)
+  for path, value in chosen {
+    tally = profile.fields.get(path) else continue  // The profile had no room for this field.
+    slot = sampling.slot_for(tally.of_form(value.form)) else continue
+    @samples.put((record.key, path, value.form.name, slot), Sampled {
+      record: number,
+      text: value.text,
+    })
+  }
+
   @profiles.put(record.key.parts(), profile)
   @originals.insert((record.key, number), Original { text: record.original })
   number
@@ -48,6 +70,24 @@ pub fn State.original(self, key: ProfileKey, number: Int) -> Text? {
 }
 
 pub fn State.profile(self, key: ProfileKey) -> Profile? { @profiles.get(key.parts()) }
+
+pub fn State.sampled_profile(self, key: ProfileKey) -> SampledProfile? {
+  profile = try @profile(key)
+  var fields = Map<Text, Field>()
+  for path, tally in profile.fields {
+    fields[path] = Field { path, tally, sample: @sample(key, path) }
+  }
+
+  SampledProfile { profile, fields }
+}
+
+fn State.sample(self, key: ProfileKey, path: Str) -> List<Example> {
+  @samples.all().under((key, path)).map(row => {
+    (_, _, form_name, _) = row.key()
+    form = Form.from_name(form_name) else panic("`collect` saved a form's name")
+    Example { record: row.value().record, value: Value { form, text: row.value().text } }
+  })
+}
 
 // Returns the profile that follows `previous`, among those whose keys begin with these labels.
 pub fn State.next_profile(self, scope: Scope, previous: ProfileKey?) -> (ProfileKey, Profile)? {

@@ -1,7 +1,8 @@
 // How a profile is shown to an analyst.
 import json { Json }
+import ./fields { Field, percentile }
 import ./labels { ProfileKey }
-import ./profiles { Profile, Tally }
+import ./profiles { Profile }
 import ./values { Kind }
 
 pub data ProfileSummary is Json {
@@ -28,13 +29,50 @@ pub fn of_profile(key: ProfileKey, profile: Profile) -> ProfileSummary {
   }
 }
 
-pub data FieldSummary is Json { field: Text, present: Int, kinds: Map<Text, Int> }
+pub data FieldSummary is Json {
+  field: Text,
+  present: Int,
+  kinds: Map<Text, Int>,
+  common: List<CommonValue>,
+  amounts: Amounts?,
+}
 
-pub fn of_field(path: Str, tally: Tally) -> FieldSummary {
+pub data CommonValue { value: Text, percent: F64 }
+
+// Eight in ten of the amounts other than 0 are from `low` to `high`.
+pub data Amounts { low: F64, median: F64, high: F64 }
+
+const max_common_values = 5
+
+pub fn of_field(field: Field) -> FieldSummary {
   var kinds = Map<Text, Int>()
   for kind in Kind.all {
-    if tally.of_kind(kind) > 0 { kinds[kind.name] = tally.of_kind(kind) }
+    if field.tally.of_kind(kind) > 0 { kinds[kind.name] = field.tally.of_kind(kind) }
   }
 
-  FieldSummary { field: path, present: tally.total(), kinds }
+  FieldSummary {
+    field: field.path,
+    present: field.tally.total(),
+    kinds,
+    common: common_values(field),
+    amounts: usual_amounts(field.amounts()),
+  }
+}
+
+// A value that was sampled just once, as each id is, isn't known to be common.
+fn common_values(field: Field) -> List<CommonValue> {
+  field.shares()
+    .filter((text, _) => field.sample.count(example => example.value.text == text) > 1)
+    .map((value, share) => CommonValue { value, percent: (share * 100.0).round() })
+    .sorted_by(common => (-common.percent, common.value[..]))
+    .first_items(max_common_values)
+}
+
+fn usual_amounts(amounts: [F64]) -> Amounts? {
+  if amounts.is_empty() { return none }
+  Amounts {
+    low: percentile(amounts, 10),
+    median: percentile(amounts, 50),
+    high: percentile(amounts, 90),
+  }
 }

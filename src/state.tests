@@ -1,0 +1,58 @@
+import ./labels { Label }
+import ./records
+
+fn key_of(release: Label) -> ProfileKey { ProfileKey { source: "shop", release, event: "buy" } }
+
+fn State.send(edit self, release: Label, text: Str) {
+  _ = @collect(records.parse(key_of(release), text), Moment.epoch())
+}
+
+// Returns whether the rules allow this edit, starting from a State with a record in each release.
+fn is_allowed<E>(make_edit: fn(edit State) fails E) -> Bool {
+  var before = State {}
+  for release in ["v1", "v2"] { before.send(release, `{"a":1}`) }
+
+  var after = copy before, tx = saved_state.fake_tx("", Moment.epoch())
+  make_edit(edit after)
+  saved_state.run_rules(before, after, edit tx)
+  tx.broken_rule is none
+}
+
+test "an original can be added, but not rewritten or removed" {
+  expect is_allowed(state => state.send("v1", `{"a":2}`))
+  expect not is_allowed(state => state.originals.put((key_of("v1"), 1), Original { text: "\{}" }))
+  expect not is_allowed(state => state.originals.remove((key_of("v1"), 1)))
+}
+
+test "a profile can't count another release's record" {
+  expect not is_allowed(state => {
+    state.send("v1", `{"a":2}`)
+    _ = state.profiles.update(key_of("v2").parts(), profile => profile.add(Map(), Moment.epoch()))
+  })
+}
+
+test "a sample can't take a value from another release's record" {
+  expect not is_allowed(state => {
+    state.send("v1", `{"a":2}`)
+    state.samples.put((key_of("v2"), "a", "number", 1), Sampled { record: 2, text: "2" })
+  })
+}
+
+test "each example is a value of the record that it names, however releases are interleaved" {
+  var state = State {}
+  for i in 0..600 {
+    state.send(if i % 3 == 0 { "v1" } else { "v2" }, "\{\"id\":{i},\"tags\":[\"a{i}\",{i % 2}]}")
+  }
+
+  for release in ["v1", "v2"] {
+    key = key_of(release)
+    sampled = state.sampled_profile(key) else panic("it has records")
+    expect sampled.fields["id"].sample.size >= sampling.sample_size
+    for path, field in sampled.fields {
+      for example in field.sample {
+        original = state.original(key, example.record) else panic("there's no such record")
+        expect records.parse(key, original).fields[path].has(example.value)
+      }
+    }
+  }
+}
