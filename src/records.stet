@@ -4,7 +4,6 @@ import ./labels { ProfileKey }
 import ./rejection { Rejection }
 import ./values { Value }
 
-// This also limits how deep `add_fields` recurses.
 pub const max_path_size = 256
 
 // A field is named by its path, such as `cart.total` or `items[].price`. It has several values if
@@ -29,6 +28,7 @@ pub fn parse(key: ProfileKey, text: Str) -> Record {
   Record { key, original: text, fields }
 }
 
+// allow(may-not-terminate): each level makes the path longer, and its size is limited.
 fn add_fields(edit fields: Map<Text, List<Value>>, path: Str, node: json.Node) {
   if path.size > max_path_size { fail Rejection.path }
   match node.value() {

@@ -1,0 +1,71 @@
+// Decides whether something has really become rarer, or whether that could be chance.
+
+// No field is declared missing or rarer until both releases have this many records.
+pub const min_records = 100
+
+// Something happened `hits` times in `total` tries.
+pub data Share { hits: Size, total: Size } where hits <= total
+
+pub type Trend =
+  | kept    // Nothing shows that it's become much rarer.
+  | unsure  // It looks gone, but there are too few tries to tell.
+  | rarer   // It's at most half as common as it was.
+  | gone    // It's at most a twentieth as common, so that a few stragglers don't hide the change.
+
+// Returns whether this rate is at most one `parts`-th of the other.
+pub fn Share.is_within(self, parts: u8, of: Share) -> Bool {
+  i128(@hits) * parts * of.total <= i128(of.hits) * @total
+}
+
+// Returns whether the rate fell even if `before` was lucky and `after` unlucky. The 12 is for
+// counts near 0: something that's due 12 times fails to appear about once in 160,000 tries.
+fn has_clearly_fallen(before: Share, after: Share) -> Bool {
+  least_before = before.hits - margin(before.hits)
+  most_after = after.hits + margin(after.hits) + 12
+  least_before > 0 and i128(most_after) * before.total <= i128(least_before) * after.total
+}
+
+// A count varies by about its square root, and this allows four times that.
+fn margin(count: Size) -> Int { (16 * count).isqrt() }
+
+pub fn trend(before: Share, after: Share) -> Trend {
+  if before.hits == 0 or not after.is_within(2, before) { return :kept }
+  match (after.is_within(20, before), has_clearly_fallen(before, after)) {
+    (true, true) => :gone
+    (true, false) => :unsure
+    (false, true) => :rarer
+    (false, false) => :kept
+  }
+}
+
+// The trend of a field, from the share of each release's records that have it. The first records
+// of a release may all be from one visitor or one page, so this waits for more than `trend` does.
+pub fn presence_trend(before: Share, after: Share) -> Trend {
+  // **Small samples.** Nothing is declared on a small sample, or of a field that could easily have
+  // been missed in a sample of this size.
+  claim if result is :gone | :rarer { is_large_sample(before, after) }
+
+  // A field that's still in use isn't called gone.
+  claim if result is :gone { 20 * after.hits * before.total <= before.hits * after.total }
+
+  // Caution doesn't hide a plain case: a field that every record had, and that none has now.
+  claim if before.total >= 100
+      and after.total >= 100
+      and before.hits == before.total
+      and after.hits == 0 {
+    result is :gone
+  }
+
+  found = trend(before, after)
+  if before.total >= min_records and after.total >= min_records { return found }
+  if found is :gone | :unsure { :unsure } else { :kept }
+}
+
+// Both releases have 100 records, the field was seen at least 17 times, and at its old rate it
+// would have been in at least 12 of the new records.
+pub spec fn is_large_sample(before: Share, after: Share) -> Bool {
+  before.total >= 100
+    and after.total >= 100
+    and before.hits >= 17
+    and before.hits * after.total >= 12 * before.total
+}

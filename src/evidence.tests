@@ -1,0 +1,58 @@
+fn presence(old_hits: Size, old_total: Size, new_hits: Size, new_total: Size) -> Trend {
+  presence_trend(
+    Share { hits: old_hits, total: old_total },
+    Share { hits: new_hits, total: new_total },
+  )
+}
+
+test "a field that was always there is gone once both releases have 100 records" {
+  expect presence(100, 100, 0, 100) == :gone
+  expect presence(100, 100, 0, 99) == :unsure
+  expect presence(99, 99, 0, 100) == :unsure
+  expect presence(100, 100, 0, 0) == :unsure
+}
+
+test "the rarer a field is, the more records it takes" {
+  expect presence(100, 10_000, 0, 1_000) == :unsure
+  expect presence(100, 10_000, 0, 2_000) == :gone
+  expect presence(16, 10_000, 0, 1_000_000_000) == :unsure
+}
+
+test "stragglers don't hide a change, and a partial one is told apart" {
+  expect presence(1000, 1000, 50, 1000) == :gone
+  expect presence(100, 100, 10_000, 1_000_000) == :gone
+  expect presence(1000, 1000, 51, 1000) == :rarer
+  expect presence(1000, 1000, 500, 1000) == :rarer
+  expect presence(1000, 1000, 501, 1000) == :kept
+  expect presence(6, 1000, 2, 1000) == :kept
+  expect presence(0, 1000, 0, 1000) == :kept
+}
+
+fn binomial_odds(total: Size, rate: F64) -> List<F64> {
+  var odds = List<F64>(), log_odds = F64(total) * (1.0 - rate).ln()
+  for hits in 0..=total {
+    odds.push(log_odds.exp())
+    log_odds += (F64(total - hits) / F64(hits + 1) * rate / (1.0 - rate)).ln()
+  }
+
+  odds
+}
+
+// This adds up the exact odds of every pair of counts, so it shares nothing with the margins above.
+test "a field whose rate hasn't changed is declared missing or rarer under once in 100,000 times" {
+  old_total = each(100, 1_000, 20_000)
+  new_total = each(100, 1_000, 20_000)
+  rate = each(0.0005, 0.002, 0.01, 0.05, 0.12, 0.2, 0.5)
+  new_odds = binomial_odds(new_total, rate)
+  var false_alarms = 0.0
+  for old_hits, old_chance in binomial_odds(old_total, rate) {
+    if old_chance < 1e-15 { continue }
+    for new_hits, new_chance in new_odds {
+      if new_chance < 1e-15 { continue }
+      if presence(old_hits, old_total, new_hits, new_total) is :kept | :unsure { continue }
+      false_alarms += old_chance * new_chance
+    }
+  }
+
+  expect false_alarms < 1e-5
+}
