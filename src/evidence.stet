@@ -13,9 +13,11 @@ pub type Trend =
   | gone    // It's at most a twentieth as common, so that a few stragglers don't hide the change.
 
 // Returns whether this rate is at most one `parts`-th of the other.
-pub fn Share.is_within(self, parts: u8, of: Share) -> Bool {
+fn Share.is_within(self, parts: u8, of: Share) -> Bool {
   i128(@hits) * parts * of.total <= i128(of.hits) * @total
 }
+
+pub fn Share.is_negligible_beside(self, other: Share) -> Bool { @is_within(20, other) }
 
 // Returns whether the rate fell even if `before` was lucky and `after` unlucky. The 12 is for
 // counts near 0: something that's due 12 times fails to appear about once in 160,000 tries.
@@ -30,7 +32,7 @@ fn margin(count: Size) -> Int { (16 * count).isqrt() }
 
 pub fn trend(before: Share, after: Share) -> Trend {
   if before.hits == 0 or not after.is_within(2, before) { return :kept }
-  match (after.is_within(20, before), has_clearly_fallen(before, after)) {
+  match (after.is_negligible_beside(before), has_clearly_fallen(before, after)) {
     (true, true) => :gone
     (true, false) => :unsure
     (false, true) => :rarer

@@ -1,6 +1,7 @@
 // What has been learned about one kind of event in one release: which fields its records have, how
 // often, and in which forms.
 import bytes { Bytes }
+import ./evidence { Share }
 import ./values { Form, Kind, Value }
 
 // An event whose names are data, such as product ids, would otherwise grow without end.
@@ -53,10 +54,10 @@ pub Profile is Bytes, Equal
 
 pub fn Profile.new(now: Moment) -> Profile { Profile { first_seen: now, last_seen: now } }
 
-// Returns how many records had a field, or none if it may be one of those that weren't counted.
-pub fn Profile.sightings(self, path: Str) -> Size? {
-  if @fields.get(path) is some(tally) { return tally.total() }
-  if @has_uncounted_fields { none } else { 0 }
+// Returns the share of records that had a field, or none if it may be one that wasn't counted.
+pub fn Profile.presence(self, path: Str) -> Share? {
+  if @fields.get(path) is some(tally) { return Share { hits: tally.total(), total: @records } }
+  if @has_uncounted_fields { none } else { Share { hits: 0, total: @records } }
 }
 
 // Counts one record, given one value for each of its fields.

@@ -11,7 +11,7 @@ test "a profile counts the records that had each field" (sent: List<Map<Name, Fo
   }
 
   expect profile.records == sent.size
-  expect profile.sightings(name.name) == sent.count(forms => forms.has(name))
+  expect profile.presence(name.name)?.hits == sent.count(forms => forms.has(name))
   tally = profile.fields.get(name.name) else Tally {}
   for kind in Kind.all {
     expect tally.of_kind(kind) == sent.count(forms => forms.get(name)?.kind == kind)
@@ -21,9 +21,9 @@ test "a profile counts the records that had each field" (sent: List<Map<Name, Fo
 test "a field that a full profile has no room for isn't taken to be absent" {
   var profile = Profile(Moment.epoch())
   for i in 0..500 { profile.add_forms([("id{i}", :text)]) }
-  expect profile.sightings("late") == 0
+  expect profile.presence("late")?.hits == 0
 
   profile.add_forms([("late", :text), ("id0", :text)])
-  expect profile.sightings("late") is none
-  expect profile.sightings("id0") == 2
+  expect profile.presence("late") is none
+  expect profile.presence("id0")?.hits == 2
 }

@@ -9,7 +9,7 @@ fn State.send(edit self, release: Label, text: Str) {
 
 // Returns whether the rules allow this edit, starting from a State with a record in each release.
 fn is_allowed<E>(make_edit: fn(edit State) fails E) -> Bool {
-  var before = State {}
+  var before = State()
   for release in ["v1", "v2"] { before.send(release, `{"a":1}`) }
 
   var after = copy before, tx = saved_state.fake_tx("", Moment.epoch())
@@ -39,7 +39,7 @@ test "a sample can't take a value from another release's record" {
 }
 
 test "each example is a value of the record that it names, however releases are interleaved" {
-  var state = State {}
+  var state = State()
   for i in 0..600 {
     state.send(if i % 3 == 0 { "v1" } else { "v2" }, "\{\"id\":{i},\"tags\":[\"a{i}\",{i % 2}]}")
   }

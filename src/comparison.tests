@@ -1,0 +1,42 @@
+import ./fixtures { release, uniform }
+
+fn changes(before: SampledProfile, after: SampledProfile) -> List<Text> {
+  compare(before, after).map(finding => "{finding.path} {finding.change}")
+}
+
+// One record in `period` has a coupon.
+fn with_coupons(count: Int, period: Int) -> SampledProfile {
+  release(count, (i, _) => if i % period == 0 { "'id':1,'coupon':'X'" } else { "'id':1" })
+}
+
+// ## Presence
+
+test "fields that come and go are found" {
+  expect changes(
+    uniform(100, "'id':1,'cart':\{'coupon':'X'}"),
+    uniform(100, "'id':1,'is_app':true"),
+  ) == ["cart.coupon missing", "is_app added"]
+}
+
+test "a field that's now always null is missing" {
+  expect changes(uniform(100, "'user':'ann'"), uniform(100, "'user':null")) == ["user missing"]
+}
+
+test "a rare field stays undecided until the new release has enough records" {
+  before = with_coupons(2000, 50)
+  expect changes(before, uniform(200, "'id':1")) == ["coupon undecided(presence)"]
+  expect changes(before, uniform(2000, "'id':1")) == ["coupon missing"]
+  expect changes(before, with_coupons(200, 50)).is_empty()
+}
+
+test "a field that only some pages lost is rarer" {
+  expect changes(with_coupons(200, 1), with_coupons(200, 4)) == ["coupon rarer"]
+}
+
+test "a field that a full profile didn't count is neither missing nor added" {
+  crowded = release(700, (i, _) => if i < 500 { "'sku{i}':1" } else { "'price':1" })
+  plain = uniform(700, "'price':1")
+  expect changes(plain, crowded).filter(each => each.starts_with("price"))
+    == ["price undecided(uncounted)"]
+  expect not changes(crowded, plain).any(each => each.starts_with("price"))
+}

@@ -1,0 +1,27 @@
+// Builds profiles for tests, by collecting made-up records.
+import random
+import ./fields { SampledProfile }
+import ./labels { ProfileKey }
+import ./records
+import ./state { State }
+
+// `members` is given each record's position and a source of randomness, and returns the members of
+// its object, with ' for each ".
+pub fn release(
+  count: Int,
+  members: fn(Int, edit random.Rng) -> Text,
+  seed: Int = 1,
+) -> SampledProfile {
+  key = ProfileKey { source: "shop", release: "v", event: "buy" }
+  var state = State(), rng = random.new(seed)
+  for i in 0..count {
+    text = "\{{members(i, edit rng).replace("'", "\"")}}"
+    record = records.parse(key, text) catch _ { panic("not a record: {text}") }
+    _ = state.collect(record, Moment.epoch())
+  }
+
+  state.sampled_profile(key) else panic("a release has at least one record")
+}
+
+// A release whose records are all the same.
+pub fn uniform(count: Int, members: Str) -> SampledProfile { release(count, (_, _) => members) }
