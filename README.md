@@ -6,3 +6,4 @@ A TCP server that collects tracking events, and reports how their fields changed
     RECORD source release event number    returns a record as it was sent
     PROFILES [source [release]]           lists the profiles
     PROFILE source release event          shows a profile's fields
+    COMPARE source old new [event]        lists what changed between two releases

@@ -39,6 +39,21 @@ pub fn Field.amounts(self) -> List<F64> {
     .sorted_by(amount => amount)
 }
 
+// Returns a low, a middle and a high value of each form, without repeats.
+pub fn Field.typical_examples(self) -> List<Example> {
+  var typical = List<Example>()
+  for form in Form.all {
+    sorted = @sample
+      .filter(example => example.value.form == form)
+      .sorted_by(example => (example.value.text.to_float() else 0.0, example.value.text[..]))
+    if sorted.is_empty() { continue }
+    for percent in [10, 50, 90] { typical.push(percentile(sorted, percent)) }
+  }
+
+  typical.dedup_by(example => example.value)
+  typical
+}
+
 // Returns the item that has about this percentage of a sorted list before it.
 pub fn percentile<T: Copy>(sorted: [T], percent: Int) -> T {
   require not sorted.is_empty(), 0 <= percent < 100

@@ -1,7 +1,7 @@
 // These tests run the real main on a simulated network, disk and clock.
 import json
 import tasks
-import server/scenarios { power_loss, set_disk_fault, start, write_bytes }
+import server/scenarios { power_loss, set_disk_fault, start, write_bytes, write_bytes_until }
 
 with scenarios
 
@@ -13,6 +13,19 @@ fn with_server(scenario: fn()) {
 // there wasn't one.
 fn send(connection: Str, request: Str) -> Text {
   write_bytes(connection, "{request}\n", 10s).bytes().utf8_lossy().trim_end()
+}
+
+// Sends records with these labels, without waiting for each reply. `members` is given each record's
+// position, and returns the members of its object, with ' for each ".
+fn send_records(labels: Str, count: Int, members: fn(Int) -> Text) {
+  lines = List.filled_by(count, i => "EVENT {labels} \{{members(i).replace("'", "\"")}}\n")
+  reply = write_bytes_until(
+    "client",
+    lines.join(""),
+    1m,
+    so_far => so_far.bytes().count(byte => byte == '\n') == count,
+  )
+  expect reply.bytes().utf8_lossy().count("OK ") == count
 }
 
 // Sends a query, and returns the named members of each line in its reply, with spaces between them.
@@ -146,5 +159,43 @@ test "whatever fails, a record is saved with its count or not at all, and a conf
     was_dropped = counts == ["1", "1"] and second.starts_with("ERR missing")
     expect was_saved or (was_dropped and reply != "OK 2")
     expect send("analyst", "RECORD shop v1 buy 1") == "\{\"a\":1}\nOK"
+  })
+}
+
+// ## Comparing
+
+test "a missing field comes with examples from both releases" {
+  with_server(() => {
+    send_records("shop v1 buy", 100, i => "'id':1,'coupon':'C{i % 2}'")
+    send_records("shop v2 buy", 99, _ => "'id':1")
+    expect query("COMPARE shop v1 v2", ["finding", "summary"]) == [
+      "1 finding.",
+      "undecided coupon is in 100 of 100 old records and 0 of 99 new ones, which is too few to judge by.",
+    ]
+
+    send_records("shop v2 buy", 1, _ => "'id':1")
+    expect query("COMPARE shop v1 v2 buy", ["finding", "field"])[1..] == ["missing coupon"]
+    expect query("COMPARE shop v1 v2 buy", ["old"])[1]
+      == `{"present":100,"kinds":{"text":100},"examples":[`
+        + `{"record":21,"kind":"text","value":"C0"},{"record":2,"kind":"text","value":"C1"}]}`
+    expect query("COMPARE shop v1 v2 buy", ["new"])[1]
+      == `{"present":0,"kinds":{},"examples":[],"absent_from":100}`
+  })
+}
+
+test "every event of either release is compared, and a mistyped name isn't taken for no change" {
+  with_server(() => {
+    for labels in ["shop v1 buy", "shop v1 view", "shop v2 view", "shop v2 add", "other v2 buy"] {
+      send_records(labels, 1, _ => "'id':1")
+    }
+
+    expect query("COMPARE shop v1 v2", ["event", "old_records", "new_records", "summary"]) == [
+      "buy 1 0 The new release hasn't sent this event.",
+      "view 1 1 0 findings.",
+      "add 0 1 The old release hasn't sent this event.",
+    ]
+    for arguments in ["shop v1 v3", "shop v0 v2 view", "shop v1 v2 veiw", "other v1 v2"] {
+      expect send("analyst", "COMPARE {arguments}").starts_with("ERR missing")
+    }
   })
 }

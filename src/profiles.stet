@@ -14,6 +14,8 @@ pub data Tally {
   numerals: Size = 0,
   texts: Size = 0,
   booleans: Size = 0,
+  run_start: Size = 0,  // The latest unbroken run of records with the field, by their numbers.
+  run_end: Size = 0,
 }
 
 pub fn Tally.total(self) -> Size { @numbers + @zeros + @numerals + @texts + @booleans }
@@ -32,7 +34,9 @@ pub fn Tally.of_kind(self, kind: Kind) -> Size {
   Form.all.sum(form => if form.kind == kind { @of_form(form) } else { 0 })
 }
 
-fn Tally.add(edit self, form: Form) {
+fn Tally.add(edit self, form: Form, record: Size) {
+  if @run_end == 0 or @run_end < record - 1 { @run_start = record }
+  @run_end = record
   match form {
     :number => @numbers += 1
     :zero => @zeros += 1
@@ -60,6 +64,13 @@ pub fn Profile.presence(self, path: Str) -> Share? {
   if @has_uncounted_fields { none } else { Share { hits: 0, total: @records } }
 }
 
+// Returns the number of the latest record that didn't have a field, if one is known.
+pub fn Profile.latest_without(self, path: Str) -> Int? {
+  tally = @fields.get(path) else return if @has_uncounted_fields { none } else { @records }
+  if tally.run_end < @records { return @records }
+  if tally.run_start > 1 { tally.run_start - 1 } else { none }
+}
+
 // Counts one record, given one value for each of its fields.
 pub fn Profile.add(edit self, chosen: Map<Text, Value>, now: Moment) {
   claim @records == old @records + 1
@@ -75,5 +86,5 @@ fn Profile.count_field(edit self, path: Str, form: Form) {
     return
   }
 
-  @fields.get_or_insert(path, Tally {}).add(form)
+  @fields.get_or_insert(path, Tally {}).add(form, @records)
 }

@@ -12,6 +12,11 @@ test "a profile counts the records that had each field" (sent: List<Map<Name, Fo
 
   expect profile.records == sent.size
   expect profile.presence(name.name)?.hits == sent.count(forms => forms.has(name))
+  if not sent.is_empty() {
+    expect profile.latest_without(name.name)
+      == sent.find_last_where(forms => not forms.has(name)).map(at => at + 1)
+  }
+
   tally = profile.fields.get(name.name) else Tally {}
   for kind in Kind.all {
     expect tally.of_kind(kind) == sent.count(forms => forms.get(name)?.kind == kind)

@@ -7,7 +7,13 @@ pub const max_line_size = 65_536
 
 pub type Request = event(Record) | query(Query)
 
-pub type Query = record(key: ProfileKey, number: Int) | profiles(Scope) | profile(ProfileKey)
+pub type Query =
+  | record(key: ProfileKey, number: Int)
+  | profiles(Scope)
+  | profile(ProfileKey)
+  | compare(releases: Releases, event: Label?)
+
+pub data Releases { source: Label, before: Label, after: Label }
 
 pub fn parse(line: [u8]) -> Request {
   (command, rest) = line.cut(' ')
@@ -31,6 +37,11 @@ pub fn parse(line: [u8]) -> Request {
     }
     "PROFILE" => match arguments.words().list() {
       [source, release, event] => :query(:profile(parse_key(source, release, event)))
+      else => fail Rejection.usage
+    }
+    "COMPARE" => match arguments.words().map(word => parse_label(word)) {
+      [source, before, after] => :query(:compare(Releases { source, before, after }, none))
+      [source, before, after, event] => :query(:compare(Releases { source, before, after }, event))
       else => fail Rejection.usage
     }
     else => fail Rejection.unknown

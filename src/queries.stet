@@ -2,9 +2,10 @@
 import json { Json }
 import server/listener
 import server/store
-import ./labels { ProfileKey, Scope }
+import ./explanations
+import ./labels { Label, ProfileKey, Scope }
 import ./profiles { Profile }
-import ./protocol { Query }
+import ./protocol { Query, Releases }
 import ./rejection { Rejection }
 import ./state { database, State }
 import ./summaries
@@ -25,7 +26,37 @@ pub fn run(edit connection: listener.Connection, query: Query) {
         send_json(edit connection, summaries.of_field(sampled.fields[path]))
       }
     }
+    :compare(releases, event) => {
+      for release in [releases.before, releases.after] {
+        scope = Scope.release(releases.source, release)
+        if look_up(state => state.next_profile(scope, none)) is none { fail Rejection.missing }
+      }
+
+      if event is some(name) { return send_comparison(edit connection, releases, name) }
+      compare_all_events(edit connection, releases)
+    }
   }
+}
+
+// The old release's events come first, and then those that only the new one has sent.
+fn compare_all_events(edit connection: listener.Connection, releases: Releases) {
+  var compared = Set<Text>()
+  for release in [releases.before, releases.after] {
+    each_profile(:release(releases.source, release), (key, _) => {
+      if compared.add(key.event) { send_comparison(edit connection, releases, key.event) }
+    })
+  }
+}
+
+fn send_comparison(edit connection: listener.Connection, releases: Releases, event: Label) {
+  old_key = ProfileKey { source: releases.source, release: releases.before, event }
+  new_key = ProfileKey { source: releases.source, release: releases.after, event }
+  compared = look_up(state => {
+    explanations.compare(event, state.sampled_profile(old_key), state.sampled_profile(new_key))
+  }) else fail Rejection.missing
+
+  send_json(edit connection, compared.heading)
+  for explanation in compared.explanations { send_json(edit connection, explanation) }
 }
 
 // Reads the profiles one at a time, so that a listing of any length takes little memory.

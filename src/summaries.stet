@@ -2,7 +2,7 @@
 import json { Json }
 import ./fields { Field, percentile }
 import ./labels { ProfileKey }
-import ./profiles { Profile }
+import ./profiles { Profile, Tally }
 import ./values { Kind }
 
 pub data ProfileSummary is Json {
@@ -45,18 +45,22 @@ pub data Amounts { low: F64, median: F64, high: F64 }
 const max_common_values = 5
 
 pub fn of_field(field: Field) -> FieldSummary {
-  var kinds = Map<Text, Int>()
-  for kind in Kind.all {
-    if field.tally.of_kind(kind) > 0 { kinds[kind.name] = field.tally.of_kind(kind) }
-  }
-
   FieldSummary {
     field: field.path,
     present: field.tally.total(),
-    kinds,
+    kinds: kind_counts(field.tally),
     common: common_values(field),
     amounts: usual_amounts(field.amounts()),
   }
+}
+
+pub fn kind_counts(tally: Tally) -> Map<Text, Int> {
+  var counts = Map<Text, Int>()
+  for kind in Kind.all {
+    if tally.of_kind(kind) > 0 { counts[kind.name] = tally.of_kind(kind) }
+  }
+
+  counts
 }
 
 // A value that was sampled just once, as each id is, isn't known to be common.

@@ -1,0 +1,116 @@
+// How a comparison is shown to an analyst.
+import json { Json }
+import ./comparison { Finding }
+import ./fields { Field, SampledProfile }
+import ./summaries
+import ./values { Kind }
+
+// Comes before an event's findings. An event that one release hasn't sent has no findings.
+pub data Heading is Json { event: Text, old_records: Int, new_records: Int, summary: Text }
+
+pub data Explanation {
+  event: Text,
+  finding: Text,
+  field: Text,
+  summary: Text,
+  before: Side,
+  after: Side,
+}
+
+pub Explanation is Json {
+  before as "old"
+  after as "new"
+}
+
+// A field as one release sends it.
+pub data Side {
+  present: Int?,  // This is none if the field wasn't counted.
+  kinds: Map<Text, Int>,
+  examples: List<ShownExample>,
+  absent_from: Int?,  // The latest record that didn't have the field.
+}
+
+pub data ShownExample { record: Int, kind: Kind, value: Text }
+
+pub data EventComparison { heading: Heading, explanations: List<Explanation> }
+
+// Returns none if neither release has sent the event.
+pub fn compare(event: Str, before: SampledProfile?, after: SampledProfile?) -> EventComparison? {
+  (summary, explanations) = match (before, after) {
+    (none, none) => return none
+    (some(_), none) => ("The new release hasn't sent this event.", List<Explanation>())
+    (none, some(_)) => ("The old release hasn't sent this event.", List<Explanation>())
+    (some(earlier), some(later)) => {
+      findings = comparison.compare(earlier, later)
+      explained = findings.map(finding => explain(event, finding, earlier, later))
+      (overview(findings, earlier, later), explained)
+    }
+  }
+
+  heading = Heading {
+    event,
+    old_records: before?.profile.records else 0,
+    new_records: after?.profile.records else 0,
+    summary,
+  }
+
+  EventComparison { heading, explanations }
+}
+
+fn overview(findings: [Finding], before: SampledProfile, after: SampledProfile) -> Text {
+  var text = "{findings.size.with_noun("finding", "findings")}."
+  if before.profile.has_uncounted_fields or after.profile.has_uncounted_fields {
+    text.add(" The event has too many fields, so some weren't compared.")
+  }
+
+  text
+}
+
+fn explain(
+  event: Str,
+  finding: Finding,
+  before: SampledProfile,
+  after: SampledProfile,
+) -> Explanation {
+  path = finding.path
+  counts = "{sightings(before, path)} old records and {sightings(after, path)} new ones"
+  (name, summary) = match finding.change {
+    :missing => ("missing", "{path} has gone missing. It's in {counts}.")
+    :rarer => ("rarer", "{path} is sent much less often. It's in {counts}.")
+    :added => ("added", "{path} is new. It's in {counts}.")
+    :undecided(:presence) => ("undecided", "{path} is in {counts}, which is too few to judge by.")
+    :undecided(:uncounted) => ("undecided", "The new release has too many fields to count {path}.")
+  }
+
+  Explanation {
+    event,
+    finding: name,
+    field: path,
+    summary,
+    before: side(before, path),
+    after: side(after, path),
+  }
+}
+
+fn sightings(release: SampledProfile, path: Str) -> Text {
+  share = release.profile.presence(path) else return "an unknown number of"
+  "{share.hits} of {share.total}"
+}
+
+fn side(release: SampledProfile, path: Str) -> Side {
+  field = release.fields.get(path)
+  Side {
+    present: release.profile.presence(path)?.hits,
+    kinds: field.map(found => summaries.kind_counts(found.tally)) else Map(),
+    examples: field.map(found => examples(found)) else [],
+    absent_from: release.profile.latest_without(path),
+  }
+}
+
+fn examples(field: Field) -> List<ShownExample> {
+  field.typical_examples().map(example => ShownExample {
+    record: example.record,
+    kind: example.value.form.kind,
+    value: example.value.text,
+  })
+}
