@@ -40,3 +40,28 @@ test "a field that a full profile didn't count is neither missing nor added" {
     == ["price undecided(uncounted)"]
   expect not changes(crowded, plain).any(each => each.starts_with("price"))
 }
+
+// ## Types
+
+test "a number that's now a text has changed type" {
+  expect changes(uniform(100, "'price':19.99"), uniform(100, "'price':'19.99'"))
+    == ["price type_changed"]
+  expect changes(uniform(100, "'paid':true"), uniform(100, "'paid':1")) == ["paid type_changed"]
+}
+
+test "whole numbers, fractions and zeros are one type" {
+  after = release(100, (i, _) => if i % 2 == 0 { "'price':0" } else { "'price':19.99" })
+  expect changes(uniform(100, "'price':20"), after).is_empty()
+}
+
+test "a type that only some pages changed is found, but a stray value isn't a change" {
+  before = uniform(300, "'id':7")
+  expect changes(before, release(300, (i, _) => if i % 5 == 0 { "'id':'7'" } else { "'id':7" }))
+    == ["id type_changed"]
+  expect changes(before, release(300, (i, _) => if i == 0 { "'id':'7'" } else { "'id':7" }))
+    .is_empty()
+}
+
+test "a few values of another type leave it undecided" {
+  expect changes(uniform(100, "'id':7"), uniform(5, "'id':'7'")) == ["id undecided(kind)"]
+}

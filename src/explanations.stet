@@ -78,6 +78,10 @@ fn explain(
     :missing => ("missing", "{path} has gone missing. It's in {counts}.")
     :rarer => ("rarer", "{path} is sent much less often. It's in {counts}.")
     :added => ("added", "{path} is new. It's in {counts}.")
+    :type_changed =>
+      ("type_changed", "{path} was {kinds(before, path)}, and is now {kinds(after, path)}.")
+    :undecided(:kind) =>
+      ("undecided", "{path} may have changed type, but has too few values to tell.")
     :undecided(:presence) => ("undecided", "{path} is in {counts}, which is too few to judge by.")
     :undecided(:uncounted) => ("undecided", "The new release has too many fields to count {path}.")
   }
@@ -95,6 +99,12 @@ fn explain(
 fn sightings(release: SampledProfile, path: Str) -> Text {
   share = release.profile.presence(path) else return "an unknown number of"
   "{share.hits} of {share.total}"
+}
+
+// Returns "number", or for a mix "number (60) or text (40)".
+fn kinds(release: SampledProfile, path: Str) -> Text {
+  counts = summaries.kind_counts(release.fields[path].tally)
+  counts.map((kind, count) => if counts.size == 1 { kind } else { "{kind} ({count})" }).join(" or ")
 }
 
 fn side(release: SampledProfile, path: Str) -> Side {

@@ -199,3 +199,12 @@ test "every event of either release is compared, and a mistyped name isn't taken
     }
   })
 }
+
+test "a changed type is shown with a count of each kind" {
+  with_server(() => {
+    send_records("shop v1 buy", 60, _ => "'id':7")
+    send_records("shop v2 buy", 60, i => if i < 10 { "'id':7" } else { "'id':'7'" })
+    expect query("COMPARE shop v1 v2", ["finding", "summary"])[1..]
+      == ["type_changed id was number, and is now number (10) or text (50)."]
+  })
+}

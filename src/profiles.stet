@@ -34,6 +34,12 @@ pub fn Tally.of_kind(self, kind: Kind) -> Size {
   Form.all.sum(form => if form.kind == kind { @of_form(form) } else { 0 })
 }
 
+pub fn Tally.share_of(self, kind: Kind) -> Share { Share { hits: @of_kind(kind), total: @total() } }
+
+pub fn Tally.main_kind(self) -> Kind {
+  Kind.all.max_by(kind => @of_kind(kind)) else panic("there are three kinds")
+}
+
 fn Tally.add(edit self, form: Form, record: Size) {
   if @run_end == 0 or @run_end < record - 1 { @run_start = record }
   @run_end = record
