@@ -2,14 +2,16 @@
 import ./evidence
 import ./fields { Field, SampledProfile }
 import ./profiles { Profile, Tally }
+import ./units { Shift }
 import ./values { Kind }
 
-pub type Change = missing | rarer | added | type_changed | undecided(Doubt)
+pub type Change = missing | rarer | added | type_changed | unit_changed(Shift) | undecided(Doubt)
 
 // What may have happened, though the evidence doesn't show it.
 pub type Doubt =
   | presence   // The field may be gone.
   | kind       // Its type may have changed.
+  | unit       // Its unit may have changed.
   | uncounted  // The new profile had no room to count the field.
 
 pub data Finding { path: Text, change: Change }
@@ -56,6 +58,7 @@ fn is_new(before: Profile, after: Profile, path: Str) -> Bool {
 fn value_changes(before: Field, after: Field) -> List<Change> {
   var changes = List<Change>()
   if type_change(before.tally, after.tally) is some(change) { changes.push(change) }
+  if unit_change(before.amounts(), after.amounts()) is some(change) { changes.push(change) }
   changes
 }
 
@@ -73,5 +76,14 @@ fn type_change(before: Tally, after: Tally) -> Change? {
     :undecided(:kind)
   } else {
     none
+  }
+}
+
+fn unit_change(before: [F64], after: [F64]) -> Change? {
+  shift = try units.find_shift(try units.spread_of(before), try units.spread_of(after))
+  if min(before.size, after.size) >= units.min_amounts {
+    :unit_changed(shift)
+  } else {
+    :undecided(:unit)
   }
 }

@@ -1,3 +1,4 @@
+import random
 import ./fixtures { release, uniform }
 
 fn changes(before: SampledProfile, after: SampledProfile) -> List<Text> {
@@ -64,4 +65,40 @@ test "a type that only some pages changed is found, but a stray value isn't a ch
 
 test "a few values of another type leave it undecided" {
   expect changes(uniform(100, "'id':7"), uniform(5, "'id':'7'")) == ["id undecided(kind)"]
+}
+
+// ## Units
+
+fn cents(edit rng: random.Rng) -> Int { 500 + rng.below(20_000) }
+
+fn dollars(edit rng: random.Rng) -> Text { (F64(cents(edit rng)) / 100.0).to_fixed(2) }
+
+test "a price that switched to cents is found, and so is the switch back" {
+  before = release(150, (_, rng) => "'items':[\{'price':{dollars(edit rng)}}]")
+  after = release(150, (_, rng) => "'items':[\{'price':{cents(edit rng)}}]", seed: 2)
+  expect changes(before, after) == ["items[].price unit_changed(2)"]
+  expect changes(after, before) == ["items[].price unit_changed(-2)"]
+}
+
+test "a type and a unit can change together" {
+  before = release(100, (_, rng) => "'price':'{dollars(edit rng)}'")
+  after = release(100, (_, rng) => "'price':{cents(edit rng)}", seed: 2)
+  expect changes(before, after) == ["price type_changed", "price unit_changed(2)"]
+}
+
+test "a switch is found in a negative amount that's nearly always 0" {
+  before =
+    release(800, (i, rng) => "'discount':-{if i % 20 == 0 { dollars(edit rng) } else { "0" }}")
+  after =
+    release(800, (i, rng) => "'discount':-{if i % 20 == 0 { cents(edit rng) } else { 0 }}", seed: 2)
+  expect changes(before, after) == ["discount unit_changed(2)"]
+}
+
+test "a few large amounts leave it undecided" {
+  expect changes(uniform(100, "'price':5"), uniform(29, "'price':500")) == ["price undecided(unit)"]
+}
+
+test "numbers at the ends of the range are no trouble" {
+  odd = uniform(40, "'a':1e999,'b':1e-999,'c':5e-324,'d':-1.7e308,'e':{"9".repeat(150)}")
+  expect changes(odd, odd).is_empty()
 }

@@ -2,7 +2,9 @@
 import json { Json }
 import ./comparison { Finding }
 import ./fields { Field, SampledProfile }
+import ./names
 import ./summaries
+import ./units { Shift }
 import ./values { Kind }
 
 // Comes before an event's findings. An event that one release hasn't sent has no findings.
@@ -12,6 +14,7 @@ pub data Explanation {
   event: Text,
   finding: Text,
   field: Text,
+  factor: F64?,  // What the amounts were multiplied by.
   summary: Text,
   before: Side,
   after: Side,
@@ -80,6 +83,9 @@ fn explain(
     :added => ("added", "{path} is new. It's in {counts}.")
     :type_changed =>
       ("type_changed", "{path} was {kinds(before, path)}, and is now {kinds(after, path)}.")
+    :unit_changed(shift) => ("unit_changed", describe_shift(path, shift))
+    :undecided(:unit) =>
+      ("undecided", "{path} may have changed unit, but has too few amounts to tell.")
     :undecided(:kind) =>
       ("undecided", "{path} may have changed type, but has too few values to tell.")
     :undecided(:presence) => ("undecided", "{path} is in {counts}, which is too few to judge by.")
@@ -90,10 +96,22 @@ fn explain(
     event,
     finding: name,
     field: path,
+    factor: if finding.change is :unit_changed(shift) { F64(10).powi(shift) } else { none },
     summary,
     before: side(before, path),
     after: side(after, path),
   }
+}
+
+fn describe_shift(path: Str, shift: Shift) -> Text {
+  direction = if shift > 0 { "larger" } else { "smaller" }
+  guess = match (names.is_money(names.words_of(path)), shift) {
+    (true, 2) => ", as if it switched from dollars to cents"
+    (true, -2) => ", as if it switched from cents to dollars"
+    else => ""
+  }
+
+  "{path} is now about {Int(10).pow(shift.abs()).with_commas()} times {direction}{guess}."
 }
 
 fn sightings(release: SampledProfile, path: Str) -> Text {

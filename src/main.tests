@@ -208,3 +208,15 @@ test "a changed type is shown with a count of each kind" {
       == ["type_changed id was number, and is now number (10) or text (50)."]
   })
 }
+
+test "only money is said to have switched from dollars to cents" {
+  with_server(() => {
+    send_records("shop v1 buy", 40, i => "'price':{i + 5}.99,'wait':{i + 1}000,'width':{i + 1}")
+    send_records("shop v2 buy", 40, i => "'price':{i + 5}99,'wait':{i + 1},'width':{i + 1}00")
+    expect query("COMPARE shop v1 v2", ["factor", "summary"])[1..] == [
+      "100 price is now about 100 times larger, as if it switched from dollars to cents.",
+      "0.001 wait is now about 1,000 times smaller.",
+      "100 width is now about 100 times larger.",
+    ]
+  })
+}

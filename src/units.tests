@@ -1,0 +1,52 @@
+import math { tau }
+import random
+
+// Prices around $40. Two in three are within a factor of e to the power `width` of that.
+fn prices(edit rng: random.Rng, count: Int, width: F64, factor: F64) -> Spread {
+  amounts = List.filled_by(count, _ => {
+    normal = (-2.0 * (1.0 - rng.float()).ln()).sqrt() * (tau * rng.float()).cos()
+    40.0 * (width * normal).exp() * factor
+  })
+
+  spread_of(amounts) else panic("count isn't 0")
+}
+
+// Returns the answers for 500 pairs of samples.
+fn answers(count: Int, width: F64, factor: F64) -> List<Shift?> {
+  var rng = random.new(7)
+  List.filled_by(500, _ => {
+    before = prices(edit rng, count, width, 1.0)
+    find_shift(before, prices(edit rng, count, width, factor))
+  })
+}
+
+test "each switch of unit is found in at least 99% of full samples" {
+  shift = each(shifts)
+  found = answers(100, each(0.0, 0.5, 1.5), F64(10).powi(shift))
+  expect found.count(answer => answer == shift) >= 495
+}
+
+test "a switch is found though prices rose by a third in the same release" {
+  expect answers(100, each(0.0, 1.0), 133.0).all(answer => answer == 2)
+}
+
+test "chance, a sale or a rise in prices isn't a switch" {
+  found = answers(each(min_amounts, 100), each(0.0, 0.5, 2.0), each(0.3, 1.0, 3.0))
+  expect found.all(answer => answer is none)
+}
+
+fn stickers_and_jackets(stickers: Int) -> Spread {
+  spread_of(List.filled_by(100, i => if i < stickers { 1.0 } else { 100.0 }))
+    else panic("it has 100")
+}
+
+test "selling more of a product that costs 100 times as much isn't a switch" {
+  expect find_shift(stickers_and_jackets(80), stickers_and_jackets(20)) is none
+  expect find_shift(stickers_and_jackets(100), stickers_and_jackets(20)) is none
+}
+
+test "amounts never switch unit against themselves" (amounts: List<i32>) {
+  spread = spread_of(amounts.filter(amount => amount != 0).map(amount => F64(amount))) else return
+  expect find_shift(spread, spread) is none
+  expect spread.overlap(spread, 0, 1.0) == 1.0
+}
