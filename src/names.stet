@@ -21,3 +21,55 @@ const money_words: List<Text> = [
 ]
 
 pub fn is_money(words: [Text]) -> Bool { words.any(word => money_words.has(word)) }
+
+// `own_words` leaves out the objects that the field is inside.
+pub type Name { pub readonly words: List<Text>, own_words: List<Text>, letters: Text }
+
+pub fn Name.new(path: Str) -> Name {
+  words = words_of(path)
+  (_, own) = path.cut_last('.')
+  Name { words, own_words: words_of(own else path), letters: words.join("") }
+}
+
+pub table NameMatch | points: Int | description: Str {
+  same              | 100         | "the names have the same words"
+  close             | 80          | "the names are close"
+  related           | 40          | "the names are related"
+  unlike            | 0           | "the names differ"
+}
+
+pub fn Name.compare(self, other: Name) -> NameMatch {
+  if @words.is_empty() or other.words.is_empty() { return :unlike }
+  if @letters == other.letters { return :same }
+  if @own_words == other.own_words or @is_short_for(other) or other.is_short_for(self) {
+    return :close
+  }
+
+  if @words.last() == other.words.last() or (is_money(@words) and is_money(other.words)) {
+    return :related
+  }
+
+  :unlike
+}
+
+// The share of the two names' words that are in both.
+pub fn Name.shared_words(self, other: Name) -> F64 {
+  shared = @words.count(word => other.words.has(word)) + other.words.count(word => @words.has(word))
+  if shared == 0 { 0.0 } else { F64(shared) / F64(@words.size + other.words.size) }
+}
+
+// `price` is short for `unit_price`, and `uid` for `user_id`.
+fn Name.is_short_for(self, other: Name) -> Bool {
+  @words.all(word => other.words.has(word)) or abbreviates(@letters, other.letters)
+}
+
+// An abbreviation keeps the first letter, and some of the others in order.
+fn abbreviates(short: Str, long: Str) -> Bool {
+  if short.get(0) != long.get(0) { return false }
+  var matched = 0
+  for byte in long.bytes {
+    if short.get(matched) == byte { matched += 1 }
+  }
+
+  matched == short.size
+}

@@ -5,3 +5,23 @@ expect words_of("_.").is_empty()
 
 expect is_money(words_of("cart.subTotal"))
 expect not is_money(words_of("taxi_minutes"))
+
+test "names are matched the same way in either order" {
+  cases: List<(Text, Text, NameMatch)> = [
+    ("userId", "user_id", :same),
+    ("cart_total", "cart.total", :same),
+    ("user.email", "customer.email", :close),
+    ("price", "price.amount", :close),
+    ("qty", "quantity", :close),
+    ("uid", "user_id", :close),
+    ("user_id", "customer_id", :related),
+    ("total", "revenue", :related),
+    ("user.email", "user.country", :unlike),
+    ("product_name", "product_brand", :unlike),
+    ("_", "price", :unlike),
+  ]
+  for (first, second, expected) in cases {
+    expect Name(first).compare(Name(second)) == expected
+    expect Name(second).compare(Name(first)) == expected
+  }
+}

@@ -24,9 +24,18 @@ pub fn choose(candidates: [Candidate]) -> List<Candidate> {
     .sorted_by(each => -each.score)
   var pairs = List<Candidate>(), paired = Set<Text>(), used = Set<Text>()
   for at, candidate in ranked {
-    invariant every path: Text { paired.has(path) == any pair in pairs { pair.vanished == path } }
-    invariant every path: Text { used.has(path) == any pair in pairs { pair.replacement == path } }
-    invariant every pair in pairs { every later in ranked[at..] { pair.score >= later.score } }
+    invariant every path: Text {
+      paired.has(path) == any pair in pairs { pair.vanished == path }
+    }
+
+    invariant every path: Text {
+      used.has(path) == any pair in pairs { pair.replacement == path }
+    }
+
+    invariant every pair in pairs {
+      every later in ranked[at..] { pair.score >= later.score }
+    }
+
     invariant every earlier in ranked[..at] {
       any pair in pairs { competes(pair, earlier) and pair.score >= earlier.score }
     }
