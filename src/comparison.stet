@@ -2,10 +2,18 @@
 import ./evidence
 import ./fields { Field, SampledProfile }
 import ./profiles { Profile, Tally }
+import ./renames { Grounds }
 import ./units { Shift }
 import ./values { Kind }
 
-pub type Change = missing | rarer | added | type_changed | unit_changed(Shift) | undecided(Doubt)
+pub type Change =
+  | renamed(Grounds)
+  | missing
+  | rarer
+  | added
+  | type_changed
+  | unit_changed(Shift)
+  | undecided(Doubt)
 
 // What may have happened, though the evidence doesn't show it.
 pub type Doubt =
@@ -14,25 +22,38 @@ pub type Doubt =
   | unit       // Its unit may have changed.
   | uncounted  // The new profile had no room to count the field.
 
-pub data Finding { path: Text, change: Change }
+// `new_path` is the same as `path` unless the field was renamed.
+pub data Finding { path: Text, new_path: Text, change: Change }
 
-// Returns the findings in the order of their paths.
+// Returns the findings in the order of their paths. A field may have several, as when it's renamed
+// and switches unit at once.
 pub fn compare(before: SampledProfile, after: SampledProfile) -> List<Finding> {
-  var findings = List<Finding>()
-  for path, field in before.fields {
-    if presence_change(before.profile, after.profile, path) is some(change) {
-      findings.push(Finding { path, change })
+  old_paths = before.fields.keys()
+  vanished =
+    old_paths.filter(path => presence_change(before.profile, after.profile, path) is some(:missing))
+  appeared = after.fields.keys().filter(path => is_new(before.profile, after.profile, path))
+  renamed = renames.find(before, vanished, after, appeared)
+
+  var findings = renamed.map(rename => {
+    Finding { path: rename.from, new_path: rename.to, change: :renamed(rename.grounds) }
+  })
+
+  for path in old_paths {
+    replacement = renamed.first_where(rename => rename.from == path)?.to
+    if replacement is none
+        and presence_change(before.profile, after.profile, path) is some(change) {
+      findings.push(Finding { path, new_path: path, change })
     }
 
-    if after.fields.get(path) is some(later) {
-      for change in value_changes(field, later) { findings.push(Finding { path, change }) }
+    later = after.fields.get(replacement else path) else continue
+    for change in value_changes(before.fields[path], later) {
+      findings.push(Finding { path, new_path: later.path, change })
     }
   }
 
-  for path, _ in after.fields {
-    if is_new(before.profile, after.profile, path) {
-      findings.push(Finding { path, change: :added })
-    }
+  for path in appeared {
+    if renamed.any(rename => rename.to == path) { continue }
+    findings.push(Finding { path, new_path: path, change: :added })
   }
 
   findings.sorted_by(finding => finding.path[..])

@@ -2,7 +2,10 @@ import random
 import ./fixtures { release, uniform }
 
 fn changes(before: SampledProfile, after: SampledProfile) -> List<Text> {
-  compare(before, after).map(finding => "{finding.path} {finding.change}")
+  compare(before, after).map(finding => match finding.change {
+    :renamed(grounds) => "{finding.path} to {finding.new_path} {grounds.confidence}"
+    else => "{finding.path} {finding.change}"
+  })
 }
 
 // One record in `period` has a coupon.
@@ -101,4 +104,59 @@ test "a few large amounts leave it undecided" {
 test "numbers at the ends of the range are no trouble" {
   odd = uniform(40, "'a':1e999,'b':1e-999,'c':5e-324,'d':-1.7e308,'e':{"9".repeat(150)}")
   expect changes(odd, odd).is_empty()
+}
+
+// ## Renames
+
+test "a rename is found by its values, its name or both" {
+  before = release(
+    150,
+    (i, rng) => "'geo':'{["US", "DE"][i % 2]}','userId':'u{i}','qty':{1 + rng.below(3)}",
+  )
+  after = release(
+    150,
+    (
+      i,
+      rng,
+    ) => "'country':'{["US", "DE"][i % 2]}','user':\{'id':'x{i}'},'quantity':{1 + rng.below(3)}",
+    seed: 2,
+  )
+  expect changes(before, after)
+    == ["geo to country medium", "qty to quantity medium", "userId to user.id high"]
+}
+
+test "a renamed price is still checked for a new type and a new unit" {
+  before = release(100, (_, rng) => "'price':'{dollars(edit rng)}'")
+  after = release(100, (_, rng) => "'amount_cents':{cents(edit rng)}", seed: 2)
+  expect changes(before, after)
+    == ["price to amount_cents medium", "price type_changed", "price unit_changed(2)"]
+}
+
+test "of two possible replacements, only the better is paired" {
+  before = release(100, (_, rng) => "'price':{dollars(edit rng)}")
+  after =
+    release(100, (_, rng) => "'cost':{dollars(edit rng)},'unit_price':{dollars(edit rng)}", seed: 2)
+  expect changes(before, after) == ["cost added", "price to unit_price high"]
+  expect changes(after, before) == ["cost missing", "unit_price to price high"]
+}
+
+test "unrelated fields that swap in one release aren't paired" {
+  before = uniform(100, "'is_member':true,'payment_type':'card','step':2")
+  after = uniform(100, "'dark_mode':true,'device_type':'phone','stars':2")
+  expect not changes(before, after).any(each => each.contains(" to "))
+}
+
+test "a field isn't replaced by one that was already there, or by one that's far rarer" {
+  expect changes(uniform(100, "'cur':'USD','currency':'USD'"), uniform(100, "'currency':'USD'"))
+    == ["cur missing"]
+  after = release(100, (i, _) => if i < 5 { "'currency':'USD'" } else { "" })
+  expect changes(uniform(100, "'cur':'USD'"), after) == ["cur missing", "currency added"]
+}
+
+test "a straggler doesn't hide a rename, and a small sample doesn't suggest one" {
+  before = uniform(200, "'cur':'USD'")
+  after = release(200, (i, _) => if i == 0 { "'cur':'USD'" } else { "'currency':'USD'" })
+  expect changes(before, after) == ["cur to currency high"]
+  expect changes(before, uniform(20, "'currency':'USD'"))
+    == ["cur undecided(presence)", "currency added"]
 }

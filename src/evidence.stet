@@ -19,6 +19,10 @@ fn Share.is_within(self, parts: u8, of: Share) -> Bool {
 
 pub fn Share.is_negligible_beside(self, other: Share) -> Bool { @is_within(20, other) }
 
+pub fn Share.is_comparable_to(self, other: Share) -> Bool {
+  not @is_within(3, other) and not other.is_within(3, self)
+}
+
 // Returns whether the rate fell even if `before` was lucky and `after` unlucky. The 12 is for
 // counts near 0: something that's due 12 times fails to appear about once in 160,000 tries.
 fn has_clearly_fallen(before: Share, after: Share) -> Bool {

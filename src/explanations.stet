@@ -3,6 +3,7 @@ import json { Json }
 import ./comparison { Finding }
 import ./fields { Field, SampledProfile }
 import ./names
+import ./renames { Confidence }
 import ./summaries
 import ./units { Shift }
 import ./values { Kind }
@@ -14,6 +15,8 @@ pub data Explanation {
   event: Text,
   finding: Text,
   field: Text,
+  new_field: Text?,
+  confidence: Confidence?,
   factor: F64?,  // What the amounts were multiplied by.
   summary: Text,
   before: Side,
@@ -75,14 +78,18 @@ fn explain(
   before: SampledProfile,
   after: SampledProfile,
 ) -> Explanation {
-  path = finding.path
+  Finding { path, new_path, change } = finding
   counts = "{sightings(before, path)} old records and {sightings(after, path)} new ones"
-  (name, summary) = match finding.change {
+  (name, summary) = match change {
+    :renamed(grounds) => (
+      "renamed",
+      "{path} was probably renamed to {new_path}: {grounds.names.description}, and {grounds.values.description}.",
+    )
     :missing => ("missing", "{path} has gone missing. It's in {counts}.")
     :rarer => ("rarer", "{path} is sent much less often. It's in {counts}.")
     :added => ("added", "{path} is new. It's in {counts}.")
     :type_changed =>
-      ("type_changed", "{path} was {kinds(before, path)}, and is now {kinds(after, path)}.")
+      ("type_changed", "{path} was {kinds(before, path)}, and is now {kinds(after, new_path)}.")
     :unit_changed(shift) => ("unit_changed", describe_shift(path, shift))
     :undecided(:unit) =>
       ("undecided", "{path} may have changed unit, but has too few amounts to tell.")
@@ -96,10 +103,12 @@ fn explain(
     event,
     finding: name,
     field: path,
-    factor: if finding.change is :unit_changed(shift) { F64(10).powi(shift) } else { none },
+    new_field: if new_path == path { none } else { new_path },
+    confidence: if change is :renamed(grounds) { grounds.confidence } else { none },
+    factor: if change is :unit_changed(shift) { F64(10).powi(shift) } else { none },
     summary,
     before: side(before, path),
-    after: side(after, path),
+    after: side(after, new_path),
   }
 }
 

@@ -220,3 +220,14 @@ test "only money is said to have switched from dollars to cents" {
     ]
   })
 }
+
+test "a rename shows the old field's examples beside the new one's" {
+  with_server(() => {
+    send_records("shop v1 buy", 100, _ => "'cur':'USD'")
+    send_records("shop v2 buy", 100, _ => "'currency':'usd'")
+    expect query("COMPARE shop v1 v2", ["finding", "field", "new_field", "confidence"])[1..]
+      == ["renamed cur currency high"]
+    sides = query("COMPARE shop v1 v2", ["old", "new"])[1].words().list()
+    expect sides[0].contains(`"value":"USD"`) and sides[1].contains(`"value":"usd"`)
+  })
+}
