@@ -7,3 +7,6 @@ A TCP server that collects tracking events, and reports how their fields changed
     PROFILES [source [release]]           lists the profiles
     PROFILE source release event          shows a profile's fields
     COMPARE source old new [event]        lists what changed between two releases
+    REPORT source name {json}             declares the fields that a report reads
+    RETIRE source name                    removes a report
+    REPORTS source                        lists the reports

@@ -4,12 +4,19 @@ import ./comparison { Finding }
 import ./fields { Field, SampledProfile }
 import ./names
 import ./renames { Confidence }
+import ./reports { Report }
 import ./summaries
 import ./units { Shift }
 import ./values { Kind }
 
 // Comes before an event's findings. An event that one release hasn't sent has no findings.
-pub data Heading is Json { event: Text, old_records: Int, new_records: Int, summary: Text }
+pub data Heading is Json {
+  event: Text,
+  old_records: Int,
+  new_records: Int,
+  summary: Text,
+  reports: List<Text>,  // All that read the event.
+}
 
 pub data Explanation {
   event: Text,
@@ -19,6 +26,7 @@ pub data Explanation {
   confidence: Confidence?,
   factor: F64?,  // What the amounts were multiplied by.
   summary: Text,
+  reports: List<Text>,  // Those that depend on the field, by its old name or its new one.
   before: Side,
   after: Side,
 }
@@ -41,14 +49,19 @@ pub data ShownExample { record: Int, kind: Kind, value: Text }
 pub data EventComparison { heading: Heading, explanations: List<Explanation> }
 
 // Returns none if neither release has sent the event.
-pub fn compare(event: Str, before: SampledProfile?, after: SampledProfile?) -> EventComparison? {
+pub fn compare(
+  event: Str,
+  before: SampledProfile?,
+  after: SampledProfile?,
+  reports: [Report],
+) -> EventComparison? {
   (summary, explanations) = match (before, after) {
     (none, none) => return none
     (some(_), none) => ("The new release hasn't sent this event.", List<Explanation>())
     (none, some(_)) => ("The old release hasn't sent this event.", List<Explanation>())
     (some(earlier), some(later)) => {
       findings = comparison.compare(earlier, later)
-      explained = findings.map(finding => explain(event, finding, earlier, later))
+      explained = findings.map(finding => explain(event, finding, earlier, later, reports))
       (overview(findings, earlier, later), explained)
     }
   }
@@ -58,6 +71,7 @@ pub fn compare(event: Str, before: SampledProfile?, after: SampledProfile?) -> E
     old_records: before?.profile.records else 0,
     new_records: after?.profile.records else 0,
     summary,
+    reports: reports.filter(report => report.reads.has(event)).map(report => report.name),
   }
 
   EventComparison { heading, explanations }
@@ -77,6 +91,7 @@ fn explain(
   finding: Finding,
   before: SampledProfile,
   after: SampledProfile,
+  reports: [Report],
 ) -> Explanation {
   Finding { path, new_path, change } = finding
   counts = "{sightings(before, path)} old records and {sightings(after, path)} new ones"
@@ -107,6 +122,13 @@ fn explain(
     confidence: if change is :renamed(grounds) { grounds.confidence } else { none },
     factor: if change is :unit_changed(shift) { F64(10).powi(shift) } else { none },
     summary,
+    reports: reports.filter_map(report => {
+      if report.depends_on(event, path) or report.depends_on(event, new_path) {
+        report.name
+      } else {
+        none
+      }
+    }),
     before: side(before, path),
     after: side(after, new_path),
   }

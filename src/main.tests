@@ -231,3 +231,42 @@ test "a rename shows the old field's examples beside the new one's" {
     expect sides[0].contains(`"value":"USD"`) and sides[1].contains(`"value":"usd"`)
   })
 }
+
+// ## Reports
+
+test "each finding names the reports that depend on its field" {
+  with_server(() => {
+    for declaration in [
+      `shop revenue {"buy":["price","cur"]}`,
+      `shop markets {"buy":["currency"],"view":["price"]}`,
+      `shop orders {"buy":[]}`,
+      `other revenue-2 {"buy":["price"]}`,
+    ] {
+      expect send("analyst", "REPORT {declaration}") == "OK"
+    }
+
+    send_records("shop v1 buy", 100, _ => "'cur':'USD','price':5,'note':'x'")
+    send_records("shop v2 buy", 100, _ => "'currency':'USD','price':500")
+    expect query("COMPARE shop v1 v2", ["finding", "field", "reports"]) == [
+      `["markets","orders","revenue"]`,
+      `renamed cur ["markets","revenue"]`,
+      "missing note []",
+      `unit_changed price ["revenue"]`,
+    ]
+  })
+}
+
+test "a report can be replaced and retired" {
+  with_server(() => {
+    for body in [`{"buy":["price"]}`, `{"buy":["cents"]}`] {
+      expect send("analyst", "REPORT shop revenue {body}") == "OK"
+    }
+
+    power_loss()
+    start([])
+    expect send("later", "REPORTS shop") == `{"name":"revenue","reads":{"buy":["cents"]}}` + "\nOK"
+    expect send("later", "RETIRE shop revenue") == "OK"
+    expect send("later", "RETIRE shop revenue").starts_with("ERR missing")
+    expect send("later", "REPORTS shop") == "OK"
+  })
+}

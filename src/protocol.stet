@@ -2,16 +2,22 @@
 import ./labels { Label, ProfileKey, Scope }
 import ./records { Record }
 import ./rejection { Rejection }
+import ./reports { Report }
 
 pub const max_line_size = 65_536
 
-pub type Request = event(Record) | query(Query)
+pub type Request =
+  | event(Record)
+  | declare_report(source: Label, report: Report)
+  | retire_report(source: Label, name: Label)
+  | query(Query)
 
 pub type Query =
   | record(key: ProfileKey, number: Int)
   | profiles(Scope)
   | profile(ProfileKey)
   | compare(releases: Releases, event: Label?)
+  | reports(source: Label)
 
 pub data Releases { source: Label, before: Label, after: Label }
 
@@ -42,6 +48,19 @@ pub fn parse(line: [u8]) -> Request {
     "COMPARE" => match arguments.words().map(word => parse_label(word)) {
       [source, before, after] => :query(:compare(Releases { source, before, after }, none))
       [source, before, after, event] => :query(:compare(Releases { source, before, after }, event))
+      else => fail Rejection.usage
+    }
+    "REPORT" => {
+      (source, after_source) = first_word(arguments)
+      (name, body) = first_word(after_source)
+      :declare_report(parse_label(source), reports.parse(parse_label(name), body))
+    }
+    "RETIRE" => match arguments.words().map(word => parse_label(word)) {
+      [source, name] => :retire_report(source, name)
+      else => fail Rejection.usage
+    }
+    "REPORTS" => match arguments.words().map(word => parse_label(word)) {
+      [source] => :query(:reports(source))
       else => fail Rejection.usage
     }
     else => fail Rejection.unknown

@@ -35,6 +35,9 @@ pub fn run(edit connection: listener.Connection, query: Query) {
       if event is some(name) { return send_comparison(edit connection, releases, name) }
       compare_all_events(edit connection, releases)
     }
+    :reports(source) => for report in look_up(state => state.reports_of(source)) {
+      send_json(edit connection, report)
+    }
   }
 }
 
@@ -52,7 +55,12 @@ fn send_comparison(edit connection: listener.Connection, releases: Releases, eve
   old_key = ProfileKey { source: releases.source, release: releases.before, event }
   new_key = ProfileKey { source: releases.source, release: releases.after, event }
   compared = look_up(state => {
-    explanations.compare(event, state.sampled_profile(old_key), state.sampled_profile(new_key))
+    explanations.compare(
+      event,
+      state.sampled_profile(old_key),
+      state.sampled_profile(new_key),
+      state.reports_of(releases.source),
+    )
   }) else fail Rejection.missing
 
   send_json(edit connection, compared.heading)

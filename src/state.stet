@@ -2,11 +2,15 @@
 import server/saved_state
 import server/store
 import ./fields { Example, Field, SampledProfile }
-import ./labels { KeyParts, ProfileKey, Scope }
+import ./labels { KeyParts, Label, ProfileKey, Scope }
 import ./profiles { Profile }
 import ./records { Record }
+import ./rejection { Rejection }
+import ./reports { Report }
 import ./sampling
 import ./values { Form, Value }
+
+const max_reports_per_source = 1_000
 
 data Original { text: Text }
 
@@ -19,6 +23,7 @@ pub type State {
   // Each profile's records are numbered from 1, in the order that they arrived.
   originals: store.Table<(ProfileKey, Int), Original, store.OnDisk> = store.Table(),
   samples: store.Table<SampleKey, Sampled, store.OnDisk> = store.Table(),
+  reports: store.Table<(Label, Label), Report, store.OnDisk> = store.Table(),  // by source and name
 }
 
 pub State is store.Tables
@@ -46,6 +51,8 @@ pub State is saved_state.Stored {
     tx.guard_rule("a sampled value names a record of its own profile", samples_are_own)
   }
 }
+
+// ## Records and profiles
 
 // Saves a record, adds it to the profile for its labels, and returns its number.
 pub fn State.collect(edit self, record: Record, now: Moment) -> Int {
@@ -102,4 +109,25 @@ pub fn State.next_profile(self, scope: Scope, previous: ProfileKey?) -> (Profile
   rest = if previous is some(key) { walk.after(key.parts()) } else { walk }
   (parts, profile) = try rest.limit(1).to_list().first()
   (ProfileKey.of_parts(parts), profile)
+}
+
+// ## Reports
+
+// This replaces the source's report of the same name.
+pub fn State.declare_report(edit self, source: Label, report: Report) {
+  key = (source, report.name)
+  if not @reports.has(key) and @reports.count_under(source) >= max_reports_per_source {
+    fail Rejection.quota
+  }
+
+  @reports.put(key, report)
+}
+
+pub fn State.retire_report(edit self, source: Label, name: Label) {
+  if not @reports.has((source, name)) { fail Rejection.missing }
+  @reports.remove((source, name))
+}
+
+pub fn State.reports_of(self, source: Label) -> List<Report> {
+  @reports.all().under(source).values()
 }

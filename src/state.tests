@@ -1,4 +1,3 @@
-import ./labels { Label }
 import ./records
 
 fn key_of(release: Label) -> ProfileKey { ProfileKey { source: "shop", release, event: "buy" } }
@@ -55,4 +54,16 @@ test "each example is a value of the record that it names, however releases are 
       }
     }
   }
+}
+
+test "a source that has all the reports it may have can still change them" {
+  var state = State()
+  for i in 0..1000 {
+    state.declare_report("shop", reports.parse("r{i}", `{"buy":[]}`))
+  }
+
+  extra = reports.parse("extra", `{"buy":[]}`)
+  expect state.declare_report("shop", extra) fails Rejection.quota
+  state.declare_report("other", extra)
+  state.declare_report("shop", reports.parse("r0", `{"view":[]}`))
 }

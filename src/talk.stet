@@ -46,6 +46,14 @@ fn serve_request(edit connection: listener.Connection) {
       number = database.change(rules.no_caller(), (state, tx) => state.collect(record, tx.now))
       connection.send("OK {number}\n")
     }
+    :declare_report(source, report) => {
+      database.change(rules.no_caller(), (state, _) => state.declare_report(source, report))
+      connection.send("OK\n")
+    }
+    :retire_report(source, name) => {
+      database.change(rules.no_caller(), (state, _) => state.retire_report(source, name))
+      connection.send("OK\n")
+    }
     :query(query) => {
       queries.run(edit connection, query)
       connection.send("OK\n")
