@@ -2,6 +2,7 @@
 
 A TCP server that collects tracking events, and reports how their fields changed between releases.
 
+    AUTH token                            signs in, with a token from TOKENS
     EVENT source release event {json}     saves a record, and replies with its number
     RECORD source release event number    returns a record as it was sent
     PROFILES [source [release]]           lists the profiles

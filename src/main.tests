@@ -1,12 +1,21 @@
 // These tests run the real main on a simulated network, disk and clock.
 import json
 import tasks
-import server/scenarios { power_loss, set_disk_fault, start, write_bytes, write_bytes_until }
+import server/scenarios { close, power_loss, set_disk_fault, start, write_bytes, write_bytes_until }
 
 with scenarios
 
+const shop_token = "token-for-the-shop-0123"
+const other_token = "token-for-another-01234"
+const analyst_token = "token-for-an-analyst-01"
+
+// The connections "shop", "other" and "analyst" are signed in.
 fn with_server(scenario: fn()) {
-  scenarios.run(main, settings: ["--listen", "127.0.0.1:8090"], scenario)
+  tokens = "source.shop:{shop_token},source.other:{other_token},analyst.ann:{analyst_token}"
+  scenarios.run(main, settings: ["--listen", "127.0.0.1:8090", "TOKENS={tokens}"], () => {
+    sign_in_everyone()
+    scenario()
+  })
 }
 
 // Sends a request on the named connection, which stays open. Returns the reply, which is empty if
@@ -15,12 +24,28 @@ fn send(connection: Str, request: Str) -> Text {
   write_bytes(connection, "{request}\n", 10s).bytes().utf8_lossy().trim_end()
 }
 
+fn sign_in(connection: Str, token: Str) { expect send(connection, "AUTH {token}") == "OK" }
+
+fn sign_in_everyone() {
+  sign_in("shop", shop_token)
+  sign_in("other", other_token)
+  sign_in("analyst", analyst_token)
+}
+
+fn restart_after_power_loss() {
+  power_loss()
+  start([])
+  for connection in ["shop", "other", "analyst"] { close(connection) }
+
+  sign_in_everyone()
+}
+
 // Sends records with these labels, without waiting for each reply. `members` is given each record's
 // position, and returns the members of its object, with ' for each ".
 fn send_records(labels: Str, count: Int, members: fn(Int) -> Text) {
   lines = List.filled_by(count, i => "EVENT {labels} \{{members(i).replace("'", "\"")}}\n")
   reply = write_bytes_until(
-    "client",
+    labels.cut(' ').0,
     lines.join(""),
     1m,
     so_far => so_far.bytes().count(byte => byte == '\n') == count,
@@ -46,11 +71,10 @@ fn query(request: Str, names: [Str]) -> List<Text> {
 test "a confirmed record survives a power failure, exactly as it was written" {
   with_server(() => {
     record = `{ "price" : 1.50e1, "name": "caf\u00e9 ☕" }`
-    expect send("before", "EVENT shop v1 buy {record}") == "OK 1"
-    power_loss()
-    start([])
-    expect send("after", `EVENT shop v1 buy {}`) == "OK 2"
-    expect send("after", "RECORD shop v1 buy 1") == "{record}\nOK"
+    expect send("shop", "EVENT shop v1 buy {record}") == "OK 1"
+    restart_after_power_loss()
+    expect send("shop", `EVENT shop v1 buy {}`) == "OK 2"
+    expect send("analyst", "RECORD shop v1 buy 1") == "{record}\nOK"
   })
 }
 
@@ -64,42 +88,44 @@ test "a bad request is rejected, and the connection carries on" {
       ("EVENT shop v1 buy [1]", "record"),
       (`EVENT shop v1 buy {"a":1,"a":2}`, "record"),
       ("EVENT shop v1 buy \{{" ".repeat(70_000)}}", "too_long"),
-      ("RECORD shop v1 buy first", "usage"),
-      ("RECORD shop v1 buy 1", "missing"),
     ] {
-      expect send("client", request).starts_with("ERR {word} ")
+      expect send("shop", request).starts_with("ERR {word} ")
     }
 
-    expect send("client", `EVENT shop v1 buy {}`) == "OK 1"
+    expect send("analyst", "RECORD shop v1 buy first").starts_with("ERR usage")
+    expect send("analyst", "RECORD shop v1 buy 1").starts_with("ERR missing")
+    expect send("shop", `EVENT shop v1 buy {}`) == "OK 1"
   })
 }
 
 test "a line that isn't a command closes the connection, and the lines after it aren't run" {
   with_server(() => {
-    reply = write_bytes("client", "HELLO\nEVENT shop v1 buy \{}\n", 1s)
+    reply = write_bytes("shop", "HELLO\nEVENT shop v1 buy \{}\n", 1s)
     expect reply.bytes() == "ERR unknown there's no such command\n"
     expect reply.is_closed()
-    expect send("reader", "RECORD shop v1 buy 1").starts_with("ERR missing")
+    expect send("analyst", "RECORD shop v1 buy 1").starts_with("ERR missing")
   })
 }
 
 test "a record that can't be saved isn't confirmed or shown" {
   with_server(() => {
     set_disk_fault(:full)
-    expect send("writer", `EVENT shop v1 buy {}`).starts_with("ERR down")
-    expect send("reader", "RECORD shop v1 buy 1").starts_with("ERR missing")
+    expect send("shop", `EVENT shop v1 buy {}`).starts_with("ERR down")
+    expect send("analyst", "RECORD shop v1 buy 1").starts_with("ERR missing")
   })
 }
 
 test "records that arrive at once each get a number of their own" {
   with_server(() => {
+    for i in 0..3 { sign_in("client-{i}", shop_token) }
+
     replies = simulate(only: [], () => {
       tasks.map_index(3, i => send("client-{i}", "EVENT shop v1 buy \{\"from\":{i}}"))
     })
 
     expect replies.sorted() == ["OK 1", "OK 2", "OK 3"]
     for i, reply in replies {
-      expect send("reader", "RECORD shop v1 buy {reply.trim_prefix("OK ")}")
+      expect send("analyst", "RECORD shop v1 buy {reply.trim_prefix("OK ")}")
         == "\{\"from\":{i}}\nOK"
     }
   })
@@ -109,6 +135,8 @@ test "records that arrive at once each get a number of their own" {
 
 test "releases that run together keep separate profiles" {
   with_server(() => {
+    for i in 0..3 { sign_in("client-{i}", shop_token) }
+
     senders = [
       `EVENT shop v1 buy {"price":5}`,
       `EVENT shop v2 buy {"price":"5","tax":1}`,
@@ -126,7 +154,7 @@ test "releases that run together keep separate profiles" {
 test "a profile shows each field's usual values" {
   with_server(() => {
     for (id, price) in [("a", "0"), ("b", "9.5"), ("c", "9.5"), ("d", "30")] {
-      _ = send("client", "EVENT shop v1 buy \{\"id\":\"{id}\",\"price\":{price}}")
+      _ = send("shop", "EVENT shop v1 buy \{\"id\":\"{id}\",\"price\":{price}}")
     }
 
     expect query("PROFILE shop v1 buy", ["field", "common", "amounts"])[1..]
@@ -136,23 +164,27 @@ test "a profile shows each field's usual values" {
 
 test "profiles are listed for everyone, for a source or for a release" {
   with_server(() => {
-    all: List<Text> = ["shop v1 buy", "shop v1 view", "shop v10 buy", "shop2 v1 buy"]
-    for labels in all { expect send("client", "EVENT {labels} \{}") == "OK 1" }
+    all: List<Text> = ["other v1 buy", "shop v1 buy", "shop v1 view", "shop v10 buy"]
+    for labels in all {
+      expect send(labels.cut(' ').0, "EVENT {labels} \{}") == "OK 1"
+    }
 
     names = ["source", "release", "event"]
     expect query("PROFILES", names) == all
-    expect query("PROFILES shop", names) == all[..3]
-    expect query("PROFILES shop v1", names) == all[..2]
-    expect query("PROFILES nobody", names).is_empty()
+    expect query("PROFILES shop", names) == all[1..]
+    expect query("PROFILES shop v1", names) == all[1..3]
+    expect query("PROFILES sho", names).is_empty()
   })
 }
 
 // This runs many times, with a crash, a power loss, a full disk or a failed sync at each step.
 test "whatever fails, a record is saved with its count or not at all, and a confirmed one is kept" {
   with_server(() => {
-    expect send("first", `EVENT shop v1 buy {"a":1}`) == "OK 1"
-    reply = simulate(() => send("second", `EVENT shop v1 buy {"a":2}`))
+    expect send("shop", `EVENT shop v1 buy {"a":1}`) == "OK 1"
+    reply = simulate(() => send("shop", `EVENT shop v1 buy {"a":2}`))
 
+    close("analyst")  // A crash may have broken it.
+    sign_in("analyst", analyst_token)
     counts = query("PROFILE shop v1 buy", ["records", "present"])
     second = send("analyst", "RECORD shop v1 buy 2")
     was_saved = counts == ["2", "2"] and second == "\{\"a\":2}\nOK"
@@ -262,11 +294,44 @@ test "a report can be replaced and retired" {
       expect send("analyst", "REPORT shop revenue {body}") == "OK"
     }
 
-    power_loss()
-    start([])
-    expect send("later", "REPORTS shop") == `{"name":"revenue","reads":{"buy":["cents"]}}` + "\nOK"
-    expect send("later", "RETIRE shop revenue") == "OK"
-    expect send("later", "RETIRE shop revenue").starts_with("ERR missing")
-    expect send("later", "REPORTS shop") == "OK"
+    restart_after_power_loss()
+    expect send("analyst", "REPORTS shop")
+      == `{"name":"revenue","reads":{"buy":["cents"]}}` + "\nOK"
+    expect send("analyst", "RETIRE shop revenue") == "OK"
+    expect send("analyst", "RETIRE shop revenue").starts_with("ERR missing")
+    expect send("analyst", "REPORTS shop") == "OK"
+  })
+}
+
+// ## Access
+
+test "a connection that doesn't begin with a valid token is closed" {
+  with_server(() => {
+    for i, first in ["PROFILES", "AUTH", "AUTH ", "AUTH {shop_token}x", "AUTH {"a".repeat(2000)}"] {
+      reply = write_bytes("stranger-{i}", "{first}\nPROFILES\n", 1s)
+      expect reply.bytes() == "ERR auth the first line has to be AUTH and a valid token\n"
+      expect reply.is_closed()
+    }
+  })
+}
+
+test "a source only sends its own records, and an analyst sends none" {
+  with_server(() => {
+    expect send("shop", `EVENT shop v1 buy {}`) == "OK 1"
+    for request in [
+      `EVENT other v1 buy {}`,
+      "RECORD shop v1 buy 1",
+      "PROFILES",
+      "PROFILE shop v1 buy",
+      "COMPARE shop v1 v1",
+      `REPORT shop sales {"buy":[]}`,
+      "RETIRE shop sales",
+      "REPORTS shop",
+    ] {
+      expect send("shop", request) == "ERR forbidden this token may not do that"
+    }
+
+    expect send("analyst", `EVENT shop v1 buy {}`).starts_with("ERR forbidden")
+    expect query("PROFILES", ["source", "records"]) == ["shop 1"]
   })
 }

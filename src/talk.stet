@@ -1,8 +1,11 @@
 // Handles one connection. A write gets its reply only once it's on disk.
 import error
 import net
+import server/auth_throttle
+import server/config
 import server/listener
 import server/rules
+import ./access { Caller }
 import ./protocol
 import ./queries
 import ./rejection { Rejection }
@@ -16,13 +19,21 @@ pub const options: listener.Options = listener.Options {
   memory_per_connection: 16 * protocol.max_line_size,
 }
 
-pub fn handle_connection(edit connection: listener.Connection) {
+const max_sign_in_size = 1_024
+
+pub fn handle_connection(edit connection: listener.Connection, tokens: config.Tokens) {
+  connection.mark_idle()  // A shutdown doesn't wait for a connection that is between requests.
+  caller = sign_in(edit connection, tokens) catch Rejection(reason) {
+    return connection.send(reason.reply())
+  }
+
+  connection.send("OK\n")
   loop {
-    connection.mark_idle()  // A shutdown doesn't wait for a connection that is between requests.
-    serve_request(edit connection) catch e {
+    connection.mark_idle()
+    serve_request(edit connection, caller) catch e {
       match e {
         Rejection(reason) => {
-          connection.send("ERR {reason.name} {reason.message}\n")
+          connection.send(reason.reply())
           if reason.ends_connection { return }
         }
         error.Error(failure) => {
@@ -35,13 +46,25 @@ pub fn handle_connection(edit connection: listener.Connection) {
   }
 }
 
-fn serve_request(edit connection: listener.Connection) {
+fn sign_in(edit connection: listener.Connection, tokens: config.Tokens) -> Caller {
+  line = connection.read_line(max_sign_in_size) catch :too_long { fail Rejection.auth }
+  token = line.utf8()?.strip_prefix("AUTH ") else fail Rejection.auth
+  match auth_throttle.verify_token_text(connection.socket, token, tokens) {
+    :valid(name) => access.caller_named(name) else panic("the names were checked at startup")
+    :invalid => fail Rejection.auth
+    :try_later => fail Rejection.busy
+  }
+}
+
+fn serve_request(edit connection: listener.Connection, caller: Caller) {
   line = connection.read_line(protocol.max_line_size) catch :too_long {
     connection.skip_line()
     fail Rejection.too_long
   }
 
-  match protocol.parse(line) {
+  request = protocol.parse(line)
+  access.check(caller, request)
+  match request {
     :event(record) => {
       number = database.change(rules.no_caller(), (state, tx) => state.collect(record, tx.now))
       connection.send("OK {number}\n")
