@@ -107,6 +107,25 @@ test "a line that isn't a command closes the connection, and the lines after it 
   })
 }
 
+test "records that are sent without waiting are answered in order, and a bad one spoils no others" {
+  with_server(() => {
+    lines = [
+      `EVENT shop v1 buy {"n":1}`,
+      "EVENT shop v2 buy \{\"n\":2}\r",
+      `EVENT other v1 buy {"n":3}`,
+      `EVENT shop v1 buy {"n":4}`,
+      `EVENT shop v1 buy {"n":`,
+      `EVENT shop v1 buy {"n":6}`,
+      `EVENT shop v1 buy {"n":7}`,
+    ]
+    replies = send("shop", lines.join("\n")).lines().map(line => line.words().list()[..2].join(" "))
+    expect replies == ["OK 1", "OK 1", "ERR forbidden", "OK 2", "ERR record", "OK 3", "OK 4"]
+    expect send("analyst", "RECORD shop v2 buy 1") == "\{\"n\":2}\nOK"
+    expect query("RECORD shop v1 buy 4", ["n"]) == ["7"]
+    expect query("PROFILES other", ["source"]).is_empty()
+  })
+}
+
 test "a record that can't be saved isn't confirmed or shown" {
   with_server(() => {
     set_disk_fault(:full)

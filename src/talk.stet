@@ -6,8 +6,9 @@ import server/config
 import server/listener
 import server/rules
 import ./access { Caller }
-import ./protocol
+import ./protocol { Request }
 import ./queries
+import ./records { Record }
 import ./rejection { Rejection }
 import ./state { database }
 
@@ -20,6 +21,7 @@ pub const options: listener.Options = listener.Options {
 }
 
 const max_sign_in_size = 1_024
+const max_batch_size = 100  // Other writers wait while a batch is counted.
 
 pub fn handle_connection(edit connection: listener.Connection, tokens: config.Tokens) {
   connection.mark_idle()  // A shutdown doesn't wait for a connection that is between requests.
@@ -62,12 +64,14 @@ fn serve_request(edit connection: listener.Connection, caller: Caller) {
     fail Rejection.too_long
   }
 
-  request = protocol.parse(line)
-  access.check(caller, request)
-  match request {
-    :event(record) => {
-      number = database.change(rules.no_caller(), (state, tx) => state.collect(record, tx.now))
-      connection.send("OK {number}\n")
+  match allowed_request(caller, line) {
+    :event(first) => {
+      batch = gather_batch(edit connection, caller, first)
+      numbers = database.change(rules.no_caller(), (state, tx) => {
+        batch.map(record => state.collect(record, tx.now))
+      })
+
+      for number in numbers { connection.send("OK {number}\n") }
     }
     :declare_report(source, report) => {
       database.change(rules.no_caller(), (state, _) => state.declare_report(source, report))
@@ -82,6 +86,33 @@ fn serve_request(edit connection: listener.Connection, caller: Caller) {
       connection.send("OK\n")
     }
   }
+}
+
+// Takes the records that have already arrived behind `first`, so that one sync saves them all. It
+// never waits, and leaves any other line for `serve_request` to answer in its turn.
+fn gather_batch(
+  edit connection: listener.Connection,
+  caller: Caller,
+  take first: Record,
+) -> List<Record> {
+  var bytes = first.original.size, batch: List<Record> = [first]
+  while batch.size < max_batch_size and connection.buffered().find('\n') is some(end) {
+    bytes += end
+    if bytes > protocol.max_line_size { break }
+    line = connection.buffered()[..end]
+    :event(record) =
+      (allowed_request(caller, line.strip_suffix("\r") else line) catch _ { break }) else break
+    batch.push(record)
+    connection.skip(end + 1)
+  }
+
+  batch
+}
+
+fn allowed_request(caller: Caller, line: [u8]) -> Request {
+  request = protocol.parse(line)
+  access.check(caller, request)
+  request
 }
 
 pub fn send_goodbye(socket: net.Conn, reason: listener.EndReason) {
