@@ -1,0 +1,137 @@
+#!/usr/bin/env python3
+"""Runs the built server on real sockets: a release with changes, a kill, and the largest inputs."""
+import json
+import os
+import random
+import socket
+import subprocess
+import time
+from concurrent.futures import ThreadPoolExecutor
+
+PORT = int(os.environ["PORT"])
+COMMAND = [os.environ["PROGRAM"], "--listen", f"127.0.0.1:{PORT}", "--data", "data"]
+SHOP, ANALYST = "token-for-the-shop-0123", "token-for-an-analyst-01"
+TOKENS = f"source.shop:{SHOP},analyst.ann:{ANALYST}"
+
+
+def start():
+    server = subprocess.Popen(COMMAND, env={**os.environ, "TOKENS": TOKENS}, stdout=subprocess.PIPE)
+    assert server.stdout.readline().startswith(b"listening"), "the server didn't start"
+    return server
+
+
+class Client:
+    def __init__(self, token):
+        self.socket = socket.create_connection(("127.0.0.1", PORT), timeout=120)
+        self.replies = self.socket.makefile(encoding="utf-8")
+        self.ask(f"AUTH {token}")
+
+    def ask(self, request):
+        """Returns the lines before the closing OK."""
+        self.socket.sendall(f"{request}\n".encode())
+        lines = []
+        while (line := self.replies.readline()).startswith("{"):
+            lines.append(line.rstrip("\n"))
+        assert line.startswith("OK"), f"{request[:60]} gave {line!r}"
+        return lines
+
+    def query(self, request):
+        return [json.loads(line) for line in self.ask(request)]
+
+    def send_all(self, lines):
+        for at in range(0, len(lines), 200):
+            window = lines[at : at + 200]
+            self.socket.sendall("".join(f"{line}\n" for line in window).encode())
+            for _ in window:
+                reply = self.replies.readline()
+                assert reply.startswith("OK "), reply
+
+
+def purchase(rng, release):
+    cents = round(rng.lognormvariate(8, 1))
+    record = {"country": rng.choice(["US", "US", "DE", "FR"]), "items": [{"qty": rng.randint(1, 3)}]}
+    order, user = rng.randrange(10**6), f"u{rng.randrange(10**6)}"
+    if release == "v1":
+        record.update(price=cents / 100, userId=user, order=order, campaign=rng.choice(["tv", "web"]))
+        if rng.random() < 0.001:
+            record["gift_note"] = "enjoy"
+    else:
+        record.update(price=cents, user={"id": user}, order=str(order))
+    return f"EVENT shop {release} purchase {json.dumps(record)}"
+
+
+def send_two_releases_at_once():
+    def send(seed):
+        rng = random.Random(seed)
+        Client(SHOP).send_all([purchase(rng, ["v1", "v2"][i % 2]) for i in range(1000)])
+
+    with ThreadPoolExecutor(20) as pool:
+        list(pool.map(send, range(20)))
+    Client(ANALYST).ask('REPORT shop revenue {"purchase":["price","campaign"]}')
+
+
+def check_the_findings():
+    analyst = Client(ANALYST)
+    heading, *findings = analyst.query("COMPARE shop v1 v2")
+    assert (heading["old_records"], heading["new_records"]) == (10_000, 10_000), heading
+    assert [(each["field"], each["finding"], each["reports"]) for each in findings] == [
+        ("campaign", "missing", ["revenue"]),
+        ("gift_note", "undecided", []),
+        ("order", "type_changed", []),
+        ("price", "unit_changed", ["revenue"]),
+        ("userId", "renamed", []),
+    ], findings
+    for release, side in [("v1", "old"), ("v2", "new")]:
+        assert findings[3][side]["examples"]
+        for example in findings[3][side]["examples"]:
+            [record] = analyst.query(f"RECORD shop {release} purchase {example['record']}")
+            assert record["price"] == float(example["value"]), (record, example)
+
+
+def check_the_longest_line():
+    labels = f"shop {'r' * 100} {'e' * 100}"
+    room = 65_536 - len(f"EVENT {labels} ")
+    name = "n" * 250
+    many_values = f'{{"{name}":[{",".join(["1"] * 32_000)}]}}'.ljust(room)
+    many_fields = f'{{"{name}":{json.dumps({str(i): 1 for i in range(5_900)})}}}'.ljust(room)
+    for number, record in enumerate([many_values, many_fields], 1):
+        Client(SHOP).ask(f"EVENT {labels} {record}")
+        assert Client(ANALYST).ask(f"RECORD {labels} {number}") == [record]
+
+
+def check_the_widest_comparison():
+    """All 500 fields are renamed, and each could be the replacement of any other."""
+    rng = random.Random(1)
+    for release, name in [("v1", "price_{}"), ("v2", "amount_{}_cents")]:
+        scale = 0.01 if release == "v1" else 1
+        records = [
+            {name.format(i): round(rng.randint(500, 9000) * scale, 2) for i in range(500)}
+            for _ in range(100)
+        ]
+        Client(SHOP).send_all([f"EVENT shop {release} wide {json.dumps(each)}" for each in records])
+
+    findings = Client(ANALYST).query("COMPARE shop v1 v2 wide")[1:]
+    pairs = [(each["field"], each["new_field"]) for each in findings if each["finding"] == "renamed"]
+    assert len(pairs) == len({old for old, _ in pairs}) == len({new for _, new in pairs}) == 500
+
+
+def timed(step):
+    began = time.monotonic()
+    step()
+    print(f"{step.__name__}: {time.monotonic() - began:.1f} s", flush=True)
+
+
+assert subprocess.run(COMMAND, env={**os.environ, "TOKENS": f"ann:{ANALYST}"}, timeout=60).returncode == 2
+
+server = start()
+try:
+    timed(send_two_releases_at_once)
+    server.kill()
+    server.wait()
+    server = start()
+    for step in [check_the_findings, check_the_longest_line, check_the_widest_comparison]:
+        timed(step)
+    server.terminate()
+    assert server.wait(60) == 0, "the server didn't stop cleanly"
+finally:
+    server.kill()
