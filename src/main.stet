@@ -1,4 +1,5 @@
-// TOKENS=source.LABEL:TOKEN,analyst.NAME:TOKEN collector --listen HOST:PORT [--data DIR]
+// TOKENS=source.LABEL:TOKEN,analyst.NAME:TOKEN collector --listen HOST:PORT
+//   [--data DIR] [--quota-mb N]
 //
 // Collects tracking events, and reports how their fields changed between two releases. README.md
 // lists the commands.
@@ -14,18 +15,22 @@ import ./access
 import ./state { database }
 import ./talk
 
+type Megabytes = Int where 1 <= it <= 1_000_000_000
+
 data Options is cli.Cli {
-  listen: net.Address,  // where clients connect
-  data: cli.File?,      // the folder that holds the records (data by default)
+  listen: net.Address,           // where clients connect
+  data: cli.File?,               // the folder that holds the records (data by default)
+  quota_mb: Megabytes = 50_000,  // how many megabytes of records each source may send in all
 }
 
-fn run_listener(address: net.Address, tokens: config.Tokens) {
+fn run_listener(options: Options, tokens: config.Tokens) {
+  address = options.listen
   has_listened = listener.serve(
     address.host,
     address.port,
     talk.options,
     port => Console.line("listening on {address.line_with_port(port)}"),
-    connection => talk.handle_connection(edit connection, tokens),
+    connection => talk.handle_connection(edit connection, tokens, options.quota_mb * 1_000_000),
     talk.send_goodbye,
   )
   if not has_listened { tasks.quit(1) }
@@ -39,6 +44,6 @@ fn main() {
   tokens = access.read_tokens()
   data: Path = options.data?.path() else "data"
   with saved_state.Store = saved_state_disk.open_in(database, data) {
-    database.upkeep().run(() => run_listener(options.listen, tokens))
+    database.upkeep().run(() => run_listener(options, tokens))
   }
 }

@@ -12,10 +12,14 @@ const analyst_token = "token-for-an-analyst-01"
 // The connections "shop", "other" and "analyst" are signed in.
 fn with_server(scenario: fn()) {
   tokens = "source.shop:{shop_token},source.other:{other_token},analyst.ann:{analyst_token}"
-  scenarios.run(main, settings: ["--listen", "127.0.0.1:8090", "TOKENS={tokens}"], () => {
-    sign_in_everyone()
-    scenario()
-  })
+  scenarios.run(
+    main,
+    settings: ["--listen", "127.0.0.1:8090", "--quota-mb", "1", "TOKENS={tokens}"],
+    () => {
+      sign_in_everyone()
+      scenario()
+    },
+  )
 }
 
 // Sends a request on the named connection, which stays open. Returns the reply, which is empty if
@@ -147,6 +151,19 @@ test "records that arrive at once each get a number of their own" {
       expect send("analyst", "RECORD shop v1 buy {reply.trim_prefix("OK ")}")
         == "\{\"from\":{i}}\nOK"
     }
+  })
+}
+
+test "a source that has used up its quota doesn't stop the others" {
+  with_server(() => {
+    large = "\{{" ".repeat(50_000 - "shopv1buy\{}".size)}}"
+    for number in 1..=20 {
+      expect send("shop", "EVENT shop v1 buy {large}") == "OK {number}"
+    }
+
+    expect send("shop", `EVENT shop v2 buy {}`) == "ERR quota the source has used up its quota"
+    expect send("other", `EVENT other v1 buy {}`) == "OK 1"
+    expect query("PROFILES shop", ["records"]) == ["20"]
   })
 }
 

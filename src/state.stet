@@ -13,6 +13,7 @@ import ./values { Form, Value }
 const max_reports_per_source = 1_000
 
 data Original { text: Text }
+data Usage { bytes: Int }
 
 // A sample has a row for each value, so that a record only writes the few that it replaces.
 type SampleKey = (ProfileKey, Text, Text, Int)  // The field's path, the form's name and the slot.
@@ -23,6 +24,7 @@ pub type State {
   // Each profile's records are numbered from 1, in the order that they arrived.
   originals: store.Table<(ProfileKey, Int), Original, store.OnDisk> = store.Table(),
   samples: store.Table<SampleKey, Sampled, store.OnDisk> = store.Table(),
+  usage: store.Table<Label, Usage> = store.Table(),                            // by source
   reports: store.Table<(Label, Label), Report, store.OnDisk> = store.Table(),  // by source and name
 }
 
@@ -72,6 +74,16 @@ pub fn State.collect(edit self, record: Record, now: Moment) -> Int {
   @profiles.put(record.key.parts(), profile)
   @originals.insert((record.key, number), Original { text: record.original })
   number
+}
+
+// Collects a record, unless that would take its source past `quota` bytes of labels and records.
+pub fn State.collect_within(edit self, quota: Int, record: Record, now: Moment) -> Int? {
+  ProfileKey { source, release, event } = record.key
+  used = @usage.get(source)?.bytes else 0
+  size = source.size + release.size + event.size + record.original.size
+  if size > quota - used { return none }
+  @usage.put(source, Usage { bytes: used + size })
+  @collect(record, now)
 }
 
 pub fn State.original(self, key: ProfileKey, number: Int) -> Text? {

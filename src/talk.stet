@@ -23,7 +23,7 @@ pub const options: listener.Options = listener.Options {
 const max_sign_in_size = 1_024
 const max_batch_size = 100  // Other writers wait while a batch is counted.
 
-pub fn handle_connection(edit connection: listener.Connection, tokens: config.Tokens) {
+pub fn handle_connection(edit connection: listener.Connection, tokens: config.Tokens, quota: Int) {
   connection.mark_idle()  // A shutdown doesn't wait for a connection that is between requests.
   caller = sign_in(edit connection, tokens) catch Rejection(reason) {
     return connection.send(reason.reply())
@@ -32,7 +32,7 @@ pub fn handle_connection(edit connection: listener.Connection, tokens: config.To
   connection.send("OK\n")
   loop {
     connection.mark_idle()
-    serve_request(edit connection, caller) catch e {
+    serve_request(edit connection, caller, quota) catch e {
       match e {
         Rejection(reason) => {
           connection.send(reason.reply())
@@ -58,7 +58,7 @@ fn sign_in(edit connection: listener.Connection, tokens: config.Tokens) -> Calle
   }
 }
 
-fn serve_request(edit connection: listener.Connection, caller: Caller) {
+fn serve_request(edit connection: listener.Connection, caller: Caller, quota: Int) {
   line = connection.read_line(protocol.max_line_size) catch :too_long {
     connection.skip_line()
     fail Rejection.too_long
@@ -68,10 +68,14 @@ fn serve_request(edit connection: listener.Connection, caller: Caller) {
     :event(first) => {
       batch = gather_batch(edit connection, caller, first)
       numbers = database.change(rules.no_caller(), (state, tx) => {
-        batch.map(record => state.collect(record, tx.now))
+        batch.map(record => state.collect_within(quota, record, tx.now))
       })
 
-      for number in numbers { connection.send("OK {number}\n") }
+      for number in numbers {
+        connection.send(
+          if number is some(saved) { "OK {saved}\n" } else { Rejection.quota.reply() }
+        )
+      }
     }
     :declare_report(source, report) => {
       database.change(rules.no_caller(), (state, _) => state.declare_report(source, report))
