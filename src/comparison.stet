@@ -2,7 +2,7 @@
 import ./evidence
 import ./fields { Field, SampledProfile }
 import ./profiles { Profile, Tally }
-import ./renames { Grounds }
+import ./renames { Grounds, Rename }
 import ./units { Shift }
 import ./values { Kind }
 
@@ -28,9 +28,23 @@ pub data Finding { path: Text, new_path: Text, change: Change }
 // Returns the findings in the order of their paths. A field may have several, as when it's renamed
 // and switches unit at once.
 pub fn compare(before: SampledProfile, after: SampledProfile) -> List<Finding> {
-  old_paths = before.fields.keys()
-  vanished =
-    old_paths.filter(path => presence_change(before.profile, after.profile, path) is some(:missing))
+  // **Small samples.** No field is said to be missing, rarer or renamed on a small sample.
+  claim every finding in result {
+    if finding.change is :missing | :rarer | :renamed(_) {
+      is_well_sampled(before.profile, after.profile, finding.path)
+    }
+  }
+
+  // **One replacement.** Two renames have the same old field exactly if they have the same new one.
+  claim every first in result {
+    every second in result {
+      if first.change is :renamed(_) and second.change is :renamed(_) {
+        (first.path == second.path) == (first.new_path == second.new_path)
+      }
+    }
+  }
+
+  vanished = before.fields.keys().filter(path => has_vanished(before.profile, after.profile, path))
   appeared = after.fields.keys().filter(path => is_new(before.profile, after.profile, path))
   renamed = renames.find(before, vanished, after, appeared)
 
@@ -38,7 +52,26 @@ pub fn compare(before: SampledProfile, after: SampledProfile) -> List<Finding> {
     Finding { path: rename.from, new_path: rename.to, change: :renamed(rename.grounds) }
   })
 
-  for path in old_paths {
+  findings.append(other_findings(before, after, renamed, appeared))
+  findings.sorted_by(finding => finding.path[..])
+}
+
+// Returns every finding but the renames.
+fn other_findings(
+  before: SampledProfile,
+  after: SampledProfile,
+  renamed: [Rename],
+  appeared: [Text],
+) -> List<Finding> {
+  claim every finding in result { finding.change is not :renamed(_) }
+  claim every finding in result {
+    if finding.change is :missing | :rarer {
+      is_well_sampled(before.profile, after.profile, finding.path)
+    }
+  }
+
+  var findings = List<Finding>()
+  for path, field in before.fields {
     replacement = renamed.first_where(rename => rename.from == path)?.to
     if replacement is none
         and presence_change(before.profile, after.profile, path) is some(change) {
@@ -46,7 +79,7 @@ pub fn compare(before: SampledProfile, after: SampledProfile) -> List<Finding> {
     }
 
     later = after.fields.get(replacement else path) else continue
-    for change in value_changes(before.fields[path], later) {
+    for change in value_changes(field, later) {
       findings.push(Finding { path, new_path: later.path, change })
     }
   }
@@ -56,10 +89,17 @@ pub fn compare(before: SampledProfile, after: SampledProfile) -> List<Finding> {
     findings.push(Finding { path, new_path: path, change: :added })
   }
 
-  findings.sorted_by(finding => finding.path[..])
+  findings
+}
+
+spec fn is_well_sampled(before: Profile, after: Profile, path: Str) -> Bool {
+  evidence.is_large_sample(before.records, before.sightings(path), after.records)
 }
 
 fn presence_change(before: Profile, after: Profile, path: Str) -> Change? {
+  claim if result is some(change) { change is :missing | :rarer | :undecided(_) }
+  claim if result is some(:missing | :rarer) { is_well_sampled(before, after, path) }
+
   old_share = try before.presence(path)
   new_share = after.presence(path) else return :undecided(:uncounted)
   match evidence.presence_trend(old_share, new_share) {
@@ -70,6 +110,10 @@ fn presence_change(before: Profile, after: Profile, path: Str) -> Change? {
   }
 }
 
+fn has_vanished(before: Profile, after: Profile, path: Str) -> Bool {
+  presence_change(before, after, path) is some(:missing)
+}
+
 fn is_new(before: Profile, after: Profile, path: Str) -> Bool {
   before.presence(path) is some(old_share)
     and after.presence(path) is some(new_share)
@@ -77,6 +121,8 @@ fn is_new(before: Profile, after: Profile, path: Str) -> Bool {
 }
 
 fn value_changes(before: Field, after: Field) -> List<Change> {
+  claim every change in result { change is :type_changed | :unit_changed(_) | :undecided(_) }
+
   var changes = List<Change>()
   if type_change(before.tally, after.tally) is some(change) { changes.push(change) }
   if unit_change(before.amounts(), after.amounts()) is some(change) { changes.push(change) }

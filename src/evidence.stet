@@ -49,7 +49,7 @@ pub fn trend(before: Share, after: Share) -> Trend {
 pub fn presence_trend(before: Share, after: Share) -> Trend {
   // **Small samples.** Nothing is declared on a small sample, or of a field that could easily have
   // been missed in a sample of this size.
-  claim if result is :gone | :rarer { is_large_sample(before, after) }
+  claim if result is :gone | :rarer { is_large_sample(before.total, before.hits, after.total) }
 
   // A field that's still in use isn't called gone.
   claim if result is :gone { 20 * after.hits * before.total <= before.hits * after.total }
@@ -69,9 +69,9 @@ pub fn presence_trend(before: Share, after: Share) -> Trend {
 
 // Both releases have 100 records, the field was seen at least 17 times, and at its old rate it
 // would have been in at least 12 of the new records.
-pub spec fn is_large_sample(before: Share, after: Share) -> Bool {
-  before.total >= 100
-    and after.total >= 100
-    and before.hits >= 17
-    and before.hits * after.total >= 12 * before.total
+pub spec fn is_large_sample(old_records: Int, sightings: Int, new_records: Int) -> Bool {
+  old_records >= 100
+    and new_records >= 100
+    and sightings >= 17
+    and sightings * new_records >= 12 * old_records
 }

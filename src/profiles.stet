@@ -64,6 +64,11 @@ pub Profile is Bytes, Equal
 
 pub fn Profile.new(now: Moment) -> Profile { Profile { first_seen: now, last_seen: now } }
 
+pub spec fn Profile.sightings(self, path: Str) -> Int {
+  tally = @fields.get(path) else return 0
+  tally.numbers + tally.zeros + tally.numerals + tally.texts + tally.booleans
+}
+
 // Returns the share of records that had a field, or none if it may be one that wasn't counted.
 pub fn Profile.presence(self, path: Str) -> Share? {
   if @fields.get(path) is some(tally) { return Share { hits: tally.total(), total: @records } }

@@ -38,7 +38,9 @@ pub State is saved_state.Stored {
   // This runs after every change, and nothing is saved if a rule is broken.
   fn rules(before: State, after: State, edit tx: saved_state.Tx) {
     originals_are_fixed = after.originals.all_old_rows(before.originals, _ => false)
-    tx.guard_rule("an original record is never rewritten or removed", originals_are_fixed)
+    kept_originals_are_fixed =
+      tx.keeps_rule("an original record is never rewritten or removed", originals_are_fixed)
+    proved require kept_originals_are_fixed
 
     counts_match = after.profiles.all_changes(before.profiles, (parts, _, profile) => {
       profile?.records == after.originals.count_under(ProfileKey.of_parts(parts))
@@ -58,6 +60,19 @@ pub State is saved_state.Stored {
 
 // Saves a record, adds it to the profile for its labels, and returns its number.
 pub fn State.collect(edit self, record: Record, now: Moment) -> Int {
+  // **Separate releases.** A record is counted in its own profile, and changes no other.
+  claim @profiles.row(record.key.parts())?.records == some(result)
+  claim result == ((old @profiles).row(record.key.parts())?.records else 0) + 1
+  claim @profiles.differs_only_at(old @profiles, record.key.parts())
+  claim every key: SampleKey {
+    if key.0 != record.key { @samples.row(key) == (old @samples).row(key) }
+  }
+
+  // **Originals.** It's saved as it was sent, under a number that no other record had.
+  claim @originals.row((record.key, result))?.text == some(record.original)
+  claim (old @originals).row((record.key, result)) is none
+  claim @originals.differs_only_at(old @originals, (record.key, result))
+
   var profile = @profile(record.key) else Profile(now)
   number = profile.records + 1
   chosen = sampling.one_of_each(record.fields, number)
@@ -76,14 +91,34 @@ pub fn State.collect(edit self, record: Record, now: Moment) -> Int {
   number
 }
 
-// Collects a record, unless that would take its source past `quota` bytes of labels and records.
-pub fn State.collect_within(edit self, quota: Int, record: Record, now: Moment) -> Int? {
+// Returns each record's number, or none for one that its source's quota has no room for.
+pub fn State.collect_batch(edit self, batch: [Record], quota: Int, now: Moment) -> List<Int?> {
+  claim keeps_originals(old self, self)
+
+  var numbers = List<Int?>()
+  for record in batch {
+    invariant keeps_originals(old self, self)
+
+    numbers.push(if @charge(record, quota) { @collect(record, now) } else { none })
+  }
+
+  numbers
+}
+
+spec fn keeps_originals(before: State, after: State) -> Bool {
+  every key: (ProfileKey, Int) {
+    if before.originals.row(key) is some(original) { after.originals.row(key) == some(original) }
+  }
+}
+
+// Returns false if the record would take its source past `quota` bytes of labels and records.
+fn State.charge(edit self, record: Record, quota: Int) -> Bool {
   ProfileKey { source, release, event } = record.key
   used = @usage.get(source)?.bytes else 0
   size = source.size + release.size + event.size + record.original.size
-  if size > quota - used { return none }
+  if size > quota - used { return false }
   @usage.put(source, Usage { bytes: used + size })
-  @collect(record, now)
+  true
 }
 
 pub fn State.original(self, key: ProfileKey, number: Int) -> Text? {

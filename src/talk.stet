@@ -68,7 +68,7 @@ fn serve_request(edit connection: listener.Connection, caller: Caller, quota: In
     :event(first) => {
       batch = gather_batch(edit connection, caller, first)
       numbers = database.change(rules.no_caller(), (state, tx) => {
-        batch.map(record => state.collect_within(quota, record, tx.now))
+        state.collect_batch(batch, quota, tx.now)
       })
 
       for number in numbers {
