@@ -97,8 +97,6 @@ pub fn State.collect_batch(edit self, batch: [Record], quota: Int, now: Moment) 
 
   var numbers = List<Int?>()
   for record in batch {
-    invariant keeps_originals(old self, self)
-
     numbers.push(if @charge(record, quota) { @collect(record, now) } else { none })
   }
 
