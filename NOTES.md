@@ -16,3 +16,29 @@
 4. An original record is never rewritten or removed, and one that was confirmed is never lost.
 5. Every example is from a record that was really sent, in the release that it's shown for.
 6. One client can neither read any records nor add to another client's.
+
+## Other rules
+- A null, an empty list and an empty object hold no value. So a field that becomes always null is
+  missing, and one that's only ever null isn't in the profile.
+- Only numbers, texts and booleans are fields. A value that moves into an object or a list, as from
+  `price` to `price.amount`, is reported as a rename and not as a new type.
+- Whole numbers and fractions are one kind. A text such as "19.99" is checked for a new unit too.
+- A record counts once for each field. Of a field's values in a list, one is picked at random.
+- A renamed field is also checked for a new type and a new unit, and its findings name the reports
+  that read either path.
+- A field that the old release already sent is never a replacement. If a site sent both names for a
+  while, compare with a release from before that.
+- A field that was seen fewer than 17 times stays undecided, however many new records lack it.
+- A unit that only some of a release's records switched isn't reported.
+- "Dollars to cents" is only said of a field whose name suggests money. The currency isn't known.
+- An event that one release hasn't sent gets a heading that says so and names its reports, and no
+  findings.
+- Release labels have no order. The analyst says which is the old one.
+- A profile counts the first 500 fields that it meets. Records with others are still saved, the
+  profile and the comparison say that some are uncounted, and those are never called missing.
+- A record is refused if it repeats a name, is over 100 levels deep, or has a path over 256 bytes.
+- An example's value is cut after 100 bytes. RECORD has all of it.
+- The quota counts the bytes of a source's labels and records, and not its profiles. Nothing is ever
+  removed, so a source that has used it up waits for a higher `--quota-mb`.
+- Any analyst can read every source and change any report. A source has at most 1,000 reports.
+- A connection that's silent for five minutes is closed.
