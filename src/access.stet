@@ -8,6 +8,9 @@ pub type Caller = source(Label) | analyst
 
 // A token's name is `source.LABEL` or `analyst.NAME`.
 pub fn caller_named(name: Str) -> Caller? {
+  claim (result is some(:analyst)) == name.starts_with("analyst.")
+  claim if result is some(:source(label)) { name == "source.{label}" }
+
   if name.starts_with("analyst.") { return :analyst }
   :source(try Label.of(try name.strip_prefix("source.")))
 }
@@ -26,6 +29,12 @@ pub fn check(caller: Caller, request: Request) {
   claim if caller is :source(own) {
     succeeds == (request is :event(record) and record.key.source == own)
   }
+
+  // An analyst may do everything but send records.
+  claim if caller is :analyst { succeeds == (request is not :event(_)) }
+
+  // A refusal doesn't say whether what was asked for exists.
+  claim if fails { fails Rejection.forbidden }
 
   is_allowed = match request {
     :event(record) => caller == :source(record.key.source)

@@ -15,6 +15,10 @@ import ./access
 import ./state { database }
 import ./talk
 
+// Only a connection's handler reads or changes what's saved, so its claims cover every request.
+claim never uses saved_state.Database.state except [talk.handle_connection]
+claim never uses saved_state.Database.change except [talk.handle_connection]
+
 type Megabytes = Int where 1 <= it <= 1_000_000_000
 
 data Options is cli.Cli {

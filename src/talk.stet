@@ -5,12 +5,15 @@ import server/auth_throttle
 import server/config
 import server/listener
 import server/rules
+import server/saved_state
 import ./access { Caller }
+import ./labels { Label }
 import ./protocol { Request }
 import ./queries
 import ./records { Record }
 import ./rejection { Rejection }
-import ./state { database }
+import ./reports { Report }
+import ./state { database, State }
 
 pub const options: listener.Options = listener.Options {
   idle_timeout: 5m,
@@ -24,6 +27,22 @@ const max_sign_in_size = 1_024
 const max_batch_size = 100  // Other writers wait while a batch is counted.
 
 pub fn handle_connection(edit connection: listener.Connection, tokens: config.Tokens, quota: Int) {
+  // **Separate clients.** Only an analyst's connection reads the store or changes a report.
+  claim before saved_state.Database.state(_) { last sign_in returned :analyst }
+  claim before declare_report(_, _) { last sign_in returned :analyst }
+  claim before retire_report(_, _) { last sign_in returned :analyst }
+
+  // A record is only saved for the source that signed in.
+  claim before save_records(batch, _) {
+    last sign_in returned :source(own) and every record in batch { record.key.source == own }
+  }
+
+  // There's no other way to make those changes.
+  claim never uses saved_state.Database.change except [save_records, declare_report, retire_report]
+  claim never uses State.collect except [save_records]
+  claim never uses State.declare_report except [declare_report]
+  claim never uses State.retire_report except [retire_report]
+
   connection.mark_idle()  // A shutdown doesn't wait for a connection that is between requests.
   caller = sign_in(edit connection, tokens) catch Rejection(reason) {
     return connection.send(reason.reply())
@@ -49,6 +68,11 @@ pub fn handle_connection(edit connection: listener.Connection, tokens: config.To
 }
 
 fn sign_in(edit connection: listener.Connection, tokens: config.Tokens) -> Caller {
+  claim if succeeds {
+    last auth_throttle.verify_token_text returned :valid(name)
+      and access.caller_named(name) == some(result)
+  }
+
   line = connection.read_line(max_sign_in_size) catch :too_long { fail Rejection.auth }
   token = line.utf8()?.strip_prefix("AUTH ") else fail Rejection.auth
   match auth_throttle.verify_token_text(connection.socket, token, tokens) {
@@ -67,22 +91,18 @@ fn serve_request(edit connection: listener.Connection, caller: Caller, quota: In
   match allowed_request(caller, line) {
     :event(first) => {
       batch = gather_batch(edit connection, caller, first)
-      numbers = database.change(rules.no_caller(), (state, tx) => {
-        state.collect_batch(batch, quota, tx.now)
-      })
-
-      for number in numbers {
+      for number in save_records(batch, quota) {
         connection.send(
           if number is some(saved) { "OK {saved}\n" } else { Rejection.quota.reply() }
         )
       }
     }
     :declare_report(source, report) => {
-      database.change(rules.no_caller(), (state, _) => state.declare_report(source, report))
+      declare_report(source, report)
       connection.send("OK\n")
     }
     :retire_report(source, name) => {
-      database.change(rules.no_caller(), (state, _) => state.retire_report(source, name))
+      retire_report(source, name)
       connection.send("OK\n")
     }
     :query(query) => {
@@ -90,6 +110,24 @@ fn serve_request(edit connection: listener.Connection, caller: Caller, quota: In
       connection.send("OK\n")
     }
   }
+}
+
+fn save_records(batch: [Record], quota: Int) -> List<Int?> {
+  claim before State.collect_batch(_, given, _, _) { identical(given, batch) }
+  claim never uses State.collect except [State.collect_batch]
+  claim if succeeds {
+    any State.collect_batch(_, _, _, _) returned numbers { numbers == result }
+  }
+
+  database.change(rules.no_caller(), (state, tx) => state.collect_batch(batch, quota, tx.now))
+}
+
+fn declare_report(source: Label, report: Report) {
+  database.change(rules.no_caller(), (state, _) => state.declare_report(source, report))
+}
+
+fn retire_report(source: Label, name: Label) {
+  database.change(rules.no_caller(), (state, _) => state.retire_report(source, name))
 }
 
 // Takes the records that have already arrived behind `first`, so that one sync saves them all. It
