@@ -69,8 +69,40 @@ pub spec fn Profile.sightings(self, path: Str) -> Int {
   tally.numbers + tally.zeros + tally.numerals + tally.texts + tally.booleans
 }
 
+// Whether the profile knows how many records had this field, even if that's none.
+pub spec fn Profile.is_counted(self, path: Str) -> Bool {
+  @fields.has(path) or not @has_uncounted_fields
+}
+
+// Whether this is `before` with some more records, each given by its fields. If `before` is a new
+// profile, that makes each known count the true one.
+pub spec fn Profile.adds<V>(self, before: Profile, added: [Map<Text, V>]) -> Bool {
+  @records == before.records + added.size and @has_grown_from(before) and every path: Text {
+    if @is_counted(path) {
+      @sightings(path) == before.sightings(path) + added.count(fields => fields.has(path))
+    }
+  }
+}
+
+// No count has been dropped or begun late, and a field has only been passed over for want of room.
+pub spec fn Profile.has_grown_from(self, before: Profile) -> Bool {
+  @fields.size >= before.fields.size
+    and (if @has_uncounted_fields { before.has_uncounted_fields or @fields.size >= 500 })
+    and (if before.has_uncounted_fields { @has_uncounted_fields })
+    and every path: Text {
+      if before.fields.has(path) {
+        @fields.has(path)
+      } else {
+        before.is_counted(path) or not @is_counted(path)
+      }
+    }
+}
+
 // Returns the share of records that had a field, or none if it may be one that wasn't counted.
 pub fn Profile.presence(self, path: Str) -> Share? {
+  claim (result is not none) == @is_counted(path)
+  claim if result is some(share) { share.hits == @sightings(path) and share.total == @records }
+
   if @fields.get(path) is some(tally) { return Share { hits: tally.total(), total: @records } }
   if @has_uncounted_fields { none } else { Share { hits: 0, total: @records } }
 }
@@ -84,15 +116,56 @@ pub fn Profile.latest_without(self, path: Str) -> Int? {
 
 // Counts one record, given one value for each of its fields.
 pub fn Profile.add(edit self, chosen: Map<Text, Value>, now: Moment) {
-  claim @records == old @records + 1
+  // **Exact counts.**
+  claim @adds(old self, [chosen])
+
+  // Each value is counted under its own form.
+  claim every path: Text {
+    every form: Form {
+      if @is_counted(path) {
+        @sightings_as(path, form)
+          == (old self).sightings_as(path, form) + one_if(chosen.get(path)?.form == form)
+      }
+    }
+  }
 
   @records += 1
   @last_seen = now
-  for path, value in chosen { @count_field(path, value.form) }
+  for path, value in chosen {
+    invariant @has_grown_from(old self)
+    invariant every each: Text {
+      if @is_counted(each) {
+        @sightings(each)
+          == (old self).sightings(each) + one_if(chosen.has(each) and not _rest.has(each))
+      }
+    }
+
+    invariant every each: Text {
+      every form: Form {
+        if @is_counted(each) {
+          @sightings_as(each, form)
+            == (old self).sightings_as(each, form)
+              + one_if(chosen.get(each)?.form == form and not _rest.has(each))
+        }
+      }
+    }
+
+    @count_field(path, value.form)
+  }
+}
+
+spec fn one_if(condition: Bool) -> Int {
+  if condition { 1 } else { 0 }
+}
+
+spec fn Profile.sightings_as(self, path: Str, form: Form) -> Int {
+  @fields.get(path)?.of_form(form) else 0
 }
 
 fn Profile.count_field(edit self, path: Str, form: Form) {
-  if @fields.size >= max_fields and not @fields.has(path) {
+  // Once a field has been passed over, no new one is counted, even if `max_fields` has been raised.
+  // Its count would lack the earlier records, and it could be called missing.
+  if (@has_uncounted_fields or @fields.size >= max_fields) and not @fields.has(path) {
     @has_uncounted_fields = true
     return
   }

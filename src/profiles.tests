@@ -32,3 +32,10 @@ test "a field that a full profile has no room for isn't taken to be absent" {
   expect profile.presence("late") is none
   expect profile.presence("id0")?.hits == 2
 }
+
+test "a profile that a build with a lower limit filled doesn't start a count partway through" {
+  var profile = Profile { ..Profile(Moment.epoch()), records: 200, has_uncounted_fields: true }
+  profile.add_forms([("price", :number)])
+  expect profile.presence("price") is none
+  expect profile.latest_without("price") is none
+}
