@@ -6,6 +6,9 @@ import ./values { Value }
 // A record counts once for each field, so that one huge cart doesn't outweigh many small ones.
 // Returns the value that stands for each field of the record with this number.
 pub fn one_of_each(fields: Map<Text, List<Value>>, record: Int) -> Map<Text, Value> {
+  claim every path: Text { result.has(path) == fields.has(path) }
+  claim every path, value in result { fields.get(path) is some(found) and found.has(value) }
+
   var rng = random.new(record), chosen = Map<Text, Value>()
   for path, found in fields { chosen[path] = found[rng.below(found.size)] }
 

@@ -68,6 +68,16 @@ pub fn State.collect(edit self, record: Record, now: Moment) -> Int {
     if key.0 != record.key { @samples.row(key) == (old @samples).row(key) }
   }
 
+  // **Exact counts.** It adds one to the count of each field that it has, and to no other.
+  claim @profiles.row(record.key.parts()) is some(profile)
+    and profile.adds((old @profiles).row(record.key.parts()) else Profile(now), [record.fields])
+
+  // **Real examples.** A sample only gains a value that this record has for that field.
+  claim every key: SampleKey {
+    @samples.row(key) == (old @samples).row(key)
+      or (@samples.row(key) is some(sampled) and is_taken_from(key, sampled, record, result))
+  }
+
   // **Originals.** It's saved as it was sent, under a number that no other record had.
   claim @originals.row((record.key, result))?.text == some(record.original)
   claim (old @originals).row((record.key, result)) is none
@@ -89,6 +99,14 @@ pub fn State.collect(edit self, record: Record, now: Moment) -> Int {
   @profiles.put(record.key.parts(), profile)
   @originals.insert((record.key, number), Original { text: record.original })
   number
+}
+
+spec fn is_taken_from(key: SampleKey, sampled: Sampled, record: Record, number: Int) -> Bool {
+  (profile_key, path, form_name, _) = key
+  profile_key == record.key
+    and sampled.record == number
+    and record.fields.get(path) is some(found)
+    and any value in found { value.form.name == form_name and value.text == sampled.text }
 }
 
 // Returns each record's number, or none for one that its source's quota has no room for.
@@ -120,6 +138,8 @@ fn State.charge(edit self, record: Record, quota: Int) -> Bool {
 }
 
 pub fn State.original(self, key: ProfileKey, number: Int) -> Text? {
+  claim result == @originals.row((key, number))?.text
+
   @originals.get((key, number))?.text
 }
 
