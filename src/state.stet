@@ -1,4 +1,6 @@
 // The stored data, and the rules that every change to it has to follow.
+part batches
+
 import server/saved_state
 import server/store
 import ./fields { Example, Field, SampledProfile }
@@ -52,7 +54,9 @@ pub State is saved_state.Stored {
       row is some(sampled) and after.originals.has((key, sampled.record))
     })
 
-    tx.guard_rule("a sampled value names a record of its own profile", samples_are_own)
+    kept_samples_are_own =
+      tx.keeps_rule("a sampled value names a record of its own profile", samples_are_own)
+    proved require kept_samples_are_own
   }
 }
 
@@ -107,34 +111,6 @@ spec fn is_taken_from(key: SampleKey, sampled: Sampled, record: Record, number: 
     and sampled.record == number
     and record.fields.get(path) is some(found)
     and any value in found { value.form.name == form_name and value.text == sampled.text }
-}
-
-// Returns each record's number, or none for one that its source's quota has no room for.
-pub fn State.collect_batch(edit self, batch: [Record], quota: Int, now: Moment) -> List<Int?> {
-  claim keeps_originals(old self, self)
-
-  var numbers = List<Int?>()
-  for record in batch {
-    numbers.push(if @charge(record, quota) { @collect(record, now) } else { none })
-  }
-
-  numbers
-}
-
-spec fn keeps_originals(before: State, after: State) -> Bool {
-  every key: (ProfileKey, Int) {
-    if before.originals.row(key) is some(original) { after.originals.row(key) == some(original) }
-  }
-}
-
-// Returns false if the record would take its source past `quota` bytes of labels and records.
-fn State.charge(edit self, record: Record, quota: Int) -> Bool {
-  ProfileKey { source, release, event } = record.key
-  used = @usage.get(source)?.bytes else 0
-  size = source.size + release.size + event.size + record.original.size
-  if size > quota - used { return false }
-  @usage.put(source, Usage { bytes: used + size })
-  true
 }
 
 pub fn State.original(self, key: ProfileKey, number: Int) -> Text? {

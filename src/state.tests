@@ -56,6 +56,16 @@ test "each example is a value of the record that it names, however releases are 
   }
 }
 
+test "a record that's refused partway through a batch takes no number and none of the quota" {
+  batch =
+    [`{"a":1}`, `{"too_large":2}`, `{"b":3}`, `{}`].map(text => records.parse(key_of("v1"), text))
+  var state = State()
+  expect state.collect_batch(batch, 2 * `shopv1buy{"a":1}`.size, Moment.epoch())
+    == [1, none, 2, none]
+  expect state.original(key_of("v1"), 2) == `{"b":3}`
+  expect state.profile(key_of("v1"))?.fields.keys() == ["a", "b"]
+}
+
 test "a source that has all the reports it may have can still change them" {
   var state = State()
   for i in 0..1000 {

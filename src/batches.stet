@@ -1,0 +1,170 @@
+// Saves the records that arrived together, as far as their source's quota allows.
+part of state
+
+// Returns each record's number, or none for one that its source's quota has no room for.
+pub fn State.collect_batch(edit self, batch: [Record], quota: Int, now: Moment) -> List<Int?> {
+  spec saved = (old self).admitted(batch, quota)
+
+  // **Replies.** A record is refused just if it doesn't fit, and otherwise gets the next number.
+  claim result.size == batch.size
+  claim every i, record in batch {
+    (old self).is_reply(result[i], (old self).admitted(batch[..i], quota), record, quota)
+  }
+
+  // **Originals.** Each number is new, and is where that same record is saved.
+  claim every i, number in result {
+    if number is some(n) {
+      (old @originals).row((batch[i].key, n)) is none
+        and @originals.row((batch[i].key, n))?.text == some(batch[i].original)
+    }
+  }
+
+  claim keeps_originals(old self, self)
+
+  // **Separate releases.** A profile and its samples only learn from the records that were saved
+  // under its labels. A refused record changes nothing.
+  claim every key: ProfileKey { @has_counted(old self, key, saved) }
+  claim every key: ProfileKey {
+    if not saved.any(record => record.key == key) { @is_same_under(key, old self) }
+  }
+
+  claim every source: Label {
+    @used(source) == (old self).used(source) + size_from(source, saved)
+  }
+
+  claim if saved.is_empty() { identical(self, old self) }
+
+  // **Real examples.**
+  claim @has_sampled(old self, batch, result)
+
+  var numbers = List<Int?>()
+  for at, record in batch {
+    invariant numbers.size == at
+    invariant every i in 0..at {
+      (old self).is_reply(numbers[i], (old self).admitted(batch[..i], quota), batch[i], quota)
+    }
+
+    invariant every i, number in numbers {
+      if number is some(n) {
+        (old @originals).row((batch[i].key, n)) is none
+          and @originals.row((batch[i].key, n))?.text == some(batch[i].original)
+      }
+    }
+
+    invariant keeps_originals(old self, self)
+    invariant every key: ProfileKey {
+      @has_counted(old self, key, (old self).admitted(batch[..at], quota))
+    }
+
+    invariant every key: ProfileKey {
+      if not (old self).admitted(batch[..at], quota).any(each => each.key == key) {
+        @is_same_under(key, old self)
+      }
+    }
+
+    invariant every source: Label {
+      @used(source)
+        == (old self).used(source) + size_from(source, (old self).admitted(batch[..at], quota))
+    }
+
+    invariant if (old self).admitted(batch[..at], quota).is_empty() { identical(self, old self) }
+    invariant @has_sampled(old self, batch, numbers)
+
+    numbers.push(if @charge(record, quota) { @collect(record, now) } else { none })
+  }
+
+  numbers
+}
+
+// Returns false if the record would take its source past `quota` bytes of labels and records.
+fn State.charge(edit self, record: Record, quota: Int) -> Bool {
+  ProfileKey { source, release, event } = record.key
+  used = @usage.get(source)?.bytes else 0
+  size = source.size + release.size + event.size + record.original.size
+  if size > quota - used { return false }
+  @usage.put(source, Usage { bytes: used + size })
+  true
+}
+
+// ## What the claims mean
+
+spec fn State.used(self, source: Label) -> Int { @usage.row(source)?.bytes else 0 }
+
+spec fn size_of(record: Record) -> Int {
+  record.key.source.size + record.key.release.size + record.key.event.size + record.original.size
+}
+
+spec fn size_from(source: Label, saved: [Record]) -> Int {
+  saved.sum(record => if record.key.source == source { size_of(record) } else { 0 })
+}
+
+// Whether the quota has room for a record, once the `earlier` ones have been saved.
+spec fn State.fits(self, earlier: [Record], record: Record, quota: Int) -> Bool {
+  @used(record.key.source) + size_from(record.key.source, earlier) + size_of(record) <= quota
+}
+
+// The records of a batch that aren't refused.
+spec fn State.admitted(self, batch: [Record], quota: Int) -> [Record] {
+  last = batch.last() else return []
+  earlier = @admitted(batch[..batch.size - 1], quota)
+  if @fits(earlier, last, quota) { earlier + [last] } else { earlier }
+}
+
+spec fn State.is_reply(self, reply: Int?, earlier: [Record], record: Record, quota: Int) -> Bool {
+  match reply {
+    none => not @fits(earlier, record, quota)
+    some(number) => @fits(earlier, record, quota)
+      and number == @record_count(record.key) + earlier.count(each => each.key == record.key) + 1
+  }
+}
+
+spec fn State.record_count(self, key: ProfileKey) -> Int {
+  @profiles.row(key.parts())?.records else 0
+}
+
+spec fn State.is_counted(self, key: ProfileKey, path: Str) -> Bool {
+  @profiles.row(key.parts())?.is_counted(path) else true
+}
+
+spec fn State.sightings(self, key: ProfileKey, path: Str) -> Int {
+  @profiles.row(key.parts())?.sightings(path) else 0
+}
+
+// Whether each count of this profile has gone up by just the saved records that have its labels.
+spec fn State.has_counted(self, before: State, key: ProfileKey, saved: [Record]) -> Bool {
+  @record_count(key) == before.record_count(key) + saved.count(record => record.key == key)
+    and every path: Text {
+      if @is_counted(key, path) {
+        before.is_counted(key, path)
+          and @sightings(key, path)
+            == before.sightings(key, path)
+              + saved.count(record => record.key == key and record.fields.has(path))
+      }
+    }
+}
+
+// Whether each value that's new in a sample is from a record of the batch, and has its number.
+spec fn State.has_sampled(self, before: State, batch: [Record], numbers: [Int?]) -> Bool {
+  every key: SampleKey {
+    @samples.row(key) == before.samples.row(key)
+      or (@samples.row(key) is some(sampled) and any i in 0..min(batch.size, numbers.size) {
+        numbers[i] is some(number) and is_taken_from(key, sampled, batch[i], number)
+      })
+  }
+}
+
+spec fn State.is_same_under(self, key: ProfileKey, before: State) -> Bool {
+  identical(@profiles.row(key.parts()), before.profiles.row(key.parts()))
+    and (every number: Int {
+      @originals.row((key, number)) == before.originals.row((key, number))
+    })
+    and every slot: SampleKey {
+      if slot.0 == key { @samples.row(slot) == before.samples.row(slot) }
+    }
+}
+
+spec fn keeps_originals(before: State, after: State) -> Bool {
+  every key: (ProfileKey, Int) {
+    if before.originals.row(key) is some(original) { after.originals.row(key) == some(original) }
+  }
+}
