@@ -105,6 +105,8 @@ spec fn State.fits(self, earlier: [Record], record: Record, quota: Int) -> Bool 
 
 // The records of a batch that aren't refused.
 spec fn State.admitted(self, batch: [Record], quota: Int) -> [Record] {
+  claim every record in result { batch.has(record) }
+
   last = batch.last() else return []
   earlier = @admitted(batch[..batch.size - 1], quota)
   if @fits(earlier, last, quota) { earlier + [last] } else { earlier }

@@ -1,0 +1,53 @@
+// Proves that one source's replies don't depend on what another has sent. Nothing calls this code.
+part of state
+
+// Whatever the others have sent so far, a source gets the same replies, and it's left in the same
+// position for its next batch.
+pub fn replies_ignore_other_sources(
+  edit first: State,
+  edit second: State,
+  source: Label,
+  batch: [Record],
+  quota: Int,
+  times: (Moment, Moment),
+) -> ProofOnly<Bool> fails nothing {
+  proved require look_alike(first, second, source)
+  proved require every record in batch { record.key.source == source }
+  claim result
+
+  proof admit_alike(first, second, source, batch, quota)
+  first_replies = first.collect_batch(batch, quota, times.0)
+  second_replies = second.collect_batch(batch, quota, times.1)
+  proof_only(first_replies == second_replies and look_alike(first, second, source))
+}
+
+// What the others send never changes that position.
+pub fn other_sources_leave_no_trace(
+  edit state: State,
+  source: Label,
+  batch: [Record],
+  quota: Int,
+  now: Moment,
+) -> ProofOnly<Bool> fails nothing {
+  proved require every record in batch { record.key.source != source }
+  claim result
+
+  spec before = state
+  _ = state.collect_batch(batch, quota, now)
+  proof_only(look_alike(before, state, source))
+}
+
+// Whether two states agree on how much a source has sent. They may differ in everything else.
+spec fn look_alike(first: State, second: State, source: Label) -> Bool {
+  first.used(source) == second.used(source) and every key: ProfileKey {
+    if key.source == source { first.record_count(key) == second.record_count(key) }
+  }
+}
+
+proof fn admit_alike(first: State, second: State, source: Label, batch: [Record], quota: Int) {
+  require first.used(source) == second.used(source)
+  require every record in batch { record.key.source == source }
+  claim every size in 0..=batch.size {
+    identical(first.admitted(batch[..size], quota), second.admitted(batch[..size], quota))
+  }
+}
