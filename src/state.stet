@@ -122,6 +122,9 @@ pub fn State.original(self, key: ProfileKey, number: Int) -> Text? {
 pub fn State.profile(self, key: ProfileKey) -> Profile? { @profiles.get(key.parts()) }
 
 pub fn State.sampled_profile(self, key: ProfileKey) -> SampledProfile? {
+  // **Separate releases.** It has this profile's counts and all of its samples, and no other's.
+  claim @is_saved_under(key, result)
+
   profile = try @profile(key)
   var fields = Map<Text, Field>()
   for path, tally in profile.fields {
@@ -131,16 +134,66 @@ pub fn State.sampled_profile(self, key: ProfileKey) -> SampledProfile? {
   SampledProfile { profile, fields }
 }
 
-fn State.sample(self, key: ProfileKey, path: Str) -> List<Example> {
-  @samples.all().under((key, path)).map(row => {
-    (_, _, form_name, _) = row.key()
-    form = Form.from_name(form_name) else panic("`collect` saved a form's name")
-    Example { record: row.value().record, value: Value { form, text: row.value().text } }
+// Whether `found` is just what the tables hold under these labels.
+pub spec fn State.is_saved_under(self, key: ProfileKey, found: SampledProfile?) -> Bool {
+  sampled = found else return @profiles.row(key.parts()) is none
+  identical(@profiles.row(key.parts()), some(sampled.profile))
+    and (every path: Text { sampled.fields.has(path) == sampled.profile.fields.has(path) })
+    and every path, field in sampled.fields {
+      field.path == path
+        and sampled.profile.fields.get(path) == some(field.tally)
+        and @is_sample_of(key, path, field.sample)
+    }
+}
+
+spec fn State.is_sample_of(self, key: ProfileKey, path: Text, sample: [Example]) -> Bool {
+  (every example in sample {
+    any slot: Int {
+      @has_example((key, path, example.value.form.name, slot), example)
+    }
   })
+    and every at: SampleKey {
+      if at.0 == key and at.1 == path and @samples.row(at) is not none {
+        any example in sample { @has_example(at, example) }
+      }
+    }
+}
+
+spec fn State.has_example(self, at: SampleKey, example: Example) -> Bool {
+  @samples.row(at) is some(sampled)
+    and sampled.record == example.record
+    and sampled.text == example.value.text
+    and at.2 == example.value.form.name
+}
+
+fn State.sample(self, key: ProfileKey, path: Str) -> List<Example> {
+  claim @is_sample_of(key, path, result)
+
+  rows = @samples.all().under((key, path)).to_list()
+  examples = rows.map(((at, sampled)) => {
+    form = Form.from_name(at.2) else panic("`collect` saved a form's name")
+    Example { record: sampled.record, value: Value { form, text: sampled.text } }
+  })
+
+  prove every row in rows { row.0.0 == key and row.0.1 == path }
+  prove every i, row in rows { @has_example(row.0, examples[i]) }
+  prove every i, row in rows {
+    @has_example((key, path, examples[i].value.form.name, row.0.3), examples[i])
+  }
+
+  prove every at: SampleKey {
+    if at.0 == key and at.1 == path and @samples.row(at) is not none {
+      any row in rows { row.0 == at }
+    }
+  }
+
+  examples
 }
 
 // Returns the profile that follows `previous`, among those whose keys begin with these labels.
 pub fn State.next_profile(self, scope: Scope, previous: ProfileKey?) -> (ProfileKey, Profile)? {
+  claim if result is some((key, profile)) { identical(@profiles.row(key.parts()), some(profile)) }
+
   walk = match scope {
     :everything => @profiles.all()
     :source(source) => @profiles.all().under(source)

@@ -56,6 +56,26 @@ test "each example is a value of the record that it names, however releases are 
   }
 }
 
+// The proofs take the store's word that a walk under "a" doesn't stray into "ab".
+test "labels and paths that begin alike have separate samples" {
+  releases: List<Label> = ["v1", "v10", "v1.0"]
+  var state = State()
+  for release in releases {
+    state.send(
+      release,
+      `{"a":"R a","ab":"R ab","a\u0000":"R a\u0000","":"R "}`.replace("R", release),
+    )
+  }
+
+  for release in releases {
+    sampled = state.sampled_profile(key_of(release)) else panic("it has a record")
+    expect sampled.fields.size == 4
+    for path, field in sampled.fields {
+      expect field.sample.map(example => example.value.text) == ["{release} {path}"]
+    }
+  }
+}
+
 test "a record that's refused partway through a batch takes no number and none of the quota" {
   batch =
     [`{"a":1}`, `{"too_large":2}`, `{"b":3}`, `{}`].map(text => records.parse(key_of("v1"), text))
