@@ -28,12 +28,9 @@ pub data Finding { path: Text, new_path: Text, change: Change }
 // Returns the findings in the order of their paths. A field may have several, as when it's renamed
 // and switches unit at once.
 pub fn compare(before: SampledProfile, after: SampledProfile) -> List<Finding> {
-  // **Small samples.** No field is said to be missing, rarer or renamed on a small sample.
-  claim every finding in result {
-    if finding.change is :missing | :rarer | :renamed(_) {
-      is_well_sampled(before.profile, after.profile, finding.path)
-    }
-  }
+  // **Small samples.** No field is said to be missing, rarer or renamed on a small sample, or
+  // unless both profiles counted it. And each finding agrees with the counts.
+  claim every finding in result { is_supported(finding, before.profile, after.profile) }
 
   // **One replacement.** Two renames have the same old field exactly if they have the same new one.
   claim every first in result {
@@ -44,61 +41,220 @@ pub fn compare(before: SampledProfile, after: SampledProfile) -> List<Finding> {
     }
   }
 
-  vanished = before.fields.keys().filter(path => has_vanished(before.profile, after.profile, path))
-  appeared = after.fields.keys().filter(path => is_new(before.profile, after.profile, path))
-  renamed = renames.find(before, vanished, after, appeared)
+  // No other finding pairs two fields that a rename doesn't.
+  claim every finding in result {
+    finding.new_path == finding.path or any other in result {
+      other.change is :renamed(_)
+        and other.path == finding.path
+        and other.new_path == finding.new_path
+    }
+  }
 
-  var findings = renamed.map(rename => {
-    Finding { path: rename.from, new_path: rename.to, change: :renamed(rename.grounds) }
-  })
+  // **One verdict.** Only one finding says what became of an old field, and only one says where a
+  // new field came from.
+  claim every path: Text { result.count(finding => finding.tells_fate_of(path)) <= 1 }
+  claim every path: Text { result.count(finding => finding.tells_origin_of(path)) <= 1 }
 
-  findings.append(other_findings(before, after, renamed, appeared))
+  // **Nothing left out.** Each field that looks gone or rarer has its finding, and each new one is
+  // added or a replacement.
+  claim every path, _ in before.fields {
+    if presence_change(before.profile, after.profile, path) is some(change) {
+      any finding in result {
+        finding.path == path
+          and (finding.change == change or (change is :missing and finding.change is :renamed(_)))
+      }
+    }
+  }
+
+  claim every path, _ in before.fields {
+    if is_plainly_gone(before.profile, after.profile, path) {
+      any finding in result {
+        finding.path == path and finding.change is :missing | :renamed(_)
+      }
+    }
+  }
+
+  claim every path, _ in after.fields {
+    if has_arrived(before.profile, after.profile, path) {
+      any finding in result { finding.tells_origin_of(path) }
+    }
+  }
+
+  // A likely rename is only left out if one of its fields is in another.
+  claim every from, _ in before.fields {
+    every to, _ in after.fields {
+      if could_replace(before, from, after, to) {
+        any finding in result {
+          finding.change is :renamed(_) and (finding.path == from or finding.new_path == to)
+        }
+      }
+    }
+  }
+
+  renamed = find_renames(before, after)
+  var findings = rename_findings(renamed)
+  findings.append(old_field_findings(before, after, renamed))
+  findings.append(added_fields(before, after, renamed))
   findings.sorted_by(finding => finding.path[..])
 }
 
-// Returns every finding but the renames.
-fn other_findings(
+fn find_renames(before: SampledProfile, after: SampledProfile) -> List<Rename> {
+  claim renames.are_one_to_one(result)
+  claim every rename in result {
+    presence_change(before.profile, after.profile, rename.from) is some(:missing)
+      and has_fallen(before.profile, after.profile, rename.from, 20)
+      and has_arrived(before.profile, after.profile, rename.to)
+  }
+
+  claim every from, _ in before.fields {
+    every to, _ in after.fields {
+      if could_replace(before, from, after, to) {
+        any rename in result { rename.from == from or rename.to == to }
+      }
+    }
+  }
+
+  vanished = before.fields.keys().filter(path => has_vanished(before.profile, after.profile, path))
+  appeared = after.fields.keys().filter(path => is_new(before.profile, after.profile, path))
+  renames.find(before, vanished, after, appeared)
+}
+
+fn rename_findings(renamed: [Rename]) -> List<Finding> {
+  proved require renames.are_one_to_one(renamed)
+  claim result.size == renamed.size
+  claim every i, rename in renamed {
+    result[i].path == rename.from
+      and result[i].new_path == rename.to
+      and result[i].change is :renamed(_)
+  }
+
+  claim every path: Text {
+    result.count(finding => finding.tells_fate_of(path))
+      <= if renamed.any(rename => rename.from == path) { 1 } else { 0 }
+  }
+
+  claim every path: Text {
+    result.count(finding => finding.tells_origin_of(path))
+      <= if renamed.any(rename => rename.to == path) { 1 } else { 0 }
+  }
+
+  var findings = List<Finding>()
+  for at, rename in renamed {
+    invariant every path: Text {
+      findings.count(finding => finding.tells_fate_of(path))
+        <= if renamed[..at].any(each => each.from == path) { 1 } else { 0 }
+    }
+
+    invariant every path: Text {
+      findings.count(finding => finding.tells_origin_of(path))
+        <= if renamed[..at].any(each => each.to == path) { 1 } else { 0 }
+    }
+
+    findings.push(Finding {
+      path: rename.from,
+      new_path: rename.to,
+      change: :renamed(rename.grounds),
+    })
+  }
+
+  findings
+}
+
+// Returns every finding about the old release's fields but the renames.
+fn old_field_findings(
   before: SampledProfile,
   after: SampledProfile,
   renamed: [Rename],
-  appeared: [Text],
 ) -> List<Finding> {
-  claim every finding in result { finding.change is not :renamed(_) }
   claim every finding in result {
-    if finding.change is :missing | :rarer {
-      is_well_sampled(before.profile, after.profile, finding.path)
+    finding.change is not :renamed(_) | :added
+      and is_supported(finding, before.profile, after.profile)
+  }
+
+  claim every finding in result {
+    finding.new_path == finding.path or any rename in renamed {
+      rename.from == finding.path and rename.to == finding.new_path
+    }
+  }
+
+  claim every path: Text {
+    result.count(finding => finding.tells_fate_of(path))
+      <= if renamed.any(rename => rename.from == path) { 0 } else { 1 }
+  }
+
+  claim every path: Text { result.count(finding => finding.tells_origin_of(path)) == 0 }
+  claim every path, _ in before.fields {
+    if presence_change(before.profile, after.profile, path) is some(change)
+        and not renamed.any(rename => rename.from == path) {
+      any finding in result { finding.path == path and finding.change == change }
     }
   }
 
   var findings = List<Finding>()
   for path, field in before.fields {
+    invariant every each: Text {
+      findings.count(finding => finding.tells_fate_of(each))
+        <= if _rest.has(each) or renamed.any(rename => rename.from == each) { 0 } else { 1 }
+    }
+
     replacement = renamed.first_where(rename => rename.from == path)?.to
     if replacement is none
         and presence_change(before.profile, after.profile, path) is some(change) {
       findings.push(Finding { path, new_path: path, change })
     }
 
-    later = after.fields.get(replacement else path) else continue
-    for change in value_changes(field, later) {
-      findings.push(Finding { path, new_path: later.path, change })
-    }
-  }
-
-  for path in appeared {
-    if renamed.any(rename => rename.to == path) { continue }
-    findings.push(Finding { path, new_path: path, change: :added })
+    new_path = replacement else path
+    later = after.fields.get(new_path) else continue
+    findings.append(value_changes(field, later).map(change => Finding { path, new_path, change }))
   }
 
   findings
 }
 
-spec fn is_well_sampled(before: Profile, after: Profile, path: Str) -> Bool {
-  evidence.is_large_sample(before.records, before.sightings(path), after.records)
+fn added_fields(before: SampledProfile, after: SampledProfile, renamed: [Rename]) -> List<Finding> {
+  claim every finding in result {
+    finding.change is :added
+      and finding.new_path == finding.path
+      and has_arrived(before.profile, after.profile, finding.path)
+  }
+
+  claim every path: Text { result.count(finding => finding.tells_fate_of(path)) == 0 }
+  claim every path: Text {
+    result.count(finding => finding.tells_origin_of(path))
+      <= if renamed.any(rename => rename.to == path) { 0 } else { 1 }
+  }
+
+  claim every path, _ in after.fields {
+    if has_arrived(before.profile, after.profile, path)
+        and not renamed.any(rename => rename.to == path) {
+      any finding in result { finding.tells_origin_of(path) }
+    }
+  }
+
+  var findings = List<Finding>()
+  for path, _ in after.fields {
+    invariant every each: Text {
+      findings.count(finding => finding.tells_origin_of(each))
+        <= if _rest.has(each) or renamed.any(rename => rename.to == each) { 0 } else { 1 }
+    }
+
+    if is_new(before.profile, after.profile, path)
+        and not renamed.any(rename => rename.to == path) {
+      findings.push(Finding { path, new_path: path, change: :added })
+    }
+  }
+
+  findings
 }
 
 fn presence_change(before: Profile, after: Profile, path: Str) -> Change? {
-  claim if result is some(change) { change is :missing | :rarer | :undecided(_) }
-  claim if result is some(:missing | :rarer) { is_well_sampled(before, after, path) }
+  claim if result is some(change) {
+    change is :missing | :rarer | :undecided(:presence | :uncounted)
+  }
+
+  claim if result is some(:missing) { has_fallen(before, after, path, 20) }
+  claim if result is some(:rarer) { has_fallen(before, after, path, 2) }
+  claim if is_plainly_gone(before, after, path) { result is some(:missing) }
 
   old_share = try before.presence(path)
   new_share = after.presence(path) else return :undecided(:uncounted)
@@ -115,13 +271,17 @@ fn has_vanished(before: Profile, after: Profile, path: Str) -> Bool {
 }
 
 fn is_new(before: Profile, after: Profile, path: Str) -> Bool {
+  claim result == has_arrived(before, after, path)
+
   before.presence(path) is some(old_share)
     and after.presence(path) is some(new_share)
     and old_share.is_negligible_beside(new_share)
 }
 
 fn value_changes(before: Field, after: Field) -> List<Change> {
-  claim every change in result { change is :type_changed | :unit_changed(_) | :undecided(_) }
+  claim every change in result {
+    change is :type_changed | :unit_changed(_) | :undecided(:kind | :unit)
+  }
 
   var changes = List<Change>()
   if type_change(before.tally, after.tally) is some(change) { changes.push(change) }
@@ -153,4 +313,55 @@ fn unit_change(before: [F64], after: [F64]) -> Change? {
   } else {
     :undecided(:unit)
   }
+}
+
+// ## What the claims mean
+
+pub spec fn Finding.tells_fate_of(self, path: Str) -> Bool {
+  @path == path and @change is :renamed(_) | :missing | :rarer | :undecided(:presence | :uncounted)
+}
+
+pub spec fn Finding.tells_origin_of(self, path: Str) -> Bool {
+  @new_path == path and @change is :renamed(_) | :added
+}
+
+pub spec fn is_supported(finding: Finding, before: Profile, after: Profile) -> Bool {
+  match finding.change {
+    :missing => has_fallen(before, after, finding.path, 20)
+    :rarer => has_fallen(before, after, finding.path, 2)
+    :renamed(_) =>
+      has_fallen(before, after, finding.path, 20) and has_arrived(before, after, finding.new_path)
+    :added => has_arrived(before, after, finding.new_path)
+    :type_changed | :unit_changed(_) | :undecided(_) => true
+  }
+}
+
+spec fn could_replace(before: SampledProfile, from: Str, after: SampledProfile, to: Str) -> Bool {
+  has_vanished(before.profile, after.profile, from)
+    and has_arrived(before.profile, after.profile, to)
+    and renames.is_likely(before, from, after, to)
+}
+
+// Whether a large sample shows that a field is at most one `parts`-th as common as it was.
+pub spec fn has_fallen(before: Profile, after: Profile, path: Str, parts: Int) -> Bool {
+  before.is_counted(path)
+    and after.is_counted(path)
+    and evidence.is_large_sample(before.records, before.sightings(path), after.records)
+    and parts * after.sightings(path) * before.records <= before.sightings(path) * after.records
+}
+
+// Whether a field was in every record of the old release, and is in none of the new one's.
+pub spec fn is_plainly_gone(before: Profile, after: Profile, path: Str) -> Bool {
+  before.records >= 100
+    and after.records >= 100
+    and before.sightings(path) == before.records
+    and after.is_counted(path)
+    and after.sightings(path) == 0
+}
+
+// Whether a field was at most a twentieth as common as it is now.
+pub spec fn has_arrived(before: Profile, after: Profile, path: Str) -> Bool {
+  before.is_counted(path)
+    and after.is_counted(path)
+    and 20 * before.sightings(path) * after.records <= after.sightings(path) * before.records
 }

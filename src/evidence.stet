@@ -53,6 +53,7 @@ pub fn presence_trend(before: Share, after: Share) -> Trend {
 
   // A field that's still in use isn't called gone.
   claim if result is :gone { 20 * after.hits * before.total <= before.hits * after.total }
+  claim if result is :rarer { 2 * after.hits * before.total <= before.hits * after.total }
 
   // Caution doesn't hide a plain case: a field that every record had, and that none has now.
   claim if before.total >= 100

@@ -23,6 +23,14 @@ table confidence(names: NameMatch, values: ValueMatch) -> Confidence? {
 
 data Traits { presence: Share, name: Name, values: Likeness }
 
+pub spec fn are_one_to_one(renames: [Rename]) -> Bool {
+  every i in 0..renames.size {
+    every j in 0..i {
+      renames[i].from != renames[j].from and renames[i].to != renames[j].to
+    }
+  }
+}
+
 // Each path has to be one of its release's fields.
 pub fn find(
   before: SampledProfile,
@@ -31,19 +39,53 @@ pub fn find(
   appeared: [Text],
 ) -> List<Rename> {
   // **One replacement.** A vanished field gets at most one replacement, and no field replaces two.
-  claim every i in 0..result.size {
-    every j in 0..i {
-      result[i].from != result[j].from and result[i].to != result[j].to
+  claim are_one_to_one(result)
+  claim every rename in result { vanished.has(rename.from) and appeared.has(rename.to) }
+
+  // A likely pair is only left out if one of its fields has been paired with another.
+  claim every from in vanished {
+    every to in appeared {
+      if is_likely(before, from, after, to) {
+        any rename in result { rename.from == from or rename.to == to }
+      }
     }
   }
-
-  claim every rename in result { vanished.has(rename.from) and appeared.has(rename.to) }
 
   old_traits = Map.of(vanished, path => (path, traits_of(before, path)))
   new_traits = Map.of(appeared, path => (path, traits_of(after, path)))
   var candidates = List<Candidate>()
-  for from in vanished {
-    for to in appeared {
+  prove every path in vanished {
+    identical(old_traits.get(path), some(traits_of(before, path)))
+  }
+
+  prove every path in appeared {
+    identical(new_traits.get(path), some(traits_of(after, path)))
+  }
+
+  for i, from in vanished {
+    invariant every a in vanished[..i] {
+      every b in appeared {
+        if is_likely(before, a, after, b) {
+          any c in candidates { c.vanished == a and c.replacement == b }
+        }
+      }
+    }
+
+    for j, to in appeared {
+      invariant every a in vanished[..i] {
+        every b in appeared {
+          if is_likely(before, a, after, b) {
+            any c in candidates { c.vanished == a and c.replacement == b }
+          }
+        }
+      }
+
+      invariant every b in appeared[..j] {
+        if is_likely(before, from, after, b) {
+          any c in candidates { c.vanished == from and c.replacement == b }
+        }
+      }
+
       (_, score) = assess(old_traits[from], new_traits[to]) else continue
       candidates.push(Candidate { vanished: from, replacement: to, score })
     }
@@ -54,6 +96,11 @@ pub fn find(
       else panic("it was a candidate")
     Rename { from: pair.vanished, to: pair.replacement, grounds }
   })
+}
+
+// For claims: whether `find` takes this pair as a candidate.
+pub fn is_likely(before: SampledProfile, from: Str, after: SampledProfile, to: Str) -> Bool {
+  assess(traits_of(before, from), traits_of(after, to)) is not none
 }
 
 fn traits_of(release: SampledProfile, path: Str) -> Traits {
