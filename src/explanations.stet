@@ -1,8 +1,9 @@
 // How a comparison is shown to an analyst.
 import json { Json }
-import ./comparison { Finding }
-import ./fields { Field, SampledProfile }
+import ./comparison { Change, Finding }
+import ./fields { Example, Field, SampledProfile }
 import ./names
+import ./profiles { Profile }
 import ./renames { Confidence }
 import ./reports { Report }
 import ./summaries
@@ -55,14 +56,15 @@ pub fn compare(
   after: SampledProfile?,
   reports: [Report],
 ) -> EventComparison? {
+  claim is_account_of(result, before, after)
+
   (summary, explanations) = match (before, after) {
     (none, none) => return none
     (some(_), none) => ("The new release hasn't sent this event.", List<Explanation>())
     (none, some(_)) => ("The old release hasn't sent this event.", List<Explanation>())
     (some(earlier), some(later)) => {
-      findings = comparison.compare(earlier, later)
-      explained = findings.map(finding => explain(event, finding, earlier, later, reports))
-      (overview(findings, earlier, later), explained)
+      explained = explain_all(event, earlier, later, reports)
+      (overview(explained.size, earlier, later), explained)
     }
   }
 
@@ -77,13 +79,39 @@ pub fn compare(
   EventComparison { heading, explanations }
 }
 
-fn overview(findings: [Finding], before: SampledProfile, after: SampledProfile) -> Text {
-  var text = "{findings.size.with_noun("finding", "findings")}."
+fn overview(findings: Size, before: SampledProfile, after: SampledProfile) -> Text {
+  var text = "{findings.with_noun("finding", "findings")}."
   if before.profile.has_uncounted_fields or after.profile.has_uncounted_fields {
     text.add(" The event has too many fields, so some weren't compared.")
   }
 
   text
+}
+
+fn explain_all(
+  event: Str,
+  before: SampledProfile,
+  after: SampledProfile,
+  reports: [Report],
+) -> List<Explanation> {
+  claim every line in result { line.is_supported(before.profile, after.profile) }
+  claim every line in result { line.shows(before, after) }
+  claim has_one_verdict_each(result)
+  claim leaves_nothing_out(result, before, after)
+
+  findings = comparison.compare(before, after)
+  lines = findings.map(finding => explain(event, finding, before, after, reports))
+  prove every path: Text {
+    lines.count(line => line.tells_fate_of(path))
+      <= findings.count(finding => finding.tells_fate_of(path))
+  }
+
+  prove every path: Text {
+    lines.count(line => line.tells_origin_of(path))
+      <= findings.count(finding => finding.tells_origin_of(path))
+  }
+
+  lines
 }
 
 fn explain(
@@ -93,6 +121,13 @@ fn explain(
   after: SampledProfile,
   reports: [Report],
 ) -> Explanation {
+  // **The words.** Each finding is called what it is, and one that's undecided is worded as a
+  // doubt.
+  claim result.finding == word_for(finding.change)
+  claim result.field == finding.path and result.later_field() == finding.new_path
+  claim if finding.change is :undecided(_) { is_doubt(result.summary) }
+  claim result.shows(before, after)
+
   Finding { path, new_path, change } = finding
   counts = "{sightings(before, path)} old records and {sightings(after, path)} new ones"
   (name, summary) = match change {
@@ -157,6 +192,8 @@ fn kinds(release: SampledProfile, path: Str) -> Text {
 }
 
 fn side(release: SampledProfile, path: Str) -> Side {
+  claim result.shows(release, path)
+
   field = release.fields.get(path)
   Side {
     present: release.profile.presence(path)?.hits,
@@ -167,9 +204,129 @@ fn side(release: SampledProfile, path: Str) -> Side {
 }
 
 fn examples(field: Field) -> List<ShownExample> {
+  claim every shown in result { shown.is_in(field.sample) }
+  claim result.is_empty() == field.sample.is_empty()
+
   field.typical_examples().map(example => ShownExample {
     record: example.record,
     kind: example.value.form.kind,
     value: example.value.text,
   })
+}
+
+// ## What the claims mean
+
+// Whether these are the lines that an analyst should read about two profiles.
+pub spec fn is_account_of(
+  account: EventComparison?,
+  before: SampledProfile?,
+  after: SampledProfile?,
+) -> Bool {
+  EventComparison { heading, explanations } = account else return before is none and after is none
+  heading.old_records == (before?.profile.records else 0)
+    and heading.new_records == (after?.profile.records else 0)
+    and match (before, after) {
+      (none, none) => false
+      (some(_), none) | (none, some(_)) => explanations.is_empty()
+      (some(earlier), some(later)) => has_one_verdict_each(explanations)
+        and leaves_nothing_out(explanations, earlier, later)
+        and every line in explanations {
+          line.is_supported(earlier.profile, later.profile) and line.shows(earlier, later)
+        }
+    }
+}
+
+spec fn word_for(change: Change) -> Str {
+  match change {
+    :renamed(_) => "renamed"
+    :missing => "missing"
+    :rarer => "rarer"
+    :added => "added"
+    :type_changed => "type_changed"
+    :unit_changed(_) => "unit_changed"
+    :undecided(_) => "undecided"
+  }
+}
+
+spec fn is_doubt(summary: Str) -> Bool {
+  summary.ends_with(" to tell.")
+    or summary.ends_with(" too few to judge by.")
+    or summary.starts_with("The new release has too many fields ")
+}
+
+spec fn Explanation.later_field(self) -> Str { @new_field else @field }
+
+// **Small samples,** in the analyst's words.
+spec fn Explanation.is_supported(self, before: Profile, after: Profile) -> Bool {
+  match @finding[..] {
+    "missing" => comparison.has_fallen(before, after, @field, 20)
+    "rarer" => comparison.has_fallen(before, after, @field, 2)
+    "renamed" => comparison.has_fallen(before, after, @field, 20)
+      and comparison.has_arrived(before, after, @later_field())
+    "added" => comparison.has_arrived(before, after, @later_field())
+    "type_changed" | "unit_changed" => true
+    "undecided" => is_doubt(@summary)
+    else => false
+  }
+}
+
+// **One replacement.** Each field has at most one verdict, and only a rename pairs two fields.
+spec fn has_one_verdict_each(lines: [Explanation]) -> Bool {
+  (every path: Text { lines.count(line => line.tells_fate_of(path)) <= 1 })
+    and (every path: Text { lines.count(line => line.tells_origin_of(path)) <= 1 })
+    and every line in lines {
+      line.later_field() == line.field or any other in lines {
+        other.finding == "renamed"
+          and other.field == line.field
+          and other.later_field() == line.later_field()
+      }
+    }
+}
+
+spec fn Explanation.tells_fate_of(self, path: Str) -> Bool {
+  @field == path and (@finding == "renamed" or @finding == "missing" or @finding == "rarer")
+}
+
+spec fn Explanation.tells_origin_of(self, path: Str) -> Bool {
+  @later_field() == path and (@finding == "renamed" or @finding == "added")
+}
+
+spec fn leaves_nothing_out(
+  lines: [Explanation],
+  before: SampledProfile,
+  after: SampledProfile,
+) -> Bool {
+  (every path, _ in before.fields {
+    if comparison.is_plainly_gone(before.profile, after.profile, path) {
+      any line in lines {
+        line.field == path and (line.finding == "missing" or line.finding == "renamed")
+      }
+    }
+  })
+    and every path, _ in after.fields {
+      if comparison.has_arrived(before.profile, after.profile, path) {
+        any line in lines { line.tells_origin_of(path) }
+      }
+    }
+}
+
+// **Real examples.** Each side has its own release's count of the field, and examples from its
+// sample.
+spec fn Explanation.shows(self, before: SampledProfile, after: SampledProfile) -> Bool {
+  @before.shows(before, @field) and @after.shows(after, @later_field())
+}
+
+spec fn Side.shows(self, release: SampledProfile, path: Str) -> Bool {
+  (@present is not none) == release.profile.is_counted(path)
+    and (if @present is some(count) { count == release.profile.sightings(path) })
+    and @examples.is_empty() == (release.fields.get(path)?.sample.is_empty() else true)
+    and every shown in @examples {
+      release.fields.get(path) is some(field) and shown.is_in(field.sample)
+    }
+}
+
+spec fn ShownExample.is_in(self, sample: [Example]) -> Bool {
+  any example in sample {
+    example.record == @record and example.value.text == @value and example.value.form.kind == @kind
+  }
 }

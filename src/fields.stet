@@ -41,8 +41,15 @@ pub fn Field.amounts(self) -> List<F64> {
 
 // Returns a low, a middle and a high value of each form, without repeats.
 pub fn Field.typical_examples(self) -> List<Example> {
+  claim every example in result { @sample.has(example) }
+  claim result.is_empty() == @sample.is_empty()
+
   var typical = List<Example>()
-  for form in Form.all {
+  for at, form in Form.all {
+    invariant every example in @sample {
+      if Int(example.value.form) < at { not typical.is_empty() }
+    }
+
     sorted = @sample
       .filter(example => example.value.form == form)
       .sorted_by(example => (example.value.text.to_float() else 0.0, example.value.text[..]))
