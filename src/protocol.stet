@@ -22,6 +22,9 @@ pub type Query =
 pub data Releases { source: Label, before: Label, after: Label }
 
 pub fn parse(line: [u8]) -> Request {
+  // A record's labels and text are just those of its line, in that order.
+  claim if succeeds and result is :event(record) { line == "EVENT ".bytes + spelling(record) }
+
   (command, rest) = line.cut(' ')
   arguments = rest else []
   match command.utf8_lossy()[..] {
@@ -67,7 +70,14 @@ pub fn parse(line: [u8]) -> Request {
   }
 }
 
+spec fn spelling(record: Record) -> [u8] {
+  ProfileKey { source, release, event } = record.key
+  source.bytes + [' '] + release.bytes + [' '] + event.bytes + [' '] + record.original.bytes
+}
+
 fn parse_event(arguments: [u8]) -> Record {
+  claim if succeeds { arguments == spelling(result) }
+
   (source, after_source) = first_word(arguments)
   (release, after_release) = first_word(after_source)
   (event, body) = first_word(after_release)

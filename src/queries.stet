@@ -2,7 +2,8 @@
 import json { Json }
 import server/listener
 import server/store
-import ./explanations
+import ./explanations { EventComparison }
+import ./fields { SampledProfile }
 import ./labels { Label, ProfileKey, Scope }
 import ./profiles { Profile }
 import ./protocol { Query, Releases }
@@ -52,19 +53,36 @@ fn compare_all_events(edit connection: listener.Connection, releases: Releases) 
 }
 
 fn send_comparison(edit connection: listener.Connection, releases: Releases, event: Label) {
-  old_key = ProfileKey { source: releases.source, release: releases.before, event }
-  new_key = ProfileKey { source: releases.source, release: releases.after, event }
-  compared = look_up(state => {
-    explanations.compare(
-      event,
-      state.sampled_profile(old_key),
-      state.sampled_profile(new_key),
-      state.reports_of(releases.source),
-    )
-  }) else fail Rejection.missing
-
+  compared = look_up(state => compare_event(state, releases, event)) else fail Rejection.missing
   send_json(edit connection, compared.heading)
   for explanation in compared.explanations { send_json(edit connection, explanation) }
+}
+
+fn compare_event(state: State, releases: Releases, event: Label) -> EventComparison? {
+  // **Separate releases.** The old side is what's saved for the old release, and the new side is
+  // what's saved for the new one.
+  claim any before: SampledProfile? {
+    any after: SampledProfile? {
+      state.is_saved_under(
+        ProfileKey { source: releases.source, release: releases.before, event },
+        before,
+      )
+        and state.is_saved_under(
+          ProfileKey { source: releases.source, release: releases.after, event },
+          after,
+        )
+        and explanations.is_account_of(result, before, after)
+    }
+  }
+
+  old_key = ProfileKey { source: releases.source, release: releases.before, event }
+  new_key = ProfileKey { source: releases.source, release: releases.after, event }
+  explanations.compare(
+    event,
+    state.sampled_profile(old_key),
+    state.sampled_profile(new_key),
+    state.reports_of(releases.source),
+  )
 }
 
 // Reads the profiles one at a time, so that a listing of any length takes little memory.
