@@ -230,6 +230,126 @@ test "whatever fails, a record is saved with its count or not at all, and a conf
   })
 }
 
+test "whatever fails during a batch, each confirmed number is its own record's" {
+  with_server(() => {
+    releases: List<Text> = ["v1", "v2", "v1"]
+    lines = List.filled_by(3, i => "EVENT shop {releases[i]} buy \{\"from\":{i}}")
+    replies = simulate(() => send("shop", lines.join("\n")))
+
+    close("analyst")  // A crash may have broken it.
+    sign_in("analyst", analyst_token)
+    for i, reply in replies.lines() {
+      number = reply.strip_prefix("OK ") else continue
+      expect query("RECORD shop {releases[i]} buy {number}", ["from"]) == ["{i}"]
+    }
+
+    for release in query("PROFILES shop", ["release"]) {
+      saved =
+        ["1", "2", "3"].count(n => send("analyst", "RECORD shop {release} buy {n}").ends_with("OK"))
+      expect query("PROFILE shop {release} buy", ["records", "present"]) == ["{saved}", "{saved}"]
+    }
+  })
+}
+
+// ## A plain model
+
+type Source = shop | other
+type Release = v1 | v10
+type Member = a | ab | b
+
+// A large record takes a third of the quota that `fill_quota` leaves.
+data Sent { source: Source, release: Release, members: Set<Member>, is_large: Bool }
+type Lines = List<Sent> where it.size <= 5
+type Action = both_send(shop: Lines, other: Lines) | lose_power
+type Actions = List<Action> where it.size <= 5
+
+data Saved { labels: Text, members: Set<Member>, text: Text }
+
+const room = 3_000
+
+fn fill_quota(source: Source) {
+  for _ in 0..20 {
+    padding = " ".repeat((1_000_000 - room) / 20 - "{source}v0fill\{}".size)
+    expect send(source.name, "EVENT {source} v0 fill \{{padding}}").starts_with("OK ")
+  }
+}
+
+// Each member's value is `id`, so that a record can't be mistaken for another.
+fn Sent.to_saved(self, id: Int) -> Saved {
+  members = @members.map(member => "\"{member}\":{id}").join(",")
+  padding = if @is_large { " ".repeat(room / 3) } else { "" }
+  Saved { labels: "{@source} {@release} buy", members: @members, text: "\{{members}{padding}}" }
+}
+
+// Returns the start of the reply that a source should get. `own` has only that source's records.
+fn offer(edit own: List<Saved>, source: Source, record: Saved) -> Text {
+  if not record.labels.starts_with("{source} ") { return "ERR forbidden" }
+  used = (own + [record]).sum(each => each.labels.replace(" ", "").size + each.text.size)
+  if used > room { return "ERR quota" }
+  own.push(record)
+  "OK {own.count(each => each.labels == record.labels)}"
+}
+
+fn expect_profile(labels: Str, saved: [Saved]) {
+  for i, record in saved {
+    expect send("analyst", "RECORD {labels} {i + 1}") == "{record.text}\nOK"
+  }
+
+  expect send("analyst", "RECORD {labels} {saved.size + 1}").starts_with("ERR missing")
+  if saved.is_empty() {
+    expect send("analyst", "PROFILE {labels}").starts_with("ERR missing")
+    return
+  }
+
+  var counts: List<Text> = ["{saved.size}"]
+  for member in Member.all {
+    present = saved.count(record => record.members.has(member))
+    if present > 0 { counts.push("{member} {present}") }
+  }
+
+  expect query("PROFILE {labels}", ["records", "field", "present"]) == counts
+}
+
+test "the server agrees with a plain list of each source's records" (actions: Actions) {
+  set_time_limit(120s)
+  with_server(() => {
+    for source in Source.all { fill_quota(source) }
+
+    var model = [List<Saved>(), List<Saved>()], id = 0
+    for action in actions {
+      :both_send(from_shop, from_other) = action else {
+        restart_after_power_loss()
+        continue
+      }
+
+      var requests = [List<Text>(), List<Text>()], expected = [List<Text>(), List<Text>()]
+      for at, lines in [from_shop, from_other] {
+        for sent in lines {
+          id += 1
+          record = sent.to_saved(id)
+          requests[at].push("EVENT {record.labels} {record.text}\n")
+          expected[at].push(offer(edit model[at], Source.all[at], record))
+        }
+      }
+
+      replies = tasks.map_index(
+        2,
+        at => write_bytes(Source.all[at].name, requests[at].join(""), 1s).bytes().utf8_lossy(),
+      )
+      for at, reply in replies {
+        expect reply.lines().map(line => line.words().list()[..2].join(" ")) == expected[at]
+      }
+    }
+
+    for source in Source.all {
+      for release in Release.all {
+        labels = "{source} {release} buy"
+        expect_profile(labels, model[Int(source)].filter(record => record.labels == labels))
+      }
+    }
+  })
+}
+
 // ## Comparing
 
 test "a missing field comes with examples from both releases" {
