@@ -45,3 +45,50 @@ test "any JSON is kept as it was written, or rejected" (sample: json.Sample) {
   expect record.original == text
   expect record.fields.all((_, found) => not found.is_empty())
 }
+
+// A small JSON value. A member's name is its position in `member_names`.
+type Shape = null | amount(u8) | word | flag | list(List<Shape>) | object(List<Shape>)
+
+// Each with its path.
+const member_names: List<(Text, Text)> = [("a", "a"), ("", ""), ("b.c[", `b\.c\[`)]
+
+// Returns the value as JSON, and adds the path and the text of each value in it to `leaves`.
+fn Shape.write(self, path: Str?, edit leaves: List<(Text, Text)>) -> Text {
+  here = path else ""
+  match self {
+    :null => "null"
+    :amount(n) => {
+      leaves.push((here, "{n}"))
+      "{n}"
+    }
+    :word => {
+      leaves.push((here, "tea"))
+      `"tea"`
+    }
+    :flag => {
+      leaves.push((here, "false"))
+      "false"
+    }
+    :list(items) => "[{items.map(item => item.write("{here}[]", edit leaves)).join(",")}]"
+    :object(members) => {
+      written = List.filled_by(min(members.size, member_names.size), i => {
+        (name, escaped) = member_names[i]
+        inner = if path is none { escaped } else { "{here}.{escaped}" }
+        "\"{name}\":{members[i].write(inner, edit leaves)}"
+      })
+
+      "\{{written.join(",")}}"
+    }
+  }
+}
+
+test "a record's fields are just the values that were written in it" (members: List<Shape>) {
+  var leaves = List<(Text, Text)>()
+  text = Shape.object(members).write(none, edit leaves)
+  fields = parse(key, text).fields
+  expect Set.of(fields.keys()) == Set.of(leaves.map(leaf => leaf.0))
+  for path, found in fields {
+    expect found.map(value => value.text)
+      == leaves.filter(leaf => leaf.0 == path).map(leaf => leaf.1)
+  }
+}
