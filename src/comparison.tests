@@ -99,6 +99,12 @@ test "a switch is found in a negative amount that's nearly always 0" {
 
 test "a few large amounts leave it undecided" {
   expect changes(uniform(100, "'price':5"), uniform(29, "'price':500")) == ["price undecided(unit)"]
+  expect changes(uniform(29, "'price':5"), uniform(100, "'price':500")) == ["price undecided(unit)"]
+}
+
+test "a stray amount that's written as a text doesn't hide a switch" {
+  after = release(100, (i, _) => if i == 0 { "'price':'5'" } else { "'price':500" })
+  expect changes(uniform(100, "'price':5"), after) == ["price unit_changed(2)"]
 }
 
 test "numbers at the ends of the range are no trouble" {
@@ -138,6 +144,12 @@ test "of two possible replacements, only the better is paired" {
     release(100, (_, rng) => "'cost':{dollars(edit rng)},'unit_price':{dollars(edit rng)}", seed: 2)
   expect changes(before, after) == ["cost added", "price to unit_price high"]
   expect changes(after, before) == ["cost missing", "unit_price to price high"]
+}
+
+test "of two replacements that are alike in the same ways, the one with more shared values wins" {
+  before = release(100, (i, _) => "'geo':'c{i % 10}'")
+  after = release(100, (i, _) => "'area':'c{i % 10 + 3}','country':'c{i % 10}'")
+  expect changes(before, after) == ["area added", "geo to country medium"]
 }
 
 test "unrelated fields that swap in one release aren't paired" {

@@ -1,4 +1,6 @@
 import ./fixtures { release, uniform }
+import ./labels { ProfileKey }
+import ./records
 
 // Returns the heading's summary, and then each finding's word and summary.
 fn wording(before: SampledProfile, after: SampledProfile) -> List<Text> {
@@ -38,6 +40,8 @@ test "a field that wasn't counted is shown with no count, and no record that's s
     "undecided: The new release has too many fields to count price.",
   ]
 
+  expect wording(after, before)[0].ends_with("so some weren't compared.")
+
   shown = side(after, "price")
   expect shown.present is none and shown.absent_from is none
 }
@@ -46,4 +50,68 @@ test "a switch back from cents is called that" {
   expect wording(uniform(30, "'price':500"), uniform(30, "'price':5"))[1..] == [
     "unit_changed: price is now about 100 times smaller, as if it switched from cents to dollars.",
   ]
+}
+
+test "a renamed field's new type is that of its replacement" {
+  expect wording(uniform(100, "'userId':7"), uniform(100, "'user_id':'ann'"))[1..] == [
+    "renamed: userId was probably renamed to user_id: the names have the same words, and the values differ.",
+    "type_changed: userId was number, and is now text.",
+  ]
+}
+
+type Member = price | price_cents | cost | id
+type Written = dollars | cents | numeral | word | flag | zero | huge | list
+
+// One record in `period` has the member.
+data Habit { written: Written, period: Period }
+type Period = Int where it is 1 | 2 | 50
+type Length = Int where it is 1 | 99 | 100 | 130
+data Site { habits: Map<Member, Habit>, records: Length }
+
+fn Site.members(self, i: Int) -> Text {
+  @habits
+    .filter((_, habit) => i % habit.period == 0)
+    .map(
+      (member, habit) => "'{member}':" + match habit.written {
+        :dollars => "{i + 5}.99"
+        :cents => "{i + 5}99"
+        :numeral => "'{i + 5}.99'"
+        :word => "'w{i}'"
+        :flag => "true"
+        :zero => "0"
+        :huge => "1e{300 + i}"
+        :list => "[{i},'x']"
+      }
+    )
+    .join(",")
+}
+
+// The proofs say nothing of a call that panics, or of the record that's said to lack a field.
+test "any two releases can be compared, and what's shown is true of their records" (
+  earlier: Site,
+  later: Site,
+) {
+  set_time_limit(120s)
+  before = release(earlier.records, (i, _) => earlier.members(i))
+  after = release(later.records, (i, _) => later.members(i))
+  expect wording(before, before) == ["0 findings."]
+
+  compared = compare("buy", before, after, []) else panic("both releases have records")
+  for line in compared.explanations {
+    expect_true_of(earlier, line.field, line.before)
+    expect_true_of(later, line.new_field else line.field, line.after)
+  }
+}
+
+fn expect_true_of(site: Site, path: Str, shown: Side) {
+  key = ProfileKey { source: "shop", release: "v", event: "buy" }
+  sent = List.filled_by(site.records, i => {
+    records.parse(key, "\{{site.members(i).replace("'", "\"")}}").fields.get(path) else List()
+  })
+
+  expect shown.present == sent.count(found => not found.is_empty())
+  expect shown.absent_from == sent.find_last_where(found => found.is_empty()).map(at => at + 1)
+  for example in shown.examples {
+    expect sent[example.record - 1].any(value => value.text == example.value)
+  }
 }

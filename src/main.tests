@@ -1,7 +1,9 @@
 // These tests run the real main on a simulated network, disk and clock.
 import json
 import tasks
-import server/scenarios { close, power_loss, set_disk_fault, start, write_bytes, write_bytes_until }
+import server/scenarios {
+  close, power_loss, set_disk_fault, start, wait, write_bytes, write_bytes_until,
+}
 
 with scenarios
 
@@ -82,12 +84,21 @@ test "a confirmed record survives a power failure, exactly as it was written" {
   })
 }
 
+test "a record keeps the spaces around it, and is found by no number but its own" {
+  with_server(() => {
+    expect send("shop", "EVENT shop v1 buy  \t\{} \t") == "OK 1"
+    expect send("analyst", "RECORD shop v1 buy 1") == " \t\{} \t\nOK"
+    expect send("analyst", "RECORD shop v1 buy 0").starts_with("ERR missing")
+  })
+}
+
 test "a bad request is rejected, and the connection carries on" {
   with_server(() => {
     for (request, word) in [
       ("EVENT shop v1", "usage"),
       ("EVENT shop  buy \{}", "label"),
       ("EVENT shop {"v".repeat(101)} buy \{}", "label"),
+      ("EVENT shop v{Char(u8(0x7f))} buy \{}", "label"),
       ("EVENT shop v1 buy", "record"),
       ("EVENT shop v1 buy [1]", "record"),
       (`EVENT shop v1 buy {"a":1,"a":2}`, "record"),
@@ -127,6 +138,14 @@ test "records that are sent without waiting are answered in order, and a bad one
     expect send("analyst", "RECORD shop v2 buy 1") == "\{\"n\":2}\nOK"
     expect query("RECORD shop v1 buy 4", ["n"]) == ["7"]
     expect query("PROFILES other", ["source"]).is_empty()
+  })
+}
+
+test "a line that's too long is refused behind others too" {
+  with_server(() => {
+    lines = [60_000, 0, 65_537, 0].map(size => "EVENT shop v1 buy \{}".pad_end(size))
+    replies = send("shop", lines.join("\n")).lines().map(line => line.words().list()[..2].join(" "))
+    expect replies == ["OK 1", "OK 2", "ERR too_long", "OK 3"]
   })
 }
 
@@ -195,6 +214,29 @@ test "a profile shows each field's usual values" {
 
     expect query("PROFILE shop v1 buy", ["field", "common", "amounts"])[1..]
       == ["id []", `price [{"value":"9.5","percent":50}] {"low":9.5,"median":9.5,"high":30}`]
+  })
+}
+
+test "a profile says when its records came, and whether it has counted every field" {
+  with_server(() => {
+    names = ["fields", "has_uncounted_fields", "first_seen", "last_seen"]
+    send_records("shop v1 buy", 1, _ => List.filled_by(500, i => "'sku{i}':1").join(","))
+    full = query("PROFILES", names)[0].words().list()
+    expect full[..2] == ["500", "false"] and full[2] == full[3]
+
+    wait(1m)
+    send_records("shop v1 buy", 1, _ => "'late':1")
+    over = query("PROFILES", names)[0].words().list()
+    expect over[..2] == ["500", "true"] and over[2] == full[2] and over[3] > full[3]
+    expect query("RECORD shop v1 buy 2", ["late"]) == ["1"]
+  })
+}
+
+test "usual values go by the counts, though a rare form is sampled as fully as a common one" {
+  with_server(() => {
+    send_records("shop v1 buy", 500, i => if i % 5 == 0 { "'tip':2" } else { "'tip':0" })
+    expect query("PROFILE shop v1 buy", ["common"])[1]
+      == `[{"value":"0","percent":80},{"value":"2","percent":20}]`
   })
 }
 
@@ -420,6 +462,16 @@ test "a rename shows the old field's examples beside the new one's" {
   })
 }
 
+test "every finding is sent, in the order of the fields" {
+  with_server(() => {
+    paths = List.filled_by(30, i => "f{i.zero_pad(2)}")
+    send_records("shop v1 buy", 100, _ => paths.reversed().map(path => "'{path}':1").join(","))
+    send_records("shop v2 buy", 100, _ => "")
+    expect query("COMPARE shop v1 v2", ["finding", "field"])[1..]
+      == paths.map(path => "missing {path}")
+  })
+}
+
 // ## Reports
 
 test "each finding names the reports that depend on its field" {
@@ -429,6 +481,7 @@ test "each finding names the reports that depend on its field" {
       `shop markets {"buy":["currency"],"view":["price"]}`,
       `shop orders {"buy":[]}`,
       `other revenue-2 {"buy":["price"]}`,
+      `shop2 revenue-3 {"buy":["price"]}`,
     ] {
       expect send("analyst", "REPORT {declaration}") == "OK"
     }

@@ -115,6 +115,14 @@ def check_the_widest_comparison():
     assert len(pairs) == len({old for old, _ in pairs}) == len({new for _, new in pairs}) == 500
 
 
+def check_that_the_data_is_private():
+    """Another user of the machine could otherwise read any client's records."""
+    paths = [os.path.join(folder, name) for folder, _, names in os.walk("data") for name in names]
+    assert paths
+    for path in ["data", *paths]:
+        assert os.stat(path).st_mode & 0o077 == 0, path
+
+
 def timed(step):
     began = time.monotonic()
     step()
@@ -133,5 +141,6 @@ try:
         timed(step)
     server.terminate()
     assert server.wait(60) == 0, "the server didn't stop cleanly"
+    check_that_the_data_is_private()
 finally:
     server.kill()
