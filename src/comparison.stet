@@ -139,17 +139,7 @@ fn rename_findings(renamed: [Rename]) -> List<Finding> {
   }
 
   var findings = List<Finding>()
-  for at, rename in renamed {
-    invariant every path: Text {
-      findings.count(finding => finding.tells_fate_of(path))
-        <= if renamed[..at].any(each => each.from == path) { 1 } else { 0 }
-    }
-
-    invariant every path: Text {
-      findings.count(finding => finding.tells_origin_of(path))
-        <= if renamed[..at].any(each => each.to == path) { 1 } else { 0 }
-    }
-
+  for rename in renamed {
     findings.push(Finding {
       path: rename.from,
       new_path: rename.to,

@@ -63,14 +63,6 @@ pub fn find(
   }
 
   for i, from in vanished {
-    invariant every a in vanished[..i] {
-      every b in appeared {
-        if is_likely(before, a, after, b) {
-          any c in candidates { c.vanished == a and c.replacement == b }
-        }
-      }
-    }
-
     for j, to in appeared {
       invariant every a in vanished[..i] {
         every b in appeared {

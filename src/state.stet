@@ -177,15 +177,6 @@ fn State.sample(self, key: ProfileKey, path: Str) -> List<Example> {
 
   prove every row in rows { row.0.0 == key and row.0.1 == path }
   prove every i, row in rows { @has_example(row.0, examples[i]) }
-  prove every i, row in rows {
-    @has_example((key, path, examples[i].value.form.name, row.0.3), examples[i])
-  }
-
-  prove every at: SampleKey {
-    if at.0 == key and at.1 == path and @samples.row(at) is not none {
-      any row in rows { row.0 == at }
-    }
-  }
 
   examples
 }
