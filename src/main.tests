@@ -30,6 +30,17 @@ fn send(connection: Str, request: Str) -> Text {
   write_bytes(connection, "{request}\n", 10s).bytes().utf8_lossy().trim_end()
 }
 
+// Sends these requests at once, and returns when each has a reply or the connection has closed.
+fn send_all(connection: Str, requests: [Text]) -> Text {
+  reply = write_bytes_until(
+    connection,
+    "{requests.join("\n")}\n",
+    1m,
+    so_far => so_far.bytes().count(byte => byte == '\n') == requests.size,
+  )
+  reply.bytes().utf8_lossy()
+}
+
 fn sign_in(connection: Str, token: Str) { expect send(connection, "AUTH {token}") == "OK" }
 
 fn sign_in_everyone() {
@@ -46,17 +57,19 @@ fn restart_after_power_loss() {
   sign_in_everyone()
 }
 
+// A record whose connection was reset may still be on its way to the disk, and would then arrive
+// between two of the test's reads.
+fn settle_after_faults() {
+  wait(10s)
+  close("analyst")  // A crash may have broken it.
+  sign_in("analyst", analyst_token)
+}
+
 // Sends records with these labels, without waiting for each reply. `members` is given each record's
 // position, and returns the members of its object, with ' for each ".
 fn send_records(labels: Str, count: Int, members: fn(Int) -> Text) {
-  lines = List.filled_by(count, i => "EVENT {labels} \{{members(i).replace("'", "\"")}}\n")
-  reply = write_bytes_until(
-    labels.cut(' ').0,
-    lines.join(""),
-    1m,
-    so_far => so_far.bytes().count(byte => byte == '\n') == count,
-  )
-  expect reply.bytes().utf8_lossy().count("OK ") == count
+  lines = List.filled_by(count, i => "EVENT {labels} \{{members(i).replace("'", "\"")}}")
+  expect send_all(labels.cut(' ').0, lines).count("OK ") == count
 }
 
 // Sends a query, and returns the named members of each line in its reply, with spaces between them.
@@ -261,8 +274,7 @@ test "whatever fails, a record is saved with its count or not at all, and a conf
     expect send("shop", `EVENT shop v1 buy {"a":1}`) == "OK 1"
     reply = simulate(() => send("shop", `EVENT shop v1 buy {"a":2}`))
 
-    close("analyst")  // A crash may have broken it.
-    sign_in("analyst", analyst_token)
+    settle_after_faults()
     counts = query("PROFILE shop v1 buy", ["records", "present"])
     second = send("analyst", "RECORD shop v1 buy 2")
     was_saved = counts == ["2", "2"] and second == "\{\"a\":2}\nOK"
@@ -276,10 +288,10 @@ test "whatever fails during a batch, each confirmed number is its own record's" 
   with_server(() => {
     releases: List<Text> = ["v1", "v2", "v1"]
     lines = List.filled_by(3, i => "EVENT shop {releases[i]} buy \{\"from\":{i}}")
-    replies = simulate(() => send("shop", lines.join("\n")))
 
-    close("analyst")  // A crash may have broken it.
-    sign_in("analyst", analyst_token)
+    replies = simulate(() => send_all("shop", lines))
+
+    settle_after_faults()
     for i, reply in replies.lines() {
       number = reply.strip_prefix("OK ") else continue
       expect query("RECORD shop {releases[i]} buy {number}", ["from"]) == ["{i}"]
