@@ -141,6 +141,9 @@ spec fn State.has_counted(self, before: State, key: ProfileKey, saved: [Record])
           and @sightings(key, path)
             == before.sightings(key, path)
               + saved.count(record => record.key == key and record.fields.has(path))
+      } else {
+        // A field only goes uncounted for want of room.
+        not before.is_counted(key, path) or (@profiles.row(key.parts())?.fields.size else 0) >= 500
       }
     }
 }

@@ -138,16 +138,9 @@ fn rename_findings(renamed: [Rename]) -> List<Finding> {
       <= if renamed.any(rename => rename.to == path) { 1 } else { 0 }
   }
 
-  var findings = List<Finding>()
-  for rename in renamed {
-    findings.push(Finding {
-      path: rename.from,
-      new_path: rename.to,
-      change: :renamed(rename.grounds),
-    })
-  }
-
-  findings
+  renamed.map(rename => {
+    Finding { path: rename.from, new_path: rename.to, change: :renamed(rename.grounds) }
+  })
 }
 
 // Returns every finding about the old release's fields but the renames.
