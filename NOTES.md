@@ -8,6 +8,9 @@
   declare each report's fields.
 - **Who may connect?** The spec doesn't say. An agency's clients shouldn't see each other's events,
   so a source's token only sends that source's records, and only an analyst's token reads.
+- **Should the quota count profiles too?** Today it doesn't, and records that each have a new event
+  name and 500 long paths take over 50 times their size on disk. So a hostile source could fill the
+  disk within its quota, and the others would get `down`.
 
 ## Rules that must always hold
 1. A rare optional field is never declared gone on a small sample.
@@ -15,7 +18,8 @@
 3. A vanished field is paired with at most one replacement, and no field replaces two.
 4. An original record is never rewritten or removed, and one that was confirmed is never lost.
 5. Every example is from a record that was really sent, in the release that it's shown for.
-6. One client can neither read any records nor add to another client's.
+6. One client can neither read any records nor add to another client's. Its numbers and refusals
+   don't depend on what another has sent.
 
 ## Other rules
 - A null, an empty list and an empty object hold no value. So a field that becomes always null is

@@ -80,21 +80,54 @@ form (src/values.stet), so renames and units are informed guesses: read their ex
 
 ## What's proved
 
-- A comparison never says that a field is missing, rarer or renamed unless both profiles count 100
-  records, the field was counted at least 17 times, and at its old rate it would have been in at
-  least 12 of the new records. Finding and counting a record's fields is only tested.
-- A comparison pairs a vanished field with at most one replacement, and no field replaces two. A
-  candidate pair only loses to a rival that scores as well. The scoring is only tested.
-- Saving a record adds one to its own profile's count, and changes no profile or sample of another
-  source, release or event. Reading the labels from the line is only tested.
+**Collecting** (src/batches.stet, src/state.stet, src/profiles.stet)
+- A record is saved with the labels and the text of its line. It's refused for its quota just if it
+  doesn't fit, and then it changes nothing. Otherwise it gets its profile's next number, and that
+  number holds that record.
 - No change to the store rewrites or removes a saved record.
-- The access check lets a source send its own records, and do nothing else. That every request goes
-  through it, after a valid token, is only tested.
+- A saved record adds one to its own profile's count of records, and to the count of each of its
+  fields. It changes no other count, and no profile or sample of another source, release or event.
+  A field only goes uncounted in a profile that has 500, and its count is never begun later.
+- A value only enters a sample from a record of that profile, which has it in that field, and it's
+  kept with that record's number.
 
-The proofs take the store's word for how its tables behave. Two more rules are checked on every
-change: a profile's count is its number of saved records, and a sampled value names a record of its
-own profile.
+Splitting the input into lines, finding the fields in a record's JSON, and sending each number back
+in its turn are only tested.
 
-The rest is only tested. That includes that real changes are found and chance ones aren't, types,
-units, examples, reports, quotas, the wording of replies, and that confirmed records survive crashes
-and power failures.
+**Comparing** (src/queries.stet, src/explanations.stet, src/comparison.stet). These hold of the
+lines that COMPARE builds for an event, by their `finding` words.
+- The old side's count and examples come from the old release's own profile and samples, and the new
+  side's from the new one's.
+- A field is never `missing`, `rarer` or `renamed` unless both profiles counted it and have 100
+  records, it was seen at least 17 times, and at its old rate it would have been in at least 12 of
+  the new records. It has also become at most a twentieth as common, or for `rarer`, half.
+- An old field has at most one `missing`, `rarer` or `renamed`. A new field is `added` or a
+  replacement at most once, and only if it was at most a twentieth as common before. No finding
+  pairs two fields unless a rename does.
+- A doubt is called `undecided`, and its summary says that there's too little to tell by, or too
+  many fields to count.
+- With 100 records in each release, a field that was in every old record and is counted in no new
+  one is `missing` or `renamed`. A field that both profiles counted, and that has become twenty times
+  as common, is `added` or a replacement.
+- A likely pair of a vanished field and a new one is only left out if one of them is in another
+  rename. In choosing, a pair only loses to a rival that scores as well.
+
+Which pairs are likely and how they score, changed types and units, `kinds`, `absent_from`, the rest
+of the wording, the list of events, and writing the lines out as JSON are only tested. So is that
+less plain changes are found, and chance ones aren't.
+
+**Keeping clients apart** (src/access.stet, src/talk.stet, src/privacy.stet)
+- The access check lets a source send its own records and do nothing else, and lets an analyst do
+  everything but send records.
+- A connection only reads the store or changes a report after an analyst's token was accepted, and
+  only saves records of the source whose token was. Checking a token is the library's job.
+- Which of a source's records are refused, and the numbers that the others get, don't depend on what
+  any other source has sent. That its whole replies don't is only tested. Sources do share the disk,
+  the memory and the connections, so one can slow the others or cause `down` or `busy`.
+
+The proofs take the store's word for how its tables behave, and say nothing of a request that
+panics. One more rule is checked on every change to a profile: its count is its number of saved
+records.
+
+Everything else is only tested. That includes reports, what PROFILE, PROFILES and RECORD send, and
+that confirmed records survive crashes and power failures.
