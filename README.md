@@ -91,7 +91,7 @@ form (src/values.stet), so renames and units are informed guesses: read their ex
 - A value only enters a sample from a record of that profile, which has it in that field, and it's
   kept with that record's number.
 
-Splitting the input into lines, finding the fields in a record's JSON, and sending each number back
+Gathering the lines into a batch, finding the fields in a record's JSON, and sending each number back
 in its turn are only tested.
 
 **Comparing** (src/queries.stet, src/explanations.stet, src/comparison.stet). These hold of the
@@ -104,13 +104,15 @@ lines that COMPARE builds for an event, by their `finding` words.
 - An old field has at most one `missing`, `rarer` or `renamed`. A new field is `added` or a
   replacement at most once, and only if it was at most a twentieth as common before. No finding
   pairs two fields unless a rename does.
-- A doubt is called `undecided`, and its summary says that there's too little to tell by, or too
-  many fields to count.
+- An `undecided` line's summary says that there's too little to tell by, or too many fields to
+  count.
 - With 100 records in each release, a field that was in every old record and is counted in no new
   one is `missing` or `renamed`. A field that both profiles counted, and that has become twenty times
   as common, is `added` or a replacement.
-- A likely pair of a vanished field and a new one is only left out if one of them is in another
-  rename. In choosing, a pair only loses to a rival that scores as well.
+
+Of the steps that make those lines, it's also proved that each finding gets its own word, so a doubt
+is called `undecided`. A likely pair of a vanished field and a new one is only left out if one of
+them is in another rename, and a pair only loses to a rival that scores as well.
 
 Which pairs are likely and how they score, changed types and units, `kinds`, `absent_from`, the rest
 of the wording, the list of events, and writing the lines out as JSON are only tested. So is that
