@@ -83,6 +83,13 @@ test "a price that switched to cents is found, and so is the switch back" {
   expect changes(after, before) == ["items[].price unit_changed(-2)"]
 }
 
+test "a switch is found though the new release sold a few more of a cheap product" {
+  before = release(100, (i, _) => if i < 10 { "'price':1.00" } else { "'price':299.00" })
+  after = release(100, (i, _) => if i < 18 { "'price':100" } else { "'price':29900" })
+  expect changes(before, after) == ["price unit_changed(2)"]
+  expect changes(after, before) == ["price unit_changed(-2)"]
+}
+
 test "a type and a unit can change together" {
   before = release(100, (_, rng) => "'price':'{dollars(edit rng)}'")
   after = release(100, (_, rng) => "'price':{cents(edit rng)}", seed: 2)
