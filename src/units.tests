@@ -26,6 +26,37 @@ test "each switch of unit is found in at least 99% of full samples" {
   expect found.count(answer => answer == shift) >= 495
 }
 
+// Sales of a cheap product and a dear one, which costs `ratio` times as much.
+data Shop { cheap_percent: Int, ratio: F64 }
+
+fn each_shop() -> Shop {
+  Shop { cheap_percent: each(3, 6, 15, 50, 85, 94, 97), ratio: each(10.0, 80.0, 300.0) }
+}
+
+fn Shop.sales(self, edit rng: random.Rng, factor: F64) -> Spread {
+  amounts =
+    List.filled_by(100, _ => if rng.below(100) < @cheap_percent { factor } else { factor * @ratio })
+  spread_of(amounts) else panic("it has 100")
+}
+
+// Returns the answers for 500 pairs of full samples.
+fn Shop.answers(self, factor: F64) -> List<Shift?> {
+  var rng = random.new(7)
+  List.filled_by(500, _ => {
+    before = @sales(edit rng, 1.0)
+    find_shift(before, @sales(edit rng, factor))
+  })
+}
+
+test "however a shop's sales are split, each switch is found in at least 97% of full samples" {
+  shift = each(shifts)
+  expect each_shop().answers(F64(10).powi(shift)).count(answer => answer == shift) >= 485
+}
+
+test "however a shop's sales are split, chance or a change of prices isn't a switch" {
+  expect each_shop().answers(each(0.3, 1.0, 3.0)).all(answer => answer is none)
+}
+
 test "a switch is found though prices rose by a third in the same release" {
   expect answers(100, each(0.0, 1.0), 133.0).all(answer => answer == 2)
 }
