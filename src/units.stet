@@ -53,16 +53,19 @@ pub fn find_shift(before: Spread, after: Spread) -> Shift? {
 
 // Selling more of the dear products moves the average, but a new unit also moves the cheapest
 // amounts and the dearest. The ends are noisier, so they get more slack.
+//
+// Each end is a fifth of the levels, or else just the outermost. The fifth's mean withstands a
+// stray amount, but where prices have a gap, it swings with the chance number of sales on each
+// side.
 fn has_all_moved(before: Spread, after: Spread, shift: Shift) -> Bool {
-  fifth = level_count / 5
+  end_sizes = [level_count / 5, 1]
   has_moved(before.levels, after.levels, shift, slack: 3.0)
-    and has_moved(before.levels[..fifth], after.levels[..fifth], shift, slack: 5.0)
-    and has_moved(
-      before.levels.last_items(fifth),
-      after.levels.last_items(fifth),
-      shift,
-      slack: 5.0,
-    )
+    and end_sizes.any(size => {
+      has_moved(before.levels.first_items(size), after.levels.first_items(size), shift, slack: 5.0)
+    })
+    and end_sizes.any(size => {
+      has_moved(before.levels.last_items(size), after.levels.last_items(size), shift, slack: 5.0)
+    })
 }
 
 // Returns whether the levels' mean has moved as far as the shift, less a factor of `slack`.
