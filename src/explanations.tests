@@ -52,6 +52,14 @@ test "a switch back from cents is called that" {
   ]
 }
 
+test "a switch that most records made, but not all, is worded as a doubt" {
+  after = release(100, (i, _) => if i % 5 == 0 { "'price':5" } else { "'price':500" })
+  expect wording(uniform(100, "'price':5"), after) == [
+    "1 finding.",
+    "undecided: price may have changed unit. Most of its amounts fit a new one, but too few to tell.",
+  ]
+}
+
 test "a renamed field's new type is that of its replacement" {
   expect wording(uniform(100, "'userId':7"), uniform(100, "'user_id':'ann'"))[1..] == [
     "renamed: userId was probably renamed to user_id: the names have the same words, and the values differ.",
