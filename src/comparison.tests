@@ -109,6 +109,45 @@ test "a few large amounts leave it undecided" {
   expect changes(uniform(29, "'price':5"), uniform(100, "'price':500")) == ["price undecided(unit)"]
 }
 
+type Price = Int where 1 <= it <= 1_000_000
+type Prices = List<Price> where 1 <= it.size <= 40
+
+test "a unit that four in five amounts switched to is never passed over" (
+  prices: Prices,
+  shift: Shift,
+) {
+  before = prices.flat_map(price => [F64(price); 5])
+  var after = copy before
+  for i, edit amount in after {
+    if i % 5 != 0 { amount *= F64(10).powi(shift) }
+  }
+
+  expect unit_change(before, after) is some(:unit_changed(_) | :undecided(_))
+}
+
+test "a switch is passed over in under 1% of the smallest samples that are judged" {
+  cheap_percent = each(3, 15, 50, 85, 97)
+  var rng = random.new(7), passed_over = 0
+  for _ in 0..1_000 {
+    sales = List.filled_by(60, _ => if rng.below(100) < cheap_percent { 1.0 } else { 299.0 })
+    if unit_change(sales[..30], sales[30..].map(price => price * 100.0)) is none {
+      passed_over += 1
+    }
+  }
+
+  expect passed_over < 10
+}
+
+test "chance or a change of prices raises no doubt about a unit" {
+  cheap_percent = each(3, 15, 50, 85, 97)
+  factor = each(0.5, 1.0, 2.0)
+  var rng = random.new(7)
+  for _ in 0..1_000 {
+    sales = List.filled_by(200, _ => if rng.below(100) < cheap_percent { 1.0 } else { 100.0 })
+    expect unit_change(sales[..100], sales[100..].map(price => price * factor)) is none
+  }
+}
+
 test "a stray amount that's written as a text doesn't hide a switch" {
   after = release(100, (i, _) => if i == 0 { "'price':'5'" } else { "'price':500" })
   expect changes(uniform(100, "'price':5"), after) == ["price unit_changed(2)"]
