@@ -33,7 +33,8 @@
 - A field that the old release already sent is never a replacement. If a site sent both names for a
   while, compare with a release from before that.
 - A field that was seen fewer than 17 times stays undecided, however many new records lack it.
-- A unit that only some of a release's records switched isn't reported.
+- A unit that most of a release's amounts switched to, but not all, is `undecided`. So is a move of
+  most sales to a product that costs 100 times as much. If under about 60% switched, nothing is said.
 - "Dollars to cents" is only said of a field whose name suggests money. The currency isn't known.
 - An event that one release hasn't sent gets a heading that says so and names its reports, and no
   findings.

@@ -17,10 +17,11 @@ pub type Change =
 
 // What may have happened, though the evidence doesn't show it.
 pub type Doubt =
-  | presence   // The field may be gone.
-  | kind       // Its type may have changed.
-  | unit       // Its unit may have changed.
-  | uncounted  // The new profile had no room to count the field.
+  | presence    // The field may be gone.
+  | kind        // Its type may have changed.
+  | unit        // Its unit may have changed.
+  | mixed_unit  // Most of its amounts fit a new unit, but not all.
+  | uncounted   // The new profile had no room to count the field.
 
 // `new_path` is the same as `path` unless the field was renamed.
 pub data Finding { path: Text, new_path: Text, change: Change }
@@ -263,7 +264,7 @@ fn is_new(before: Profile, after: Profile, path: Str) -> Bool {
 
 fn value_changes(before: Field, after: Field) -> List<Change> {
   claim every change in result {
-    change is :type_changed | :unit_changed(_) | :undecided(:kind | :unit)
+    change is :type_changed | :unit_changed(_) | :undecided(:kind | :unit | :mixed_unit)
   }
 
   var changes = List<Change>()
@@ -290,12 +291,12 @@ fn type_change(before: Tally, after: Tally) -> Change? {
 }
 
 fn unit_change(before: [F64], after: [F64]) -> Change? {
-  shift = try units.find_shift(try units.spread_of(before), try units.spread_of(after))
-  if min(before.size, after.size) >= units.min_amounts {
-    :unit_changed(shift)
-  } else {
-    :undecided(:unit)
-  }
+  old_spread = try units.spread_of(before)
+  new_spread = try units.spread_of(after)
+  if not units.has_mostly_moved(old_spread, new_spread) { return none }
+  if min(before.size, after.size) < units.min_amounts { return :undecided(:unit) }
+  shift = units.find_shift(old_spread, new_spread) else return :undecided(:mixed_unit)
+  :unit_changed(shift)
 }
 
 // ## What the claims mean

@@ -143,6 +143,10 @@ fn explain(
     :unit_changed(shift) => ("unit_changed", describe_shift(path, shift))
     :undecided(:unit) =>
       ("undecided", "{path} may have changed unit, but has too few amounts to tell.")
+    :undecided(:mixed_unit) => (
+      "undecided",
+      "{path} may have changed unit. Most of its amounts fit a new one, but too few to tell.",
+    )
     :undecided(:kind) =>
       ("undecided", "{path} may have changed type, but has too few values to tell.")
     :undecided(:presence) => ("undecided", "{path} is in {counts}, which is too few to judge by.")

@@ -43,12 +43,24 @@ pub fn Spread.overlap(self, other: Spread, shift: Int, tolerance: F64) -> F64 {
 }
 
 pub fn find_shift(before: Spread, after: Spread) -> Shift? {
-  best = try shifts
-    .filter(shift => has_all_moved(before, after, shift))
-    .max_by(shift => before.overlap(after, shift, 1.5))
+  shifts
+    .filter(shift => has_all_moved(before, after, shift) and do_most_fit(before, after, shift))
+    .max_by(shift => before.overlap(after, shift, price_drift))
+}
 
-  // The tolerance allows for a change of prices in the same release.
-  if before.overlap(after, best, 1.5) >= 0.6 { best } else { none }
+// This is weaker than finding a shift. It also holds if some pages kept the old unit, or if sales
+// moved to a product that costs 100 times as much.
+pub fn has_mostly_moved(before: Spread, after: Spread) -> Bool {
+  shifts.any(shift => {
+    halfway = F64(10).powi(shift.abs()).sqrt()
+    has_moved(before.levels, after.levels, shift, halfway) and do_most_fit(before, after, shift)
+  })
+}
+
+const price_drift = 1.5  // Prices may change by this factor in the release that switches unit.
+
+fn do_most_fit(before: Spread, after: Spread, shift: Shift) -> Bool {
+  before.overlap(after, shift, price_drift) >= 0.6
 }
 
 // Selling more of the dear products moves the average, but a new unit also moves the cheapest
