@@ -198,6 +198,26 @@ test "of two replacements that are alike in the same ways, the one with more sha
   expect changes(before, after) == ["area added", "geo to country medium"]
 }
 
+fn address(i: Int, first_city: Int) -> Text { "\{'city':'c{first_city + i % 50}'}" }
+
+test "two fields with much the same values aren't swapped for a slightly better overlap" {
+  before = release(100, (i, _) => "'billing':{address(i, 0)},'shipping':{address(i, 40)}")
+  after = release(100, (i, _) => "'Billing':{address(i, 21)},'Shipping':{address(i, 19)}")
+  expect changes(before, after)
+    == ["billing.city to Billing.city high", "shipping.city to Shipping.city high"]
+}
+
+test "another new price doesn't hide a switch to cents" {
+  before = release(100, (_, rng) => "'price':{dollars(edit rng)}")
+  after = release(
+    100,
+    (_, rng) => "'list_price':{dollars(edit rng)},'price_cents':{cents(edit rng)}",
+    seed: 2,
+  )
+  expect changes(before, after)
+    == ["list_price added", "price to price_cents medium", "price unit_changed(2)"]
+}
+
 test "unrelated fields that swap in one release aren't paired" {
   before = uniform(100, "'is_member':true,'payment_type':'card','step':2")
   after = uniform(100, "'dark_mode':true,'device_type':'phone','stars':2")
