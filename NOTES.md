@@ -30,6 +30,8 @@
 - A record counts once for each field. Of a field's values in a list, one is picked at random.
 - A renamed field is also checked for a new type and a new unit, and its findings name the reports
   that read either path.
+- Between replacements whose values overlap about equally, the name with fewer different words and
+  numbers wins. One that only adds a unit, as `price_cents` does, counts as having none.
 - A field that the old release already sent is never a replacement. If a site sent both names for a
   while, compare with a release from before that.
 - A field that was seen fewer than 17 times stays undecided, however many new records lack it.

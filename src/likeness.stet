@@ -2,10 +2,10 @@
 import ./fields { Field }
 import ./units { Spread }
 
-pub table ValueMatch | points: Int | description: Str {
-  same               | 60          | "the values match"
-  similar            | 30          | "the values are similar"
-  unlike             | 0           | "the values differ"
+pub table ValueMatch | description: Str {
+  same               | "the values match"
+  similar            | "the values are similar"
+  unlike             | "the values differ"
 }
 
 // What a field's values are like. It's worked out once, since a field may meet hundreds of others.
@@ -59,21 +59,24 @@ fn shape_of(text: Str) -> Text {
   shape
 }
 
-// Also returns how much the values overlap, from 0 to 1.
+// Also returns how much the values overlap, from 0 to 1. Amounts in another unit count for half.
 pub fn Likeness.compare(self, other: Likeness) -> (ValueMatch, F64) {
   shared = overlap(@shares, other.shares)
   are_telling = @is_telling and other.is_telling
-  if are_telling and shared >= 0.6 { return (:same, shared) }
+  are_same = are_telling and shared >= 0.6
 
   if @spread is some(mine) and other.spread is some(theirs) {
+    close = mine.overlap(theirs, 0, 1.25)
+    if are_same { return (:same, max(shared, close)) }
     if units.find_shift(mine, theirs) is some(shift) {
-      return (:similar, mine.overlap(theirs, shift, 1.25))
+      return (:similar, mine.overlap(theirs, shift, 1.25) / 2.0)
     }
 
-    close = mine.overlap(theirs, 0, 1.25)
     if are_telling and @is_whole == other.is_whole and close >= 0.75 { return (:same, close) }
     return (if mine.overlap(theirs, 0, 3.0) >= 0.5 { :similar } else { :unlike }, close)
   }
+
+  if are_same { return (:same, shared) }
 
   // Two lists of choices that share none are different things, however alike they're spelled.
   are_alike_ids = @is_varied and other.is_varied and overlap(@shapes, other.shapes) >= 0.6

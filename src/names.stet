@@ -22,17 +22,29 @@ const money_words: List<Text> = [
 
 pub fn is_money(words: [Text]) -> Bool { words.any(word => money_words.has(word)) }
 
-// `own_words` leaves out the objects that the field is inside.
-pub type Name { pub readonly words: List<Text>, own_words: List<Text>, letters: Text }
+const unit_words: List<Text> = ["cents", "dollars", "grams", "micros", "millis", "ms", "seconds"]
+
+pub type Name {
+  words: List<Text>,
+  own_words: List<Text>,  // This leaves out the objects that the field is inside.
+  letters: Text,
+  terms: Set<Text>,  // The words, with any number split off, so `dim12` gives `dim` and `12`.
+}
 
 pub fn Name.new(path: Str) -> Name {
   words = words_of(path)
   (_, own) = path.cut_last('.')
-  Name { words, own_words: words_of(own else path), letters: words.join("") }
+  var terms = Set<Text>()
+  for word in words {
+    for run in word.bytes.chunks_by(byte => byte.is_digit()) { terms.add(run.utf8_lossy()) }
+  }
+
+  Name { words, own_words: words_of(own else path), letters: words.join(""), terms }
 }
 
 pub table NameMatch | points: Int | description: Str {
   same              | 100         | "the names have the same words"
+  but_for_unit      | 100         | "the names only differ by a unit"
   close             | 80          | "the names are close"
   related           | 40          | "the names are related"
   unlike            | 0           | "the names differ"
@@ -41,6 +53,7 @@ pub table NameMatch | points: Int | description: Str {
 pub fn Name.compare(self, other: Name) -> NameMatch {
   if @words.is_empty() or other.words.is_empty() { return :unlike }
   if @letters == other.letters { return :same }
+  if @adds_unit_to(other) or other.adds_unit_to(self) { return :but_for_unit }
   if @own_words == other.own_words or @is_short_for(other) or other.is_short_for(self) {
     return :close
   }
@@ -52,10 +65,14 @@ pub fn Name.compare(self, other: Name) -> NameMatch {
   :unlike
 }
 
-// The share of the two names' words that are in both.
-pub fn Name.shared_words(self, other: Name) -> F64 {
-  shared = @words.count(word => other.words.has(word)) + other.words.count(word => @words.has(word))
-  if shared == 0 { 0.0 } else { F64(shared) / F64(@words.size + other.words.size) }
+// How many words and numbers are in only one of the two names.
+pub fn Name.distance(self, other: Name) -> Int {
+  @terms.size + other.terms.size - 2 * @terms.count(term => other.terms.has(term))
+}
+
+// `price_cents` and `priceInCents` add a unit to `price`.
+fn Name.adds_unit_to(self, other: Name) -> Bool {
+  @letters.strip_prefix(other.letters) is some(rest) and unit_words.has(rest.trim_prefix("in"))
 }
 
 // `price` is short for `unit_price`, and `uid` for `user_id`.

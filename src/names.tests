@@ -3,6 +3,8 @@ expect words_of("USER_ID") == words_of("userID")
 expect words_of("größe-cm") == ["größe", "cm"]
 expect words_of("_.").is_empty()
 
+expect Name("cart.dim1").distance(Name("cart_dim_12")) == 2
+
 expect is_money(words_of("cart.subTotal"))
 expect not is_money(words_of("taxi_minutes"))
 
@@ -10,6 +12,9 @@ test "names are matched the same way in either order" {
   cases: List<(Text, Text, NameMatch)> = [
     ("userId", "user_id", :same),
     ("cart_total", "cart.total", :same),
+    ("price", "price_cents", :but_for_unit),
+    ("wait", "waitInMs", :but_for_unit),
+    ("price", "price_in", :close),
     ("user.email", "customer.email", :close),
     ("price", "price.amount", :close),
     ("qty", "quantity", :close),

@@ -13,12 +13,12 @@ pub data Rename { from: Text, to: Text, grounds: Grounds }
 
 // Returns none if that's too little to suggest a rename.
 table confidence(names: NameMatch, values: ValueMatch) -> Confidence? {
-  :same or :close     | :same    => :high
-  :same               | :similar => :high
-  :same               | :unlike  => :medium
-  :close or :related  | :similar => :medium
-  :related or :unlike | :same    => :medium
-  _                   | _        => none
+  :same or :but_for_unit or :close    | :same    => :high
+  :same                               | :similar => :high
+  :same                               | :unlike  => :medium
+  :but_for_unit or :close or :related | :similar => :medium
+  :related or :unlike                 | :same    => :medium
+  _                                   | _        => none
 }
 
 data Traits { presence: Share, name: Name, values: Likeness }
@@ -110,8 +110,10 @@ fn assess(before: Traits, after: Traits) -> (Grounds, Int)? {
   (values, shared_values) = before.values.compare(after.values)
   grounds = Grounds { names, values, confidence: try confidence(names, values) }
 
-  // This is worth at most 100, so it only ranks pairs that have the same points.
-  detail = (50.0 * (before.name.shared_words(after.name) + shared_values)).to_int()
-    else panic("shares are from 0 to 1")
-  (grounds, 100 * (names.points + values.points) + detail)
+  // Two samples of one field overlap by a tenth more or less by chance. So the overlap earns its
+  // points gradually, and a tenth is worth less than one word of the name.
+  distance = if names is :same | :but_for_unit { 0 } else { before.name.distance(after.name) }
+  points = names.points - 6 * distance + if values is :unlike { 0 } else { 30 }
+  overlap = (100.0 * shared_values).to_int() else panic("shares are from 0 to 1")
+  (grounds, 100 * points + 30 * overlap)
 }
