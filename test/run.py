@@ -14,8 +14,9 @@ SHOP, ANALYST = "token-for-the-shop-0123", "token-for-an-analyst-01"
 TOKENS = f"source.shop:{SHOP},analyst.ann:{ANALYST}"
 
 
-def start():
-    server = subprocess.Popen(COMMAND, env={**os.environ, "TOKENS": TOKENS}, stdout=subprocess.PIPE)
+def start(**settings):
+    env = {**os.environ, "TOKENS": TOKENS, **settings}
+    server = subprocess.Popen(COMMAND, env=env, stdout=subprocess.PIPE)
     assert server.stdout.readline().startswith(b"listening"), "the server didn't start"
     return server
 
@@ -115,6 +116,17 @@ def check_the_widest_comparison():
     assert len(pairs) == len({old for old, _ in pairs}) == len({new for _, new in pairs}) == 500
 
 
+def check_the_longest_paths():
+    """The same, with the longest paths. Each of the 250,000 pairs mustn't take a copy of them."""
+    for release, letter in [("v1", "a"), ("v2", "b")]:
+        record = json.dumps({letter * 248: {f"{i}_tax": 1 for i in range(500)}})
+        Client(SHOP).send_all([f"EVENT shop {release} long {record}"] * 100)
+
+    findings = Client(ANALYST).query("COMPARE shop v1 v2 long")[1:]
+    assert len(findings) == 500
+    assert all(each["new_field"] == each["field"].replace("a" * 248, "b" * 248) for each in findings)
+
+
 def check_that_the_data_is_private():
     """Another user of the machine could otherwise read any client's records."""
     paths = [os.path.join(folder, name) for folder, _, names in os.walk("data") for name in names]
@@ -142,5 +154,8 @@ try:
     server.terminate()
     assert server.wait(60) == 0, "the server didn't stop cleanly"
     check_that_the_data_is_private()
+
+    server = start(STET_MEMORY="256M")
+    timed(check_the_longest_paths)
 finally:
     server.kill()
