@@ -14,8 +14,9 @@ SHOP, ANALYST = "token-for-the-shop-0123", "token-for-an-analyst-01"
 TOKENS = f"source.shop:{SHOP},analyst.ann:{ANALYST}"
 
 
-def start(**settings):
-    env = {**os.environ, "TOKENS": TOKENS, **settings}
+def start():
+    """Everything here, at its largest, has to fit in a small server's memory."""
+    env = {**os.environ, "TOKENS": TOKENS, "STET_MEMORY": "256M"}
     server = subprocess.Popen(COMMAND, env=env, stdout=subprocess.PIPE)
     assert server.stdout.readline().startswith(b"listening"), "the server didn't start"
     return server
@@ -117,14 +118,18 @@ def check_the_widest_comparison():
 
 
 def check_the_longest_paths():
-    """The same, with the longest paths. Each of the 250,000 pairs mustn't take a copy of them."""
-    for release, letter in [("v1", "a"), ("v2", "b")]:
-        record = json.dumps({letter * 248: {f"{i}_tax": 1 for i in range(500)}})
-        Client(SHOP).send_all([f"EVENT shop {release} long {record}"] * 100)
+    """The same, with the longest paths, as one word or many, and with short or long values."""
+    for event, word, size in [("long", "{0}{0}", 1), ("wordy", "{0}_", 1), ("full", "{0}{0}", 100)]:
+        old, new = (word.format(letter) * 124 for letter in "ab")
+        for release, name in [("v1", old), ("v2", new)]:
+            records = [
+                {name: {f"{i}_tax": str(n).ljust(size, "x") for i in range(500)}} for n in range(100)
+            ]
+            Client(SHOP).send_all([f"EVENT shop {release} {event} {json.dumps(each)}" for each in records])
 
-    findings = Client(ANALYST).query("COMPARE shop v1 v2 long")[1:]
-    assert len(findings) == 500
-    assert all(each["new_field"] == each["field"].replace("a" * 248, "b" * 248) for each in findings)
+        findings = Client(ANALYST).query(f"COMPARE shop v1 v2 {event}")[1:]
+        assert len(findings) == 500
+        assert all(each["new_field"] == each["field"].replace(old, new) for each in findings)
 
 
 def check_that_the_data_is_private():
@@ -151,11 +156,9 @@ try:
     server = start()
     for step in [check_the_findings, check_the_longest_line, check_the_widest_comparison]:
         timed(step)
+    timed(check_the_longest_paths)
     server.terminate()
     assert server.wait(60) == 0, "the server didn't stop cleanly"
     check_that_the_data_is_private()
-
-    server = start(STET_MEMORY="256M")
-    timed(check_the_longest_paths)
 finally:
     server.kill()
