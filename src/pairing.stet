@@ -1,6 +1,7 @@
 // Chooses which new field replaced which vanished one.
 
-pub data Candidate { vanished: Text, replacement: Text, score: Int }
+// The paths are borrowed, since 500 fields on each side can make 250,000 candidates.
+pub data Candidate { vanished: Str, replacement: Str, score: Int }
 
 pub spec fn competes(a: Candidate, b: Candidate) -> Bool {
   a.vanished == b.vanished or a.replacement == b.replacement
