@@ -102,8 +102,8 @@ lines that COMPARE builds for an event, by their `finding` words.
   records, it was seen at least 17 times, and at its old rate it would have been in at least 12 of
   the new records. It has also become at most a twentieth as common, or for `rarer`, half.
 - An old field has at most one `missing`, `rarer` or `renamed`. A new field is `added` or a
-  replacement at most once, and only if it was at most a twentieth as common before. No finding
-  pairs two fields unless a rename does.
+  replacement at most once, and only if the new release has sent it and it was at most a twentieth
+  as common before. No finding pairs two fields unless a rename does.
 - An `undecided` line's summary says that there's too little to tell by, or too many fields to
   count.
 - With 100 records in each release, a field that was in every old record and is counted in no new

@@ -259,6 +259,7 @@ fn is_new(before: Profile, after: Profile, path: Str) -> Bool {
 
   before.presence(path) is some(old_share)
     and after.presence(path) is some(new_share)
+    and new_share.hits > 0
     and old_share.is_negligible_beside(new_share)
 }
 
@@ -343,9 +344,10 @@ pub spec fn is_plainly_gone(before: Profile, after: Profile, path: Str) -> Bool 
     and after.sightings(path) == 0
 }
 
-// Whether a field was at most a twentieth as common as it is now.
+// Whether the new release has sent a field, which was at most a twentieth as common before.
 pub spec fn has_arrived(before: Profile, after: Profile, path: Str) -> Bool {
   before.is_counted(path)
     and after.is_counted(path)
+    and after.sightings(path) > 0
     and 20 * before.sightings(path) * after.records <= after.sightings(path) * before.records
 }
