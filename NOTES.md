@@ -8,9 +8,20 @@
   declare each report's fields.
 - **Who may connect?** The spec doesn't say. An agency's clients shouldn't see each other's events,
   so a source's token only sends that source's records, and only an analyst's token reads.
-- **Should the quota count profiles too?** Today it doesn't, and records that each have a new event
-  name and 500 long paths take over 50 times their size on disk. So a hostile source could fill the
-  disk within its quota, and the others would get `down`.
+- **Should the quota count profiles too?** Today it doesn't. 20 MB of records that each had a new
+  event name and 500 long paths took 350 MB of disk, besides the store's reserve of up to 350 MB. So
+  a hostile source could fill the disk within its quota, and the others would get `down`. Counting
+  them would stop that, but a source could no longer work out its own use.
+- **Should a switch of unit on only some pages be reported?** If half of the prices switch to cents,
+  nothing is said. Reporting it would also flag a shop that starts selling a dearer product.
+- **Should a report's paths be checked?** `items[0].price` and `items.price` are accepted, but match
+  no field, so that report isn't named when `items[].price` changes. Refusing paths that haven't
+  been seen would stop a report from being declared before its events arrive.
+- **Is 500 fields enough?** One record with 500 product ids as names fills its profile for good, and
+  fields that it meets later are never compared. The comparison says so. The alternative is to
+  treat such names as one field.
+- **Should prices such as "$19.99" and "19,99" be read as amounts?** Today they're plain text, so a
+  switch from "19,99" to "1999" gives no finding. Reading them means guessing what a comma is.
 
 ## Rules that must always hold
 1. A rare optional field is never declared gone on a small sample.
@@ -32,11 +43,14 @@
   that read either path.
 - Between replacements whose values overlap about equally, the name with fewer different words and
   numbers wins. One that only adds a unit, as `price_cents` does, counts as having none.
-- A field that the old release already sent is never a replacement. If a site sent both names for a
-  while, compare with a release from before that.
+- A field that the old release already sent over a twentieth as often is never a replacement. If a
+  site sent both names for a while, compare with a release from before that.
 - A field that was seen fewer than 17 times stays undecided, however many new records lack it.
 - A unit that most of a release's amounts switched to, but not all, is `undecided`. So is a move of
-  most sales to a product that costs 100 times as much. If under about 60% switched, nothing is said.
+  most sales to a product that costs 100 times as much. If under about 60% switched, nothing is
+  said.
+- Any number is checked for a new unit, so a counter such as an order id that has grown 100 times
+  can be reported as one.
 - "Dollars to cents" is only said of a field whose name suggests money. The currency isn't known.
 - An event that one release hasn't sent gets a heading that says so and names its reports, and no
   findings.

@@ -71,9 +71,9 @@ no reply may have been saved, and is counted twice if it was and you send it aga
 | `rarer` | The same, but it only fell by half or more |
 | `renamed` | A missing field and a new one are about as common, and are alike in name, values or both. The best pairs are taken first, and each has a `confidence` |
 | `type_changed` | One of its kinds (number, text or boolean) has become much commoner or rarer, beyond chance |
-| `unit_changed` | All of its amounts moved by about 100, 1,000 or 1,000,000 times, up or down. Each release has 30 amounts other than 0 |
-| `added` | The field is new, and replaces nothing |
-| `undecided` | It looks missing, or seems to have a new type or unit, but there's too little to go on |
+| `unit_changed` | Nearly all of its amounts moved by about 100, 1,000 or 1,000,000 times, up or down. Each release has 30 amounts other than 0 |
+| `added` | The old release's records seldom or never had the field, and it replaces nothing. If they're few, it may just be rare |
+| `undecided` | It looks missing, or seems to have a new type or unit, but there's too little to go on. Or most of its amounts fit a new unit, but not all |
 
 Counts are exact. Usual values, units and renames go by a random sample of up to 100 values of each
 form (src/values.stet), so renames and units are informed guesses: read their examples.
