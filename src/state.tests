@@ -86,6 +86,43 @@ test "a record that's refused partway through a batch takes no number and none o
   expect state.profile(key_of("v1"))?.fields.keys() == ["a", "b"]
 }
 
+// `count` records of one event, whose `fields` fields are all inside one name. Each record's values
+// are a byte longer than the last one's if `grows`.
+data Burst { event: NameSize, name: NameSize, fields: FieldCount, count: RecordCount, grows: Bool }
+type NameSize = Int where it is 1 | 2 | 100
+type FieldCount = Int where it is 0 | 1 | 8
+type RecordCount = Int where it is 1 | 3 | 160
+type Bursts = List<Burst> where it.size <= 3
+
+fn Burst.records(self) -> List<Record> {
+  key = ProfileKey { source: "shop", release: "v1", event: "e".repeat(@event) }
+  List.filled_by(@count, i => {
+    value = if @grows { "\"{"x".repeat(i)}\"" } else { "1" }
+    members = List.filled_by(@fields, field => "\"k{field}\":{value}").join(",")
+    records.parse(key, "\{\"{"n".repeat(@name)}\":\{{members}}}")
+  })
+}
+
+fn labels_size(key: ProfileKey) -> Int { key.source.size + key.release.size + key.event.size }
+
+// The bytes of all the labels, records, paths and values in the tables.
+fn State.stored_bytes(self) -> Int {
+  @originals.all().to_list().sum((((key, _), row)) => labels_size(key) + row.text.size)
+    + @samples.all().to_list().sum(((at, row)) => labels_size(at.0) + at.1.size + row.text.size)
+    + @profiles.all().to_list().sum(((parts, row)) => {
+      labels_size(ProfileKey.of_parts(parts)) + row.fields.keys().sum(path => path.size)
+    })
+}
+
+test "whatever their shape, a source's records never store more than its quota" (bursts: Bursts) {
+  quota = each(5_000, 100_000)
+  var state = State()
+  for burst in bursts {
+    _ = state.collect_batch(burst.records(), quota, Moment.epoch())
+    expect state.stored_bytes() <= (state.usage.get("shop")?.bytes else 0) <= quota
+  }
+}
+
 test "a source that has all the reports it may have can still change them" {
   var state = State()
   for i in 0..1000 {
