@@ -8,10 +8,6 @@
   declare each report's fields.
 - **Who may connect?** The spec doesn't say. An agency's clients shouldn't see each other's events,
   so a source's token only sends that source's records, and only an analyst's token reads.
-- **Should the quota count profiles too?** Today it doesn't. 20 MB of records that each had a new
-  event name and 500 long paths took 350 MB of disk, besides the store's reserve of up to 350 MB. So
-  a hostile source could fill the disk within its quota, and the others would get `down`. Counting
-  them would stop that, but a source could no longer work out its own use.
 - **Should a switch of unit on only some pages be reported?** If half of the prices switch to cents,
   nothing is said. Reporting it would also flag a shop that starts selling a dearer product.
 - **Should a report's paths be checked?** `items[0].price` and `items.price` are accepted, but match
@@ -29,8 +25,8 @@
 3. A vanished field is paired with at most one replacement, and no field replaces two.
 4. An original record is never rewritten or removed, and one that was confirmed is never lost.
 5. Every example is from a record that was really sent, in the release that it's shown for.
-6. One client can neither read any records nor add to another client's. Its numbers and refusals
-   don't depend on what another has sent.
+6. One client can neither read any records nor add to another client's. Its numbers, charges and
+   refusals depend only on what it has sent, and a refused record changes nothing.
 
 ## Other rules
 - A null, an empty list and an empty object hold no value. So a field that becomes always null is
@@ -59,7 +55,7 @@
   profile and the comparison say that some are uncounted, and those are never called missing.
 - A record is refused if it repeats a name, is over 100 levels deep, or has a path over 256 bytes.
 - An example's value is cut after 100 bytes. RECORD has all of it.
-- The quota counts the bytes of a source's labels and records, and not its profiles. Nothing is ever
-  removed, so a source that has used it up waits for a higher `--quota-mb`.
+- No charge is ever refunded or worked out again, so profiles and samples that were saved before the
+  quota counted them stay free. A source that has used its quota up waits for a higher `--quota-mb`.
 - Any analyst can read every source and change any report. A source has at most 1,000 reports.
 - A connection that's silent for five minutes is closed.

@@ -12,7 +12,7 @@ changed types and switched units, each with examples and the reports that depend
 
 Each name in TOKENS is `source.LABEL` or `analyst.NAME`. Make real tokens from 16 random bytes.
 There's no TLS, so put a TLS proxy in front of it on an open network. `--quota-mb` is how much each
-source may send in all, and is 50,000 by default.
+source may be charged in all ("The quota", below), and is 50,000 by default.
 
 In another bash shell, send two releases and compare them. `ask` ends with an empty line, which
 isn't a command, so the server hangs up.
@@ -63,6 +63,25 @@ src/rejection.stet lists the errors, apart from `down`, which means that the sto
 server closes the connection after `auth`, `busy`, `unknown` and `down`. A record that got `down` or
 no reply may have been saved, and is counted twice if it was and you send it again.
 
+## The quota
+
+A record is charged for itself, and for each entry that it adds to profiles and samples. Here
+"labels" is the bytes of its source, release and event.
+
+| What it adds | Bytes charged |
+|-|-|
+| The record | labels + its text, and at least 16 |
+| A new profile | 16 + labels |
+| A new field in the profile | 32 × (16 + the path), since every later record rewrites it |
+| A value in a sample, which holds 100 of each form of a field | 16 + labels + the path + the value, or just the value once it replaces another |
+
+A record whose charge doesn't fit gets `ERR quota`, and changes nothing. An event with 20 short fields
+costs about 0.1 MB in each release beyond its records.
+
+The data folder also has the store's log and its reserve of up to 350 MB. Ordinary records that fill
+a quota of 20 MB leave about 110 MB, and no shape of records that was tried leaves twice as much as
+they do (slow/shapes.py).
+
 ## How it decides
 
 | Finding | When |
@@ -81,9 +100,9 @@ form (src/values.stet), so renames and units are informed guesses: read their ex
 ## What's proved
 
 **Collecting** (src/batches.stet, src/state.stet, src/profiles.stet)
-- A record is saved with the labels and the text of its line. It's refused for its quota just if it
-  doesn't fit, and then it changes nothing. Otherwise it gets its profile's next number, and that
-  number holds that record.
+- A record is saved with the labels and the text of its line. It's refused for its quota just if its
+  charge doesn't fit, and then it changes nothing. Otherwise its source pays that charge, which is
+  more than the record's size, and it gets its profile's next number, which holds that record.
 - No change to the store rewrites or removes a saved record.
 - A saved record adds one to its own profile's count of records, and to the count of each of its
   fields. It changes no other count, and no profile or sample of another source, release or event.
@@ -91,8 +110,8 @@ form (src/values.stet), so renames and units are informed guesses: read their ex
 - A value only enters a sample from a record of that profile, which has it in that field, and it's
   kept with that record's number.
 
-Gathering the lines into a batch, finding the fields in a record's JSON, and sending each number back
-in its turn are only tested.
+That a charge is the one in the table above, gathering the lines into a batch, finding the fields in
+a record's JSON, and sending each number back in its turn are only tested.
 
 **Comparing** (src/queries.stet, src/explanations.stet, src/comparison.stet). These hold of the
 lines that COMPARE builds for an event, by their `finding` words.
@@ -123,8 +142,8 @@ less plain changes are found, and chance ones aren't.
   everything but send records.
 - A connection only reads the store or changes a report after an analyst's token was accepted, and
   only saves records of the source whose token was. Checking a token is the library's job.
-- Which of a source's records are refused, and the numbers that the others get, don't depend on what
-  any other source has sent. That its whole replies don't is only tested. Sources do share the disk,
+- A source's charges, which of its records are refused, and the numbers that the others get don't
+  depend on what any other source has sent. That its whole replies don't is only tested. Sources do share the disk,
   the memory and the connections, so one can slow the others or cause `down` or `busy`.
 
 The proofs take the store's word for how its tables behave, and say nothing of a request that

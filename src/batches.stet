@@ -29,9 +29,10 @@ pub fn State.collect_batch(edit self, batch: [Record], quota: Int, now: Moment) 
   }
 
   claim every source: Label {
-    @used(source) == (old self).used(source) + size_from(source, saved)
+    @used(source) == (old self).used(source) + (old self).charged(source, saved)
   }
 
+  claim every key: ProfileKey { identical(@counts(key), (old self).counts_after(key, saved)) }
   claim if saved.is_empty() { identical(self, old self) }
 
   // **Real examples.**
@@ -64,43 +65,53 @@ pub fn State.collect_batch(edit self, batch: [Record], quota: Int, now: Moment) 
 
     invariant every source: Label {
       @used(source)
-        == (old self).used(source) + size_from(source, (old self).admitted(batch[..at], quota))
+        == (old self).used(source)
+          + (old self).charged(source, (old self).admitted(batch[..at], quota))
+    }
+
+    invariant every key: ProfileKey {
+      identical(@counts(key), (old self).counts_after(key, (old self).admitted(batch[..at], quota)))
     }
 
     invariant if (old self).admitted(batch[..at], quota).is_empty() { identical(self, old self) }
     invariant @has_sampled(old self, batch, numbers)
 
-    numbers.push(if @charge(record, quota) { @collect(record, now) } else { none })
+    numbers.push(@collect(record, quota, now))
   }
 
   numbers
-}
-
-// Returns false if the record would take its source past `quota` bytes of labels and records.
-fn State.charge(edit self, record: Record, quota: Int) -> Bool {
-  ProfileKey { source, release, event } = record.key
-  used = @usage.get(source)?.bytes else 0
-  size = source.size + release.size + event.size + record.original.size
-  if size > quota - used { return false }
-  @usage.put(source, Usage { bytes: used + size })
-  true
 }
 
 // ## What the claims mean
 
 spec fn State.used(self, source: Label) -> Int { @usage.row(source)?.bytes else 0 }
 
-spec fn size_of(record: Record) -> Int {
-  record.key.source.size + record.key.release.size + record.key.event.size + record.original.size
+spec fn State.counts(self, key: ProfileKey) -> Profile {
+  (@profiles.row(key.parts()) else Profile(Moment.epoch())).undated()
 }
 
-spec fn size_from(source: Label, saved: [Record]) -> Int {
-  saved.sum(record => if record.key.source == source { size_of(record) } else { 0 })
+spec fn State.counts_after(self, key: ProfileKey, saved: [Record]) -> Profile {
+  last = saved.last() else return @counts(key)
+  counts = @counts_after(key, saved[..saved.size - 1])
+  if last.key == key { charges.addition(counts, last).counts.undated() } else { counts }
+}
+
+// A charge only depends on the record, and on the counts of its own profile.
+spec fn State.charge_after(self, earlier: [Record], record: Record) -> Int {
+  charges.addition(@counts_after(record.key, earlier), record).charge
+}
+
+spec fn State.charged(self, source: Label, saved: [Record]) -> Int {
+  last = saved.last() else return 0
+  earlier = saved[..saved.size - 1]
+  @charged(source, earlier)
+    + if last.key.source == source { @charge_after(earlier, last) } else { 0 }
 }
 
 // Whether the quota has room for a record, once the `earlier` ones have been saved.
 spec fn State.fits(self, earlier: [Record], record: Record, quota: Int) -> Bool {
-  @used(record.key.source) + size_from(record.key.source, earlier) + size_of(record) <= quota
+  @used(record.key.source) + @charged(record.key.source, earlier) + @charge_after(earlier, record)
+    <= quota
 }
 
 // The records of a batch that aren't refused.

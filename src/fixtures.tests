@@ -17,7 +17,7 @@ pub fn release(
   for i in 0..count {
     text = "\{{members(i, edit rng).replace("'", "\"")}}"
     record = records.parse(key, text) catch _ { panic("not a record: {text}") }
-    _ = state.collect(record, Moment.epoch())
+    _ = state.collect(record, Int.max_value(), Moment.epoch())
   }
 
   state.sampled_profile(key) else panic("a release has at least one record")

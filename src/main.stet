@@ -24,7 +24,7 @@ type Megabytes = Int where 1 <= it <= 1_000_000_000
 data Options is cli.Cli {
   listen: net.Address,           // where clients connect
   data: cli.File?,               // the folder that holds the records (data by default)
-  quota_mb: Megabytes = 50_000,  // how many megabytes of records each source may send in all
+  quota_mb: Megabytes = 50_000,  // how many megabytes each source may be charged in all
 }
 
 fn run_listener(options: Options, tokens: config.Tokens) {

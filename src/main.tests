@@ -188,12 +188,9 @@ test "records that arrive at once each get a number of their own" {
 
 test "a source that has used up its quota doesn't stop the others" {
   with_server(() => {
-    large = "\{{" ".repeat(50_000 - "shopv1buy\{}".size)}}"
-    for number in 1..=20 {
-      expect send("shop", "EVENT shop v1 buy {large}") == "OK {number}"
-    }
-
+    fill_quota(:shop, leaving: 0)
     expect send("shop", `EVENT shop v2 buy {}`) == "ERR quota the source has used up its quota"
+    expect send("shop", `EVENT shop v0 fill {}`).starts_with("ERR quota")
     expect send("other", `EVENT other v1 buy {}`) == "OK 1"
     expect query("PROFILES shop", ["records"]) == ["20"]
   })
@@ -311,20 +308,22 @@ type Source = shop | other
 type Release = v1 | v10
 type Member = a | ab | b
 
-// A large record takes a third of the quota that `fill_quota` leaves.
+// A large record takes a third of the `room` that each source is left.
 data Sent { source: Source, release: Release, members: Set<Member>, is_large: Bool }
 type Lines = List<Sent> where it.size <= 5
 type Action = both_send(shop: Lines, other: Lines) | lose_power
 type Actions = List<Action> where it.size <= 5
 
-data Saved { labels: Text, members: Set<Member>, text: Text }
+data Saved { labels: Text, members: Set<Member>, id: Int, text: Text }
 
-const room = 3_000
+const room = 6_000
 
-fn fill_quota(source: Source) {
-  for _ in 0..20 {
-    padding = " ".repeat((1_000_000 - room) / 20 - "{source}v0fill\{}".size)
-    expect send(source.name, "EVENT {source} v0 fill \{{padding}}").starts_with("OK ")
+fn fill_quota(source: Source, leaving: Int) {
+  labels = "{source}v0fill".size
+  for number in 1..=20 {
+    new_profile = if number == 1 { 16 + labels } else { 0 }
+    padding = " ".repeat((1_000_000 - leaving) / 20 - new_profile - labels - "\{}".size)
+    expect send(source.name, "EVENT {source} v0 fill \{{padding}}") == "OK {number}"
   }
 }
 
@@ -332,14 +331,30 @@ fn fill_quota(source: Source) {
 fn Sent.to_saved(self, id: Int) -> Saved {
   members = @members.map(member => "\"{member}\":{id}").join(",")
   padding = if @is_large { " ".repeat(room / 3) } else { "" }
-  Saved { labels: "{@source} {@release} buy", members: @members, text: "\{{members}{padding}}" }
+  Saved { labels: "{@source} {@release} buy", members: @members, id, text: "\{{members}{padding}}" }
+}
+
+// README.md's rule, for records that are too few to fill a sample.
+fn total_charge(own: [Saved]) -> Int {
+  var total = 0
+  for i, record in own {
+    labels = record.labels.replace(" ", "").size
+    earlier = own[..i].filter(each => each.labels == record.labels)
+    total += max(16, labels + record.text.size)
+    if earlier.is_empty() { total += 16 + labels }
+    for member in record.members {
+      if not earlier.any(each => each.members.has(member)) { total += 32 * (16 + member.name.size) }
+      total += 16 + labels + member.name.size + "{record.id}".size
+    }
+  }
+
+  total
 }
 
 // Returns the start of the reply that a source should get. `own` has only that source's records.
 fn offer(edit own: List<Saved>, source: Source, record: Saved) -> Text {
   if not record.labels.starts_with("{source} ") { return "ERR forbidden" }
-  used = (own + [record]).sum(each => each.labels.replace(" ", "").size + each.text.size)
-  if used > room { return "ERR quota" }
+  if total_charge(own + [record]) > room { return "ERR quota" }
   own.push(record)
   "OK {own.count(each => each.labels == record.labels)}"
 }
@@ -367,7 +382,7 @@ fn expect_profile(labels: Str, saved: [Saved]) {
 test "the server agrees with a plain list of each source's records" (actions: Actions) {
   set_time_limit(120s)
   with_server(() => {
-    for source in Source.all { fill_quota(source) }
+    for source in Source.all { fill_quota(source, leaving: room) }
 
     var model = [List<Saved>(), List<Saved>()], id = 0
     for action in actions {

@@ -16,6 +16,12 @@ pub fn replies_ignore_other_sources(
   claim result
 
   proof admit_alike(first, second, source, batch, quota)
+  prove every size in 0..=batch.size {
+    charged_alike(first, second, source, first.admitted(batch[..size], quota))
+  } by {
+    charge_alike(first, second, source, first.admitted(batch[..size], quota))
+  }
+
   first_replies = first.collect_batch(batch, quota, times.0)
   second_replies = second.collect_batch(batch, quota, times.1)
   proof_only(first_replies == second_replies and look_alike(first, second, source))
@@ -37,17 +43,41 @@ pub fn other_sources_leave_no_trace(
   proof_only(look_alike(before, state, source))
 }
 
-// Whether two states agree on how much a source has sent. They may differ in everything else.
+// Whether two states agree on a source's charges and counts. They may differ in everything else.
 spec fn look_alike(first: State, second: State, source: Label) -> Bool {
   first.used(source) == second.used(source) and every key: ProfileKey {
-    if key.source == source { first.record_count(key) == second.record_count(key) }
+    if key.source == source { identical(first.counts(key), second.counts(key)) }
+  }
+}
+
+// Whether they still agree once these records have been saved in both.
+spec fn charged_alike(first: State, second: State, source: Label, saved: [Record]) -> Bool {
+  first.charged(source, saved) == second.charged(source, saved) and every key: ProfileKey {
+    if key.source == source {
+      identical(first.counts_after(key, saved), second.counts_after(key, saved))
+    }
   }
 }
 
 proof fn admit_alike(first: State, second: State, source: Label, batch: [Record], quota: Int) {
-  require first.used(source) == second.used(source)
+  require look_alike(first, second, source)
   require every record in batch { record.key.source == source }
   claim every size in 0..=batch.size {
     identical(first.admitted(batch[..size], quota), second.admitted(batch[..size], quota))
   }
+
+  prove every size in 0..=batch.size {
+    identical(first.admitted(batch[..size], quota), second.admitted(batch[..size], quota))
+  } by {
+    if size > 0 {
+      charge_alike(first, second, source, first.admitted(batch[..size - 1], quota))
+    }
+  }
+}
+
+proof fn charge_alike(first: State, second: State, source: Label, saved: [Record]) {
+  require look_alike(first, second, source)
+  claim charged_alike(first, second, source, saved)
+
+  if not saved.is_empty() { charge_alike(first, second, source, saved[..saved.size - 1]) }
 }

@@ -64,6 +64,13 @@ pub Profile is Bytes, Equal
 
 pub fn Profile.new(now: Moment) -> Profile { Profile { first_seen: now, last_seen: now } }
 
+pub fn Profile.dated(take self, first_seen: Moment, last_seen: Moment) -> Profile {
+  Profile { ..self, first_seen, last_seen }
+}
+
+// Just the counts. Unlike the times, they can't be affected by another source's traffic.
+pub fn Profile.undated(take self) -> Profile { @dated(Moment.epoch(), Moment.epoch()) }
+
 pub spec fn Profile.sightings(self, path: Str) -> Int {
   tally = @fields.get(path) else return 0
   tally.numbers + tally.zeros + tally.numerals + tally.texts + tally.booleans
@@ -115,7 +122,7 @@ pub fn Profile.latest_without(self, path: Str) -> Int? {
 }
 
 // Counts one record, given one value for each of its fields.
-pub fn Profile.add(edit self, chosen: Map<Text, Value>, now: Moment) {
+pub fn Profile.add(edit self, chosen: Map<Text, Value>) {
   // **Exact counts.**
   claim @adds(old self, [chosen])
 
@@ -130,7 +137,6 @@ pub fn Profile.add(edit self, chosen: Map<Text, Value>, now: Moment) {
   }
 
   @records += 1
-  @last_seen = now
   for path, value in chosen {
     invariant @has_grown_from(old self)
     invariant every each: Text {

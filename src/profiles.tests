@@ -1,7 +1,7 @@
 type Name = a | b | c
 
 fn Profile.add_forms(edit self, forms: [(Text, Form)]) {
-  @add(Map.of(forms, ((path, form)) => (path, Value { form, text: "" })), Moment.epoch())
+  @add(Map.of(forms, ((path, form)) => (path, Value { form, text: "" })))
 }
 
 test "a profile counts the records that had each field" (sent: List<Map<Name, Form>>, name: Name) {

@@ -3,6 +3,7 @@ part batches, privacy
 
 import server/saved_state
 import server/store
+import ./charges { Addition }
 import ./fields { Example, Field, SampledProfile }
 import ./labels { KeyParts, Label, ProfileKey, Scope }
 import ./profiles { Profile }
@@ -62,37 +63,63 @@ pub State is saved_state.Stored {
 
 // ## Records and profiles
 
-// Saves a record, adds it to the profile for its labels, and returns its number.
-pub fn State.collect(edit self, record: Record, now: Moment) -> Int {
+// Saves a record, adds it to the profile for its labels, and returns its number. Returns none if
+// its source's quota has no room for it.
+pub fn State.collect(edit self, record: Record, quota: Int, now: Moment) -> Int? {
+  spec added = charges.addition((old self).counts(record.key), record)
+
+  // **Quota.** It's refused just if its charge doesn't fit, and then it changes nothing.
+  claim (result is none) == ((old self).used(record.key.source) + added.charge > quota)
+  claim if result is none { identical(self, old self) }
+  claim every source: Label {
+    @used(source)
+      == (old self).used(source)
+        + if result is not none and source == record.key.source { added.charge } else { 0 }
+  }
+
   // **Separate releases.** A record is counted in its own profile, and changes no other.
-  claim @profiles.row(record.key.parts())?.records == some(result)
-  claim result == ((old @profiles).row(record.key.parts())?.records else 0) + 1
+  claim if result is some(number) {
+    @profiles.row(record.key.parts())?.records == some(number)
+      and number == ((old @profiles).row(record.key.parts())?.records else 0) + 1
+      and identical(@counts(record.key), added.counts.undated())
+  }
+
   claim @profiles.differs_only_at(old @profiles, record.key.parts())
   claim every key: SampleKey {
     if key.0 != record.key { @samples.row(key) == (old @samples).row(key) }
   }
 
   // **Exact counts.** It adds one to the count of each field that it has, and to no other.
-  claim @profiles.row(record.key.parts()) is some(profile)
-    and profile.adds((old @profiles).row(record.key.parts()) else Profile(now), [record.fields])
+  claim if result is not none {
+    @profiles.row(record.key.parts()) is some(profile)
+      and profile.adds((old @profiles).row(record.key.parts()) else Profile(now), [record.fields])
+  }
 
   // **Real examples.** A sample only gains a value that this record has for that field.
-  claim every key: SampleKey {
-    @samples.row(key) == (old @samples).row(key)
-      or (@samples.row(key) is some(sampled) and is_taken_from(key, sampled, record, result))
+  claim if result is some(number) {
+    every key: SampleKey {
+      @samples.row(key) == (old @samples).row(key)
+        or (@samples.row(key) is some(sampled) and is_taken_from(key, sampled, record, number))
+    }
   }
 
   // **Originals.** It's saved as it was sent, under a number that no other record had.
-  claim @originals.row((record.key, result))?.text == some(record.original)
-  claim (old @originals).row((record.key, result)) is none
-  claim @originals.differs_only_at(old @originals, (record.key, result))
+  claim if result is some(number) {
+    @originals.row((record.key, number))?.text == some(record.original)
+      and (old @originals).row((record.key, number)) is none
+      and @originals.differs_only_at(old @originals, (record.key, number))
+  }
 
-  var profile = @profile(record.key) else Profile(now)
-  number = profile.records + 1
-  chosen = sampling.one_of_each(record.fields, number)
-  profile.add(chosen, now)
+  earlier = @profile(record.key) else Profile(now)
+  first_seen = earlier.first_seen
+  Addition { counts, chosen, charge } = charges.addition(earlier.undated(), record)
+  used = @usage.get(record.key.source)?.bytes else 0
+  if charge > quota - used { return none }
+  @usage.put(record.key.source, Usage { bytes: used + charge })
+
+  number = counts.records
   for path, value in chosen {
-    tally = profile.fields.get(path) else continue  // The profile had no room for this field.
+    tally = counts.fields.get(path) else continue  // The profile had no room for this field.
     slot = sampling.slot_for(tally.of_form(value.form)) else continue
     @samples.put((record.key, path, value.form.name, slot), Sampled {
       record: number,
@@ -100,7 +127,7 @@ pub fn State.collect(edit self, record: Record, now: Moment) -> Int {
     })
   }
 
-  @profiles.put(record.key.parts(), profile)
+  @profiles.put(record.key.parts(), counts.dated(first_seen, now))
   @originals.insert((record.key, number), Original { text: record.original })
   number
 }

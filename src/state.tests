@@ -3,7 +3,7 @@ import ./records
 fn key_of(release: Label) -> ProfileKey { ProfileKey { source: "shop", release, event: "buy" } }
 
 fn State.send(edit self, release: Label, text: Str) {
-  _ = @collect(records.parse(key_of(release), text), Moment.epoch())
+  _ = @collect(records.parse(key_of(release), text), Int.max_value(), Moment.epoch())
 }
 
 // Returns whether the rules allow this edit, starting from a State with a record in each release.
@@ -26,7 +26,7 @@ test "an original can be added, but not rewritten or removed" {
 test "a profile can't count another release's record" {
   expect not is_allowed(state => {
     state.send("v1", `{"a":2}`)
-    _ = state.profiles.update(key_of("v2").parts(), profile => profile.add(Map(), Moment.epoch()))
+    _ = state.profiles.update(key_of("v2").parts(), profile => profile.add(Map()))
   })
 }
 
@@ -80,7 +80,9 @@ test "a record that's refused partway through a batch takes no number and none o
   batch =
     [`{"a":1}`, `{"too_large":2}`, `{"b":3}`, `{}`].map(text => records.parse(key_of("v1"), text))
   var state = State()
-  expect state.collect_batch(batch, 2 * `shopv1buy{"a":1}`.size, Moment.epoch())
+  new_profile = 16 + "shopv1buy".size
+  with_new_field = `shopv1buy{"a":1}`.size + 32 * (16 + "a".size) + 16 + "shopv1buya1".size
+  expect state.collect_batch(batch, new_profile + 2 * with_new_field, Moment.epoch())
     == [1, none, 2, none]
   expect state.original(key_of("v1"), 2) == `{"b":3}`
   expect state.profile(key_of("v1"))?.fields.keys() == ["a", "b"]
@@ -121,6 +123,59 @@ test "whatever their shape, a source's records never store more than its quota" 
     _ = state.collect_batch(burst.records(), quota, Moment.epoch())
     expect state.stored_bytes() <= (state.usage.get("shop")?.bytes else 0) <= quota
   }
+}
+
+// README.md's rule, worked out from the rows that one record has added or replaced.
+fn plain_charge(record: Record, before: State, after: State) -> Int {
+  labels = labels_size(record.key)
+  old_paths = before.profile(record.key)?.fields.keys()
+  var charge = max(16, labels + record.original.size)
+    + if old_paths is none { 16 + labels } else { 0 }
+  for path in after.profile(record.key)?.fields.keys() else [] {
+    if not (old_paths?.has(path) else false) { charge += 32 * (16 + path.size) }
+  }
+
+  for (at, row) in after.samples.all().to_list() {
+    if before.samples.get(at) != row { charge += row.text.size }
+    if not before.samples.has(at) { charge += 16 + labels + at.1.size }
+  }
+
+  charge
+}
+
+fn State.expect_plain_charge(edit self, text: Str) {
+  before = copy self
+  @send("v1", text)
+  expect @usage.get("shop")?.bytes
+    == (before.usage.get("shop")?.bytes else 0)
+      + plain_charge(records.parse(key_of("v1"), text), before, self)
+}
+
+test "a record is charged for what it adds, before its samples are full and after" {
+  var state = State()
+  for text in [`{}`, `{"a":null}`] { state.expect_plain_charge(text) }
+  for i in 0..250 {
+    mixed = ["0", "true", `"x"`, `"1.5"`][i % 4]
+    state.expect_plain_charge(
+      `{"id":"I","tags":[7,"long"],"mixed":M}`.replace("I", "i".repeat(i)).replace("M", mixed)
+    )
+  }
+}
+
+test "a field that a full profile has no room for costs only its share of the record" {
+  var state = State()
+  for first in [0, 200, 400] {
+    state.expect_plain_charge("\{{List.filled_by(400, i => "\"k{first + i}\":1").join(",")}}")
+  }
+}
+
+test "what a source was charged under the earlier rule stands" {
+  var state = State()
+  state.send("v1", `{"a":1}`)
+  state.usage.put("shop", Usage { bytes: `shopv1buy{"a":1}`.size })
+
+  batch = [`{}`, `{}`].map(text => records.parse(key_of("v1"), text))
+  expect state.collect_batch(batch, `shopv1buy{"a":1}`.size + 16, Moment.epoch()) == [2, none]
 }
 
 test "a source that has all the reports it may have can still change them" {

@@ -16,8 +16,8 @@ TOKENS = {name: f"a-token-for-{name.replace('.', '-')}-0123" for name in NAMES}
 
 
 @contextmanager
-def fresh_server():
-    command = [os.environ["PROGRAM"], "--listen", f"127.0.0.1:{PORT}", "--data", "data", "--quota-mb", "20"]
+def fresh_server(quota_mb=20):
+    command = [os.environ["PROGRAM"], "--listen", f"127.0.0.1:{PORT}", "--quota-mb", str(quota_mb)]
     env = {**os.environ, "TOKENS": ",".join(f"{name}:{token}" for name, token in TOKENS.items())}
     server = subprocess.Popen(command, env=env, stdout=subprocess.PIPE)
     try:
@@ -75,11 +75,15 @@ def profile_counts():
     return counts
 
 
-def check_ordinary_records():
+def ordinary_records():
     rng = random.Random(1)
-    records = (("view", {f"field_{i}": rng.randrange(10**5, 10**6) for i in range(20)}) for _ in itertools.count())
+    while True:
+        yield "view", {f"field_{i}": rng.randrange(10**5, 10**6) for i in range(20)}
+
+
+def check_ordinary_records():
     with fresh_server():
-        _, saved = fill_quota(records, at_once=200)
+        _, saved = fill_quota(ordinary_records(), at_once=200)
         print(f"ordinary: {saved['view']} records in {folder_mb():.0f} MB", flush=True)
         assert saved["view"] >= 52_631
 
@@ -95,6 +99,7 @@ def check_long_paths(per_event):
         assert Client("source.other").send(['EVENT other v1 view {"a":1}']) == ["OK 1"]
 
 
-check_ordinary_records()
-check_long_paths(per_event=1)
-check_long_paths(per_event=100)
+if __name__ == "__main__":
+    check_ordinary_records()
+    check_long_paths(per_event=1)
+    check_long_paths(per_event=100)
