@@ -421,6 +421,15 @@ test "the server agrees with a plain list of each source's records" (actions: Ac
 
 // ## Comparing
 
+// Returns the values that the first finding shows for "old" or "new".
+fn example_values(side: Str) -> List<Text> {
+  shown = json.decode<ShownSide>(query("COMPARE shop v1 v2", [side])[1])
+  shown.examples.map(example => example.value)
+}
+
+data ShownSide is json.Json { examples: List<ShownValue> }
+data ShownValue { value: Text }
+
 test "a missing field comes with examples from both releases" {
   with_server(() => {
     send_records("shop v1 buy", 100, i => "'id':1,'coupon':'C{i % 2}'")
@@ -475,6 +484,23 @@ test "only money is said to have switched from dollars to cents" {
       "0.001 wait is now about 1,000 times smaller.",
       "100 width is now about 100 times larger.",
     ]
+  })
+}
+
+test "a switch to cents on every second or fourth page is doubted, with an example of it" {
+  period = each(2, 4)
+  with_server(() => {
+    send_records("shop v1 buy", 1000, i => "'price':{10 + i % 90}.99")
+    send_records(
+      "shop v2 buy",
+      1000,
+      i => "'price':{10 + i % 90}{if i % period == 0 { "" } else { "." }}99",
+    )
+    expect query("COMPARE shop v1 v2", ["finding", "field"])[1..] == ["undecided price"]
+    expect example_values("new").any(value => (value.to_float() else 0.0) >= 1099.0)
+
+    send_records("shop v3 buy", 1000, i => "'price':{10 + (i + 45) % 90}.99")
+    expect query("COMPARE shop v1 v3", ["summary"]) == ["0 findings."]
   })
 }
 
