@@ -148,6 +148,52 @@ test "chance or a change of prices raises no doubt about a unit" {
   }
 }
 
+test "a switch by a quarter of a large release is passed over in under 1% of full samples" {
+  factor = each(0.001, 0.01, 100.0, 1_000_000.0)
+  var rng = random.new(7), passed_over = 0
+  for _ in 0..1_000 {
+    sales = List.filled_by(200, _ => 10.0 + 90.0 * rng.float())
+    later = sales[100..].map(price => if rng.below(4) == 0 { price * factor } else { price })
+    if unit_change(sales[..100], later) is none { passed_over += 1 }
+  }
+
+  expect passed_over < 10
+}
+
+test "a switch by some pages is doubted where it lands between two old prices" {
+  before = List.filled_by(100, i => if i < 50 { 5.0 } else { 5_000.0 })
+  after = List.filled_by(100, i => if i < 25 { 500.0 } else { before[i] })
+  expect unit_change(before, after) is some(:undecided(:mixed_unit))
+}
+
+// The old sample can miss a dear product that the new one has several times.
+test "a rare, dear product raises a doubt in under 1 of 200 samples of any size" {
+  (old_size, new_size) = each((30, 30), (30, 100), (100, 30), (100, 100), (12, 100))
+  dear_percent = each(2, 5, 10, 15)
+  var rng = random.new(7), doubted = 0
+  for _ in 0..2_000 {
+    sales = List.filled_by(old_size + new_size, _ => if rng.below(100) < dear_percent {
+      100.0
+    } else {
+      1.0
+    })
+
+    if unit_change(sales[..old_size], sales[old_size..]) is not none { doubted += 1 }
+  }
+
+  expect doubted < 10
+}
+
+test "a few stray amounts, or prices that all moved up to tenfold, raise no doubt" {
+  lowest = each(2.0, 11.0)
+  before = List.filled_by(90, i => lowest + F64(i))
+  for factor in [0.1, 0.2, 5.0, 10.0] {
+    expect unit_change(before, before.map(price => price * factor)) is none
+  }
+
+  expect unit_change(before, before + before.last_items(8).map(price => price * 100.0)) is none
+}
+
 test "a stray amount that's written as a text doesn't hide a switch" {
   after = release(100, (i, _) => if i == 0 { "'price':'5'" } else { "'price':500" })
   expect changes(uniform(100, "'price':5"), after) == ["price unit_changed(2)"]

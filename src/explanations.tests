@@ -60,6 +60,39 @@ test "a switch that most records made, but not all, is worded as a doubt" {
   ]
 }
 
+type Price = Int where 100 <= it <= 999
+type Prices = List<Price> where 1 <= it.size <= 12
+type Percent = Int where 25 <= it <= 50
+type Sales = Int where 30 <= it <= 100
+
+// Every third sale may be a refund, and the pages that switched may write their amounts as texts.
+data PartSwitch {
+  prices: Prices,
+  percent: Percent,
+  shift: Shift,
+  has_refunds: Bool,
+  is_quoted: Bool,
+}
+
+fn PartSwitch.member(self, i: Int, has_switched: Bool) -> Text {
+  amount = "{if @has_refunds and i % 3 == 0 { "-" } else { "" }}{@prices[i % @prices.size]}"
+  if not has_switched { return "'price':{amount}" }
+  if @is_quoted { "'price':'{amount}e{@shift}'" } else { "'price':{amount}e{@shift}" }
+}
+
+test "a unit that a quarter or more of the amounts switched to is doubted, truly and with an example" (
+  switch: PartSwitch,
+  sales: Sales,
+) {
+  before = release(sales, (i, _) => switch.member(i, false))
+  after = release(sales, (i, _) => switch.member(i, 100 * i < switch.percent * sales))
+  compared = compare("buy", before, after, []) else panic("both releases have records")
+  lines = compared.explanations.filter(line => line.finding != "type_changed")
+  expect lines.map(line => line.finding) == ["undecided"]
+  expect lines[0].summary.contains("unit") and not lines[0].summary.contains("Most")
+  expect lines[0].after.examples.any(example => example.value.contains("e"))
+}
+
 test "a renamed field's new type is that of its replacement" {
   expect wording(uniform(100, "'userId':7"), uniform(100, "'user_id':'ann'"))[1..] == [
     "renamed: userId was probably renamed to user_id: the names have the same words, and the values differ.",
