@@ -8,8 +8,6 @@
   declare each report's fields.
 - **Who may connect?** The spec doesn't say. An agency's clients shouldn't see each other's events,
   so a source's token only sends that source's records, and only an analyst's token reads.
-- **Should a switch of unit on only some pages be reported?** If half of the prices switch to cents,
-  nothing is said. Reporting it would also flag a shop that starts selling a dearer product.
 - **Should a report's paths be checked?** `items[0].price` and `items.price` are accepted, but match
   no field, so that report isn't named when `items[].price` changes. Refusing paths that haven't
   been seen would stop a report from being declared before its events arrive.
@@ -42,9 +40,7 @@
 - A field that the old release already sent over a twentieth as often is never a replacement. If a
   site sent both names for a while, compare with a release from before that.
 - A field that was seen fewer than 17 times stays undecided, however many new records lack it.
-- A unit that most of a release's amounts switched to, but not all, is `undecided`. So is a move of
-  most sales to a product that costs 100 times as much. If under about 60% switched, nothing is
-  said.
+- A field's amounts are all of those that it has as numbers or as texts, in proportion.
 - Any number is checked for a new unit, so a counter such as an order id that has grown 100 times
   can be reported as one.
 - "Dollars to cents" is only said of a field whose name suggests money. The currency isn't known.

@@ -92,10 +92,24 @@ they do (slow/shapes.py).
 | `type_changed` | One of its kinds (number, text or boolean) has become much commoner or rarer, beyond chance |
 | `unit_changed` | Nearly all of its amounts moved by about 100, 1,000 or 1,000,000 times, up or down. Each release has 30 amounts other than 0 |
 | `added` | The old release's records seldom or never had the field, and it replaces nothing. If they're few, it may just be rare |
-| `undecided` | It looks missing, or seems to have a new type or unit, but there's too little to go on. Or most of its amounts fit a new unit, but not all |
+| `undecided` | It looks missing, or seems to have a new type or unit, but there's too little to go on. Or some of its amounts fit a new unit, but not all (below) |
 
 Counts are exact. Usual values, units and renames go by a random sample of up to 100 values of each
 form (src/values.stet), so renames and units are informed guesses: read their examples.
+
+A switch of unit on only some pages is `undecided`, with a switched amount among its new examples,
+if all of this holds:
+- At least 12% of the new sample is over 3 times larger or smaller than each amount in the old one.
+  Where a quarter of the amounts are, 999 in 1,000 full samples have that many.
+- There are too many for chance, which would give such a run under once in 400 times. That takes 8
+  of 30 new amounts beside 30 old ones, or 21 of 100.
+- Most of them would be near an old amount in another unit. So a new product that's 100 times dearer
+  raises the same doubt.
+- It doesn't look like a change of all prices, where the other amounts moved too and these far
+  outnumber the old ones that they'd fit.
+
+A switch by fewer, or one that lands among the old amounts, is silent unless about 60% of the
+amounts made it.
 
 ## What's proved
 

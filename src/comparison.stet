@@ -20,7 +20,7 @@ pub type Doubt =
   | presence    // The field may be gone.
   | kind        // Its type may have changed.
   | unit        // Its unit may have changed.
-  | mixed_unit  // Most of its amounts fit a new unit, but not all.
+  | mixed_unit  // Some of its amounts fit a new unit, but not all.
   | uncounted   // The new profile had no room to count the field.
 
 // `new_path` is the same as `path` unless the field was renamed.
@@ -294,7 +294,11 @@ fn type_change(before: Tally, after: Tally) -> Change? {
 fn unit_change(before: [F64], after: [F64]) -> Change? {
   old_spread = try units.spread_of(before)
   new_spread = try units.spread_of(after)
-  if not units.has_mostly_moved(old_spread, new_spread) { return none }
+  if not units.has_mostly_moved(old_spread, new_spread)
+      and units.switched_amounts(before, after).is_empty() {
+    return none
+  }
+
   if min(before.size, after.size) < units.min_amounts { return :undecided(:unit) }
   shift = units.find_shift(old_spread, new_spread) else return :undecided(:mixed_unit)
   :unit_changed(shift)

@@ -166,6 +166,16 @@ test "a switch by some pages is doubted where it lands between two old prices" {
   expect unit_change(before, after) is some(:undecided(:mixed_unit))
 }
 
+test "a switch by some pages is doubted though their sales grew, or the other prices doubled" {
+  before = List.filled_by(90, i => 11.0 + F64(i))
+  for after in [
+    List.filled_by(90, i => if i % 2 == 0 { 1_100.0 } else { before[i] }),
+    List.filled_by(90, i => before[i] * if i % 4 == 0 { 100.0 } else { 2.0 }),
+  ] {
+    expect unit_change(before, after) is some(:undecided(:mixed_unit))
+  }
+}
+
 // The old sample can miss a dear product that the new one has several times.
 test "a rare, dear product raises a doubt in under 1 of 200 samples of any size" {
   (old_size, new_size) = each((30, 30), (30, 100), (100, 30), (100, 100), (12, 100))
@@ -192,6 +202,14 @@ test "a few stray amounts, or prices that all moved up to tenfold, raise no doub
   }
 
   expect unit_change(before, before + before.last_items(8).map(price => price * 100.0)) is none
+}
+
+test "amounts count by how often they're sent, though a rare form is sampled as fully" {
+  before = uniform(2000, "'price':5")
+  quarter = release(2000, (i, _) => if i % 4 == 0 { "'price':'500'" } else { "'price':5" })
+  expect changes(before, quarter) == ["price type_changed", "price undecided(mixed_unit)"]
+  few = release(2000, (i, _) => if i % 20 == 0 { "'price':'500'" } else { "'price':5" })
+  expect changes(before, few) == ["price type_changed"]
 }
 
 test "a stray amount that's written as a text doesn't hide a switch" {

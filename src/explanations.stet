@@ -145,12 +145,18 @@ fn explain(
       ("undecided", "{path} may have changed unit, but has too few amounts to tell.")
     :undecided(:mixed_unit) => (
       "undecided",
-      "{path} may have changed unit. Most of its amounts fit a new one, but too few to tell.",
+      "{path} may have changed unit. Some of its amounts fit a new one, but too few to tell.",
     )
     :undecided(:kind) =>
       ("undecided", "{path} may have changed type, but has too few values to tell.")
     :undecided(:presence) => ("undecided", "{path} is in {counts}, which is too few to judge by.")
     :undecided(:uncounted) => ("undecided", "The new release has too many fields to count {path}.")
+  }
+
+  switched = if change is :undecided(:unit | :mixed_unit) {
+    units.switched_amounts(before.fields[path].amounts(), after.fields[new_path].amounts())
+  } else {
+    List<F64>()
   }
 
   Explanation {
@@ -169,7 +175,7 @@ fn explain(
       }
     }),
     before: side(before, path),
-    after: side(after, new_path),
+    after: side(after, new_path, switched),
   }
 }
 
@@ -195,23 +201,24 @@ fn kinds(release: SampledProfile, path: Str) -> Text {
   counts.map((kind, count) => if counts.size == 1 { kind } else { "{kind} ({count})" }).join(" or ")
 }
 
-fn side(release: SampledProfile, path: Str) -> Side {
+// The examples include one of the `wanted` amounts, if there are any.
+fn side(release: SampledProfile, path: Str, wanted: [F64] = []) -> Side {
   claim result.shows(release, path)
 
   field = release.fields.get(path)
   Side {
     present: release.profile.presence(path)?.hits,
     kinds: field.map(found => summaries.kind_counts(found.tally)) else Map(),
-    examples: field.map(found => examples(found)) else [],
+    examples: field.map(found => examples(found, wanted)) else [],
     absent_from: release.profile.latest_without(path),
   }
 }
 
-fn examples(field: Field) -> List<ShownExample> {
+fn examples(field: Field, wanted: [F64]) -> List<ShownExample> {
   claim every shown in result { shown.is_in(field.sample) }
   claim result.is_empty() == field.sample.is_empty()
 
-  field.typical_examples().map(example => ShownExample {
+  field.examples(wanted).map(example => ShownExample {
     record: example.record,
     kind: example.value.form.kind,
     value: example.value.text,

@@ -56,7 +56,7 @@ test "a switch that most records made, but not all, is worded as a doubt" {
   after = release(100, (i, _) => if i % 5 == 0 { "'price':5" } else { "'price':500" })
   expect wording(uniform(100, "'price':5"), after) == [
     "1 finding.",
-    "undecided: price may have changed unit. Most of its amounts fit a new one, but too few to tell.",
+    "undecided: price may have changed unit. Some of its amounts fit a new one, but too few to tell.",
   ]
 }
 
@@ -87,9 +87,9 @@ test "a unit that a quarter or more of the amounts switched to is doubted, truly
   before = release(sales, (i, _) => switch.member(i, false))
   after = release(sales, (i, _) => switch.member(i, 100 * i < switch.percent * sales))
   compared = compare("buy", before, after, []) else panic("both releases have records")
-  lines = compared.explanations.filter(line => line.finding != "type_changed")
+  lines = compared.explanations.filter(line => line.summary.contains(" unit"))
   expect lines.map(line => line.finding) == ["undecided"]
-  expect lines[0].summary.contains("unit") and not lines[0].summary.contains("Most")
+  expect not lines[0].summary.contains("Most")
   expect lines[0].after.examples.any(example => example.value.contains("e"))
 }
 

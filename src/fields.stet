@@ -1,5 +1,6 @@
 // One field of one profile, with a sample from which to tell its usual values.
 import ./profiles { Profile, Tally }
+import ./sampling
 import ./values { Form, Value }
 
 // A value, and the number of the record that it's from.
@@ -24,23 +25,50 @@ pub fn Field.shares(self) -> Map<Text, F64> {
   shares
 }
 
-// Amounts may be written as numbers or as texts. The commoner form stands for the field.
-pub fn Field.amount_form(self) -> Form {
-  if @tally.numerals > @tally.numbers { :numeral } else { :number }
-}
-
-// Returns the sampled amounts other than 0, in order. A number is left out if it's too large for an
-// F64, or so long that it was cut.
+// Returns a fair sample of the amounts other than 0, in order, however they were written. A rarer
+// form is sampled more densely than the commonest, so its amounts are thinned to match.
 pub fn Field.amounts(self) -> List<F64> {
-  form = @amount_form()
-  @sample
-    .filter(example => example.value.form == form)
-    .filter_map(example => example.value.text.to_float())
+  forms = Form.all.filter(form => not @amounts_as(form).is_empty())
+  most = forms.map(form => @sample_weight(form)).max() else return []
+  forms
+    .flat_map(form => {
+      sorted = @amounts_as(form)
+      kept =
+        sorted.size.mul_div(@sample_weight(form), most, :half_even) else panic("it's no larger")
+      List.filled_by(kept, i => sorted[(2 * i + 1) * sorted.size / (2 * kept)])
+    })
     .sorted_by(amount => amount)
 }
 
+fn Field.amounts_as(self, form: Form) -> List<F64> {
+  @sample
+    .filter_map(example => if example.value.form == form { example.value.amount() } else { none })
+    .sorted_by(amount => amount)
+}
+
+// This is in proportion to how many values each sampled one of the form stands for.
+fn Field.sample_weight(self, form: Form) -> Int { max(@tally.of_form(form), sampling.sample_size) }
+
+// Returns the typical examples, with one more if none of them has any of the `wanted` amounts.
+pub fn Field.examples(self, wanted: [F64]) -> List<Example> {
+  claim every example in result { @sample.has(example) }
+  claim result.is_empty() == @sample.is_empty()
+
+  var examples = @typical_examples()
+  if not examples.any(example => example.is_among(wanted))
+      and @sample.first_where(example => example.is_among(wanted)) is some(found) {
+    examples.push(found)
+  }
+
+  examples
+}
+
+fn Example.is_among(self, amounts: [F64]) -> Bool {
+  @value.amount() is some(amount) and amounts.has(amount)
+}
+
 // Returns a low, a middle and a high value of each form, without repeats.
-pub fn Field.typical_examples(self) -> List<Example> {
+fn Field.typical_examples(self) -> List<Example> {
   claim every example in result { @sample.has(example) }
   claim result.is_empty() == @sample.is_empty()
 

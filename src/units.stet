@@ -20,26 +20,37 @@ pub type Spread { levels: [F64; level_count] }
 // None of the amounts may be 0.
 pub fn spread_of(amounts: [F64]) -> Spread? {
   if amounts.is_empty() { return none }
-  sorted = amounts.map(amount => amount.abs().log10()).sorted_by(level => level)
+  sorted = sorted_levels(amounts)
   var levels = [0.0; level_count]
   for i, edit level in levels { level = percentile(sorted, 100 * i / level_count + 1) }
 
   Spread { levels }
 }
 
+fn level_of(amount: F64) -> F64 { amount.abs().log10() }
+
+fn sorted_levels(amounts: [F64]) -> List<F64> {
+  amounts.map(amount => level_of(amount)).sorted_by(level => level)
+}
+
 // Returns the share of these amounts that, once they're multiplied by 10 to the power `shift`, can
 // each be matched with one of the other's that's within a factor of `tolerance`.
 pub fn Spread.overlap(self, other: Spread, shift: Int, tolerance: F64) -> F64 {
+  F64(@matches(other.levels, shift, tolerance)) / F64(level_count)
+}
+
+// The same as a count, for any sorted levels.
+fn Spread.matches(self, others: [F64], shift: Int, tolerance: F64) -> Int {
   slack = tolerance.log10()
   var mine = 0, theirs = 0, matched = 0
-  while mine < level_count and theirs < level_count {
-    gap = other.levels[theirs] - (@levels[mine] + F64(shift))
+  while mine < level_count and theirs < others.size {
+    gap = others[theirs] - (@levels[mine] + F64(shift))
     if gap >= -slack { mine += 1 }
     if gap <= slack { theirs += 1 }
     if gap.abs() <= slack { matched += 1 }
   }
 
-  F64(matched) / F64(level_count)
+  matched
 }
 
 pub fn find_shift(before: Spread, after: Spread) -> Shift? {
@@ -61,6 +72,65 @@ const price_drift = 1.5  // Prices may change by this factor in the release that
 
 fn do_most_fit(before: Spread, after: Spread, shift: Shift) -> Bool {
   before.overlap(after, shift, price_drift) >= 0.6
+}
+
+// A stray is a new amount that's over this factor from every old one.
+const stray_distance = 3.0
+
+// Where a quarter of the amounts are strays, 999 in 1,000 full samples have this many.
+const min_stray_percent = 12
+
+// This is just enough for a quarter of `min_amounts` to count.
+const max_chance = 0.0025
+
+// Returns the new amounts that show a switch by some pages, or an empty list if there's no sign of
+// one. They're strays that would fit the old amounts in another unit. No amount may be 0.
+pub fn switched_amounts(before: [F64], after: [F64]) -> List<F64> {
+  old_levels = sorted_levels(before)
+  strays = after.filter(amount => is_stray(level_of(amount), old_levels))
+  switched = strays.filter(amount => {
+    shifts.any(shift => is_near(level_of(amount) - F64(shift), old_levels, price_drift))
+  })
+
+  shows_switch = 100 * strays.size >= min_stray_percent * after.size
+    and 2 * switched.size > strays.size
+    and chance_of(strays, old_levels, after.size) <= max_chance
+    and not have_all_prices_moved(before, after)
+  if shows_switch { switched } else { [] }
+}
+
+// If all prices rose tenfold, the dearest would be strays that fit the cheapest in another unit.
+// But they'd far outnumber those, and the other amounts would have moved too.
+fn have_all_prices_moved(before: [F64], after: [F64]) -> Bool {
+  old_spread = spread_of(before) else return false
+  new_spread = spread_of(after) else return false
+  old_levels = sorted_levels(before)
+  strays = new_spread.levels.filter(level => is_stray(level, old_levels))
+  others = new_spread.levels.filter(level => not is_stray(level, old_levels))
+  shifts.all(shift => 3 * old_spread.matches(strays, shift, price_drift) <= strays.size)
+    and 4 * old_spread.matches(others, 0, price_drift) <= 3 * others.size
+}
+
+fn is_stray(level: F64, old_levels: [F64]) -> Bool {
+  not is_near(level, old_levels, stray_distance)
+}
+
+fn is_near(level: F64, others: [F64], factor: F64) -> Bool {
+  slack = factor.log10()
+  others.any(other => (level - other).abs() <= slack)
+}
+
+// If nothing changed, each amount of the two samples was as likely to be any of them. Returns how
+// likely it then is that the longest run of strays with no old amount among them would all be new.
+fn chance_of(strays: [F64], old_levels: [F64], new_count: Int) -> F64 {
+  runs = sorted_levels(strays).map(level => old_levels.count(other => other < level))
+  longest = runs.map(run => runs.count(other => other == run)).max() else 0
+  var chance = 1.0
+  for taken in 0..longest {
+    chance *= F64(new_count - taken) / F64(new_count + old_levels.size - taken)
+  }
+
+  chance
 }
 
 // Selling more of the dear products moves the average, but a new unit also moves the cheapest

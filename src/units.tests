@@ -2,13 +2,15 @@ import math { tau }
 import random
 
 // Prices around $40. Two in three are within a factor of e to the power `width` of that.
-fn prices(edit rng: random.Rng, count: Int, width: F64, factor: F64) -> Spread {
-  amounts = List.filled_by(count, _ => {
+fn price_list(edit rng: random.Rng, count: Int, width: F64, factor: F64) -> List<F64> {
+  List.filled_by(count, _ => {
     normal = (-2.0 * (1.0 - rng.float()).ln()).sqrt() * (tau * rng.float()).cos()
     40.0 * (width * normal).exp() * factor
   })
+}
 
-  spread_of(amounts) else panic("count isn't 0")
+fn prices(edit rng: random.Rng, count: Int, width: F64, factor: F64) -> Spread {
+  spread_of(price_list(edit rng, count, width, factor)) else panic("count isn't 0")
 }
 
 // Returns the answers for 500 pairs of samples.
@@ -64,6 +66,19 @@ test "a switch is found though prices rose by a third in the same release" {
 test "chance, a sale or a rise in prices isn't a switch" {
   found = answers(each(min_amounts, 100), each(0.0, 0.5, 2.0), each(0.3, 1.0, 3.0))
   expect found.all(answer => answer is none)
+}
+
+test "however widely amounts are spread, under 1 in 200 samples show a partial switch by chance" {
+  (old_size, new_size) = each((3, 100), (12, 100), (30, 30), (30, 100), (100, 100))
+  width = each(1.0, 2.5, 5.0)
+  var rng = random.new(7), doubted = 0
+  for _ in 0..1_000 {
+    before = price_list(edit rng, old_size, width, 1.0)
+    after = price_list(edit rng, new_size, width, 1.0)
+    if not switched_amounts(before, after).is_empty() { doubted += 1 }
+  }
+
+  expect doubted < 5
 }
 
 fn stickers_and_jackets(stickers: Int) -> Spread {

@@ -20,6 +20,12 @@ pub table Form | kind: Kind {
 // `text` is how the value was written, without quotes. A long one is cut, and ends with "…".
 pub data Value { form: Form, text: Text }
 
+// Returns none for 0, and for a number that's too large for an F64 or so long that it was cut.
+pub fn Value.amount(self) -> F64? {
+  number = try @text.to_float()
+  if number == 0.0 { none } else { number }
+}
+
 pub fn of_number(written: Str) -> Value {
   Value { form: if written.to_float() == 0.0 { :zero } else { :number }, text: shorten(written) }
 }
