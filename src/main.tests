@@ -504,6 +504,34 @@ test "a switch to cents on every second or fourth page is doubted, with an examp
   })
 }
 
+// Sends the 100 prices that `pattern` gives with 1 to 100 for its N, or 001 to 100 for its NNN.
+fn send_prices(release: Str, pattern: Str) {
+  send_records("shop {release} buy", 100, i => {
+    "'price':'{pattern.replace("NNN", (i + 1).zero_pad(3)).replace("N", "{i + 1}")}'"
+  })
+}
+
+test "a switch to cents is found in prices that had a currency sign or commas" {
+  (earlier, later) = each(("$N.99", "N99"), ("N,99 €", "N99"), ("1,NNN.50", "1NNN50"))
+  with_server(() => {
+    send_prices("v1", earlier)
+    send_prices("v2", later)
+    expect query("COMPARE shop v1 v2", ["finding", "factor"])[1..] == ["unit_changed 100"]
+    expect query("PROFILE shop v1 buy", ["kinds"])[1] == `{"text":100}`
+    expect example_values("old")
+      == [11, 51, 91].map(n => earlier.replace("NNN", n.zero_pad(3)).replace("N", "{n}"))
+  })
+}
+
+test "another way to write the same prices, or a text that isn't an amount, is no switch" {
+  (earlier, later) = each(("AN.99", "N99"), ("1,NNN.50", "1.NNN,50"))
+  with_server(() => {
+    send_prices("v1", earlier)
+    send_prices("v2", later)
+    expect query("COMPARE shop v1 v2", ["summary"]) == ["0 findings."]
+  })
+}
+
 test "a rename shows the old field's examples beside the new one's" {
   with_server(() => {
     send_records("shop v1 buy", 100, _ => "'cur':'USD'")
