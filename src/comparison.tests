@@ -248,6 +248,28 @@ test "a renamed price is still checked for a new type and a new unit" {
     == ["price to amount_cents medium", "price type_changed", "price unit_changed(2)"]
 }
 
+test "prices with a currency sign are amounts wherever bare ones are" {
+  before = release(300, (_, rng) => "'price':'${dollars(edit rng)}'")
+  renamed = release(300, (_, rng) => "'price_cents':'{cents(edit rng)}'", seed: 2)
+  expect changes(before, renamed) == ["price to price_cents medium", "price unit_changed(2)"]
+
+  partly = release(300, (i, rng) => {
+    if i % 4 == 0 { "'price':'{cents(edit rng)}'" } else { "'price':'${dollars(edit rng)}'" }
+  })
+
+  expect changes(before, partly) == ["price undecided(mixed_unit)"]
+
+  seldom =
+    release(800, (i, rng) => "'tip':'${if i % 20 == 0 { dollars(edit rng) } else { "0.00" }}'")
+  in_cents = release(800, (i, rng) => "'tip':'{if i % 20 == 0 { cents(edit rng) } else { 0 }}'")
+  expect changes(seldom, in_cents) == ["tip unit_changed(2)"]
+}
+
+test "a few prices with a currency sign are enough to tell a field by" {
+  expect changes(uniform(100, "'plan':'$9.99'"), uniform(100, "'tier':'$9.99'"))
+    == ["plan to tier medium"]
+}
+
 test "of two possible replacements, only the better is paired" {
   before = release(100, (_, rng) => "'price':{dollars(edit rng)}")
   after =

@@ -1,3 +1,4 @@
+import ./explanations
 import ./records
 
 fn key_of(release: Label) -> ProfileKey { ProfileKey { source: "shop", release, event: "buy" } }
@@ -54,6 +55,42 @@ test "each example is a value of the record that it names, however releases are 
       }
     }
   }
+}
+
+// Earlier builds counted and sampled a price such as "$19.99" as a plain text.
+fn State.send_as_plain_text(edit self, release: Label, price: Str) {
+  key = key_of(release)
+  var profile = @profile(key) else Profile(Moment.epoch())
+  profile.add(Map.of_pairs([("price", Value { form: :text, text: price })]))
+  if sampling.slot_for(profile.records) is some(slot) {
+    @samples.put((key, "price", "text", slot), Sampled { record: profile.records, text: price })
+  }
+
+  @originals.insert((key, profile.records), Original { text: "\{\"price\":\"{price}\"}" })
+  @profiles.put(key.parts(), profile)
+}
+
+test "prices that an earlier build saved as plain texts are amounts, alone or beside later ones" {
+  saved_earlier = each(100, 40)
+  pattern = each("$N.99", "N,99 €")
+  var state = State()
+  for n in 1..=100 {
+    price = pattern.replace("N", "{n}")
+    if n <= saved_earlier {
+      state.send_as_plain_text("v1", price)
+    } else {
+      state.send("v1", "\{\"price\":\"{price}\"}")
+    }
+
+    state.send("v2", "\{\"price\":\"{n}99\"}")
+  }
+
+  before = state.sampled_profile(key_of("v1"))
+  expect before?.fields["price"].amounts().size == 100
+  compared = explanations.compare("buy", before, state.sampled_profile(key_of("v2")), [])
+    else panic("both releases have records")
+  expect compared.explanations.map(line => (line.finding, line.factor))
+    == [("unit_changed", some(100.0))]
 }
 
 // The proofs take the store's word that a walk under "a" doesn't stray into "ab".
