@@ -14,15 +14,16 @@
 - **Is 500 fields enough?** One record with 500 product ids as names fills its profile for good, and
   fields that it meets later are never compared. The comparison says so. The alternative is to
   treat such names as one field.
-- **Should prices such as "$19.99" and "19,99" be read as amounts?** Today they're plain text, so a
-  switch from "19,99" to "1999" gives no finding. Reading them means guessing what a comma is.
+- **Is "-$5.00" an amount?** The currency sign has to come before or after the number, and anything
+  else stays plain text. So today "$-5.00" and "-5,00 €" are amounts, but "-$5.00" isn't, and a
+  switch of unit in refunds that are written that way is silent.
 
 ## Rules that must always hold
 1. A rare optional field is never declared gone on a small sample.
 2. Old and new releases that run together keep separate profiles.
 3. A vanished field is paired with at most one replacement, and no field replaces two.
 4. An original record is never rewritten or removed, and one that was confirmed is never lost.
-5. Every example is from a record that was really sent, in the release that it's shown for.
+5. Every example is a value as it was really sent, in the release that it's shown for.
 6. One client can neither read any records nor add to another client's. Its numbers, charges and
    refusals depend only on what it has sent, and a refused record changes nothing.
 
@@ -31,7 +32,8 @@
   missing, and one that's only ever null isn't in the profile.
 - Only numbers, texts and booleans are fields. A value that moves into an object or a list, as from
   `price` to `price.amount`, is reported as a rename and not as a new type.
-- Whole numbers and fractions are one kind. A text such as "19.99" is checked for a new unit too.
+- Whole numbers and fractions are one kind.
+- The space beside a currency sign may be a no-break one. Which sign it is makes no difference.
 - A record counts once for each field. Of a field's values in a list, one is picked at random.
 - A renamed field is also checked for a new type and a new unit, and its findings name the reports
   that read either path.

@@ -97,6 +97,11 @@ they do (slow/shapes.py).
 Counts are exact. Usual values, units and renames go by a random sample of up to 100 values of each
 form (src/values.stet), so renames and units are informed guesses: read their examples.
 
+An amount is a number, or a text that spells one. The text may have commas, and one $, € or £ before
+or after the number, perhaps with a space between. A comma before the last two digits is the decimal
+point, and any dots then group thousands, as in "1.019,99 €". Otherwise commas have to group
+thousands in threes. Its kind is still text, and examples show it as it was sent.
+
 A switch of unit on only some pages is `undecided`, with a switched amount among its new examples,
 if all of this holds:
 - At least 12% of the new sample is over 3 times larger or smaller than each amount in the old one.
@@ -147,7 +152,7 @@ Of the steps that make those lines, it's also proved that each finding gets its 
 is called `undecided`. A likely pair of a vanished field and a new one is only left out if one of
 them is in another rename, and a pair only loses to a rival that scores as well.
 
-Which pairs are likely and how they score, changed types and units, `kinds`, `absent_from`, the rest
+Which pairs are likely and how they score, changed types and units, which texts are amounts, `kinds`, `absent_from`, the rest
 of the wording, the list of events, and writing the lines out as JSON are only tested. So is that
 less plain changes are found, and chance ones aren't.
 

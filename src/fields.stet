@@ -80,7 +80,7 @@ fn Field.typical_examples(self) -> List<Example> {
 
     sorted = @sample
       .filter(example => example.value.form == form)
-      .sorted_by(example => (example.value.text.to_float() else 0.0, example.value.text[..]))
+      .sorted_by(example => (example.value.amount() else 0.0, example.value.text[..]))
     if sorted.is_empty() { continue }
     for percent in [10, 50, 90] { typical.push(percentile(sorted, percent)) }
   }

@@ -1,4 +1,5 @@
 // Judges whether two fields hold the same sort of values.
+import ./amounts
 import ./fields { Field }
 import ./units { Spread }
 
@@ -12,7 +13,7 @@ pub table ValueMatch | description: Str {
 pub type Likeness {
   shares: Map<Text, F64>,  // These are in lower case.
   shapes: Map<Text, F64>,
-  spread: Spread?,   // This is none unless the field is mostly numeric.
+  spread: Spread?,   // This is none unless the field is mostly amounts.
   is_whole: Bool,    // None of its amounts has a fraction.
   is_telling: Bool,  // An unrelated field is unlikely to have the same values.
   is_varied: Bool,   // Its values seldom repeat, as with ids.
@@ -25,21 +26,23 @@ const fillers: List<Text> = ["", "0", "true", "false", "yes", "no", "null", "non
 const min_telling_numbers = 10
 
 pub fn Likeness.new(field: Field) -> Likeness {
-  var shares = Map<Text, F64>(), shapes = Map<Text, F64>(), filler_share = 0.0, numeric_share = 0.0
+  var shares = Map<Text, F64>(), shapes = Map<Text, F64>()
+  var filler_share = 0.0, numeric_share = 0.0, amount_share = 0.0
   for text, share in field.shares() {
     shares.get_or_insert(text.lower_ascii(), 0.0) += share
     shapes.get_or_insert(shape_of(text), 0.0) += share
     if fillers.has(text.lower_ascii()) { filler_share += share }
     if text.to_float() is not none { numeric_share += share }
+    if amounts.parse(text) is not none { amount_share += share }
   }
 
-  is_numeric = numeric_share > 0.5
-  amounts = field.amounts()
+  is_numeric = numeric_share > 0.5  // "$9.99" is an amount, but can't be a count or a rating.
+  sampled = field.amounts()
   Likeness {
     shares,
     shapes,
-    spread: if is_numeric { units.spread_of(amounts) } else { none },
-    is_whole: amounts.all(amount => amount == amount.floor()),
+    spread: if amount_share > 0.5 { units.spread_of(sampled) } else { none },
+    is_whole: sampled.all(amount => amount == amount.floor()),
     is_telling: filler_share < 0.5 and (not is_numeric or shares.size >= min_telling_numbers),
     is_varied: 4 * shares.size > field.sample.size,
   }

@@ -1,4 +1,5 @@
 // One value of a field, reduced to what a profile needs.
+import ./amounts
 
 const max_text_size = 100
 
@@ -8,7 +9,8 @@ pub type Kind = number | text | boolean
 
 // Each form is counted and sampled by itself. So a discount that's nearly always 0 still has a
 // sample of its real amounts, and a kind that's rare still has examples. A numeral is a text that
-// spells a number other than 0, such as "19.99".
+// spells an amount other than 0, such as "19.99" or "$19.99". Earlier builds saved those with a
+// currency sign or commas as plain texts, so a sample of that form can hold amounts too.
 pub table Form | kind: Kind {
   number       | :number
   zero         | :number
@@ -22,7 +24,7 @@ pub data Value { form: Form, text: Text }
 
 // Returns none for 0, and for a number that's too large for an F64 or so long that it was cut.
 pub fn Value.amount(self) -> F64? {
-  number = try @text.to_float()
+  number = try amounts.parse(@text)
   if number == 0.0 { none } else { number }
 }
 
@@ -32,7 +34,7 @@ pub fn of_number(written: Str) -> Value {
 
 pub fn of_text(whole: Str) -> Value {
   text = shorten(whole)
-  is_numeral = text.to_float() is some(number) and number != 0.0
+  is_numeral = amounts.parse(text) is some(number) and number != 0.0
   Value { form: if is_numeral { :numeral } else { :text }, text }
 }
 

@@ -34,6 +34,9 @@ test "however a price is written, it's read as that amount" (
   expect amounts_in(text) == [amount].filter(each => each != 0.0)
 }
 
+expect amounts_in("19,99\u{a0}€") == [19.99]
+expect amounts_in("€1.234") == [1.234]
+
 test "any other text is no amount" {
   for text in [
     "", "$", "$ ", ",", ",99", "A1.99", "1.99 USD", "¥199", "$$5", "$5€", "5$5", "-$5", "$  5",
