@@ -578,6 +578,34 @@ test "each finding names the reports that depend on its field" {
   })
 }
 
+// Declares five reports on a list's prices, which then switch to cents.
+fn switch_listed_prices() {
+  for (name, path) in [
+    ("first", "items[0].price"),
+    ("all", "items[*].price"),
+    ("dotted", "items.price"),
+    ("typo", "items[].prise"),
+    ("whole", "items"),
+  ] {
+    expect send("analyst", "REPORT shop {name} \{\"purchase\":[\"{path}\"]}") == "OK"
+  }
+
+  send_records("shop v1 purchase", 100, i => "'items':[\{'price':{i + 1}.99}]")
+  send_records("shop v2 purchase", 100, i => "'items':[\{'price':{i + 1}99}]")
+}
+
+test "a report that reads one item of a list, or each, is named when the list's field changes" {
+  with_server(() => {
+    switch_listed_prices()
+    expect query("COMPARE shop v1 v2", ["finding", "reports"])[1..]
+      == [`unit_changed ["all","first","whole"]`]
+    expect query("REPORTS shop", ["reads"])[..3]
+      == ["items[*].price", "items.price", "items[0].price"].map(
+        path => "\{\"purchase\":[\"{path}\"]}"
+      )
+  })
+}
+
 test "a report can be replaced and retired" {
   with_server(() => {
     for body in [`{"buy":["price"]}`, `{"buy":["cents"]}`] {
