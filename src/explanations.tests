@@ -100,6 +100,85 @@ test "a renamed field's new type is that of its replacement" {
   ]
 }
 
+// Names that look like each other, or like a path. Each has its spelling in JSON and in a path.
+table Key | in_json: Str | in_path: Str {
+  plain   | "a"          | "a"
+  longer  | "ab"         | "ab"
+  dotted  | "a.a"        | `a\.a`
+  indexed | "a[0]"       | `a\[0]`
+  listed  | "a[]"        | `a\[]`
+  slashed | `a\\`        | `a\\`
+}
+
+type Index = blank | first | later | star
+type Step = member(Key) | item(Index)
+type Steps = List<Step> where it.size <= 3
+data Route { top: Key, steps: Steps }
+
+fn Route.path(self) -> Text {
+  @top.in_path
+    + @steps
+      .map(step => match step {
+        :member(key) => ".{key.in_path}"
+        :item(index) => "[{["", "0", "12", "*"][Int(index)]}]"
+      })
+      .join("")
+}
+
+// Returns a record's one member, which has a value at the end of this route.
+fn Route.member(self) -> Text {
+  var value = "1"
+  for step in @steps.reversed() {
+    value = if step is :member(key) { "\{'{key.in_json}':{value}}" } else { "[{value}]" }
+  }
+
+  "'{@top.in_json}':{value}"
+}
+
+fn Route.leads_to(self, field: Route) -> Bool {
+  @top == field.top and @steps.size <= field.steps.size and range_of(@steps).all(i => {
+    @steps[i] == field.steps[i] or (@steps[i] is :item(_) and field.steps[i] is :item(_))
+  })
+}
+
+fn range_of(steps: [Step]) -> List<Int> { List.filled_by(steps.size, i => i) }
+
+// Each report is named for its position.
+fn reports_on(paths: [Text]) -> List<Report> {
+  List.filled_by(paths.size, i => Report {
+    name: "r{i}",
+    reads: Map.of_pairs([("buy", [paths[i]])]),
+  })
+}
+
+// Returns the reports that are named when this member goes missing.
+fn named_for(member: Str, paths: [Text]) -> List<Text> {
+  compared = compare("buy", uniform(1, member), uniform(1, ""), reports_on(paths))
+    else panic("both releases have records")
+  compared.explanations[0].reports
+}
+
+test "a finding names every report that reads its field, and no other" (
+  field: Route,
+  other: Route,
+) {
+  var routes: List<Route> = [
+    other,
+    Route { ..field, top: other.top },
+    Route { ..other, top: field.top },
+  ]
+  for size in 0..=field.steps.size { routes.push(Route { ..field, steps: field.steps[..size] }) }
+
+  named = named_for(field.member(), routes.map(route => route.path()))
+  for i, route in routes { expect named.has("r{i}") == route.leads_to(field) }
+}
+
+test "a path that's cut off or has any other index reads nothing" {
+  expect named_for("'a':[1]", ["a[", "a[0", "a[-1]", "a[**]", "a[1*]", "a[ 0]", "a[i]", `a[0\]`])
+    .is_empty()
+  for member in ["'a.b':1", "'a[]':1"] { expect named_for(member, [`a\`]).is_empty() }
+}
+
 type Member = price | price_cents | cost | id
 type Written = dollars | cents | numeral | word | flag | zero | huge | list
 
