@@ -26,6 +26,7 @@
 5. Every example is a value as it was really sent, in the release that it's shown for.
 6. One client can neither read any records nor add to another client's. Its numbers, charges and
    refusals depend only on what it has sent, and a refused record changes nothing.
+7. A finding names every report that reads its field, and no other.
 
 ## Other rules
 - A null, an empty list and an empty object hold no value. So a field that becomes always null is

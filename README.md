@@ -57,7 +57,8 @@ A request is one line of at most 65,536 bytes. Its reply is any number of lines 
 | `REPORTS source`, `RETIRE source name` | analyst | Lists the reports, or removes one |
 
 A field is named by its path, such as `cart.total` or `items[].price`. A `.`, `[` or `\` inside a
-name gets a `\` before it. A report that reads `items` depends on every field inside it.
+name gets a `\` before it. A report that reads `items` depends on every field inside it. In a
+report's path, `[0]`, any other digits and `[*]` mean `[]`, and REPORTS shows what was declared.
 
 src/rejection.stet lists the errors, apart from `down`, which means that the store failed. The
 server closes the connection after `auth`, `busy`, `unknown` and `down`. A record that got `down` or

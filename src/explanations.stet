@@ -5,7 +5,7 @@ import ./fields { Example, Field, SampledProfile }
 import ./names
 import ./profiles { Profile }
 import ./renames { Confidence }
-import ./reports { Report }
+import ./reports { covering_paths, Reading, Report }
 import ./summaries
 import ./units { Shift }
 import ./values { Kind }
@@ -58,12 +58,13 @@ pub fn compare(
 ) -> EventComparison? {
   claim is_account_of(result, before, after)
 
+  readings = reports.filter_map(report => report.reading(event))
   (summary, explanations) = match (before, after) {
     (none, none) => return none
     (some(_), none) => ("The new release hasn't sent this event.", List<Explanation>())
     (none, some(_)) => ("The old release hasn't sent this event.", List<Explanation>())
     (some(earlier), some(later)) => {
-      explained = explain_all(event, earlier, later, reports)
+      explained = explain_all(event, earlier, later, readings)
       (overview(explained.size, earlier, later), explained)
     }
   }
@@ -73,7 +74,7 @@ pub fn compare(
     old_records: before?.profile.records else 0,
     new_records: after?.profile.records else 0,
     summary,
-    reports: reports.filter(report => report.reads.has(event)).map(report => report.name),
+    reports: readings.map(reading => reading.report),
   }
 
   EventComparison { heading, explanations }
@@ -92,7 +93,7 @@ fn explain_all(
   event: Str,
   before: SampledProfile,
   after: SampledProfile,
-  reports: [Report],
+  readings: [Reading],
 ) -> List<Explanation> {
   claim every line in result { line.is_supported(before.profile, after.profile) }
   claim every line in result { line.shows(before, after) }
@@ -100,7 +101,7 @@ fn explain_all(
   claim leaves_nothing_out(result, before, after)
 
   findings = comparison.compare(before, after)
-  lines = findings.map(finding => explain(event, finding, before, after, reports))
+  lines = findings.map(finding => explain(event, finding, before, after, readings))
   prove every path: Text {
     lines.count(line => line.tells_fate_of(path))
       <= findings.count(finding => finding.tells_fate_of(path))
@@ -119,7 +120,7 @@ fn explain(
   finding: Finding,
   before: SampledProfile,
   after: SampledProfile,
-  reports: [Report],
+  readings: [Reading],
 ) -> Explanation {
   // **The words.** Each finding is called what it is, and one that's undecided is worded as a
   // doubt.
@@ -153,6 +154,7 @@ fn explain(
     :undecided(:uncounted) => ("undecided", "The new release has too many fields to count {path}.")
   }
 
+  covering = covering_paths(path) + covering_paths(new_path)
   switched = if change is :undecided(:unit | :mixed_unit) {
     units.switched_amounts(before.fields[path].amounts(), after.fields[new_path].amounts())
   } else {
@@ -167,13 +169,7 @@ fn explain(
     confidence: if change is :renamed(grounds) { grounds.confidence } else { none },
     factor: if change is :unit_changed(shift) { F64(10).powi(shift) } else { none },
     summary,
-    reports: reports.filter_map(report => {
-      if report.depends_on(event, path) or report.depends_on(event, new_path) {
-        report.name
-      } else {
-        none
-      }
-    }),
+    reports: readings.filter_map(each => if each.has_any(covering) { each.report } else { none }),
     before: side(before, path),
     after: side(after, new_path, switched),
   }

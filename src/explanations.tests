@@ -136,12 +136,15 @@ fn Route.member(self) -> Text {
 }
 
 fn Route.leads_to(self, field: Route) -> Bool {
-  @top == field.top and @steps.size <= field.steps.size and range_of(@steps).all(i => {
-    @steps[i] == field.steps[i] or (@steps[i] is :item(_) and field.steps[i] is :item(_))
-  })
-}
+  if @top != field.top or @steps.size > field.steps.size { return false }
+  for i, step in @steps {
+    if step != field.steps[i] and not (step is :item(_) and field.steps[i] is :item(_)) {
+      return false
+    }
+  }
 
-fn range_of(steps: [Step]) -> List<Int> { List.filled_by(steps.size, i => i) }
+  true
+}
 
 // Each report is named for its position.
 fn reports_on(paths: [Text]) -> List<Report> {

@@ -14,11 +14,45 @@ pub fn parse(name: Label, body: [u8]) -> Report {
   Report { name, reads }
 }
 
-// A report that reads an object or a list depends on every field inside it.
-pub fn Report.depends_on(self, event: Str, field: Str) -> Bool {
-  paths = @reads.get(event) else return false
-  paths.any(path => {
-    field.strip_prefix(path) is some(rest)
-      and (rest.is_empty() or rest.starts_with(".") or rest.starts_with("[]"))
-  })
+// What a report reads in one event, with each path spelled as a field's would be.
+pub data Reading { report: Label, paths: List<Text> }
+
+// Returns none if the report doesn't read the event.
+pub fn Report.reading(self, event: Str) -> Reading? {
+  declared = try @reads.get(event)
+  Reading { report: @name, paths: declared.map(path => without_indexes(path)) }
+}
+
+pub fn Reading.has_any(self, paths: [Str]) -> Bool { @paths.any(path => paths.has(path)) }
+
+// Returns the paths by which a report can depend on a field: its own, and that of each object or
+// list that it's inside.
+pub fn covering_paths(field: Str) -> List<Str> { step_ends(field).map(end => field[..end]) }
+
+// All of a list's items are one field, so `items[0]` and `items[*]` mean `items[]`.
+fn without_indexes(path: Str) -> Text {
+  var plain = "", start = 0
+  for end in step_ends(path) {
+    plain.add(if is_index(path[start..end]) { "[]" } else { path[start..end] })
+    start = end
+  }
+
+  plain
+}
+
+fn is_index(step: Str) -> Bool {
+  step.strip_prefix("[")?.strip_suffix("]") is some(inside)
+    and (inside == "*" or inside.bytes.all(byte => byte.is_digit()))
+}
+
+// A step of a path ends at the next `.` or `[` that isn't escaped, or with the path.
+fn step_ends(path: Str) -> List<Int> {
+  var ends = List<Int>(), is_escaped = false
+  for at, byte in path.bytes {
+    if not is_escaped and byte is '.' | '[' { ends.push(at) }
+    is_escaped = not is_escaped and byte == '\\'
+  }
+
+  ends.push(path.size)
+  ends
 }

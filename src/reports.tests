@@ -1,3 +1,7 @@
+fn Report.depends_on(self, event: Str, field: Str) -> Bool {
+  @reading(event)?.has_any(covering_paths(field)) else false
+}
+
 test "a report depends on the fields that it names, and on those inside them" {
   report = parse("sales", `{"buy":["price","items","user"],"view":[]}`)
   for field in ["price", "items[]", "items[].sku", "user.address.city"] {
