@@ -8,9 +8,6 @@
   declare each report's fields.
 - **Who may connect?** The spec doesn't say. An agency's clients shouldn't see each other's events,
   so a source's token only sends that source's records, and only an analyst's token reads.
-- **Should a report's paths be checked?** `items[0].price` and `items.price` are accepted, but match
-  no field, so that report isn't named when `items[].price` changes. Refusing paths that haven't
-  been seen would stop a report from being declared before its events arrive.
 - **Is 500 fields enough?** One record with 500 product ids as names fills its profile for good, and
   fields that it meets later are never compared. The comparison says so. The alternative is to
   treat such names as one field.
@@ -48,7 +45,7 @@
   can be reported as one.
 - "Dollars to cents" is only said of a field whose name suggests money. The currency isn't known.
 - An event that one release hasn't sent gets a heading that says so and names its reports, and no
-  findings.
+  findings. Its `unmatched` goes by the other release's fields.
 - Release labels have no order. The analyst says which is the old one.
 - A profile counts the first 500 fields that it meets. Records with others are still saved, the
   profile and the comparison say that some are uncounted, and those are never called missing.

@@ -60,6 +60,12 @@ A field is named by its path, such as `cart.total` or `items[].price`. A `.`, `[
 name gets a `\` before it. A report that reads `items` depends on every field inside it. In a
 report's path, `[0]`, any other digits and `[*]` mean `[]`, and REPORTS shows what was declared.
 
+Any path is accepted, since a report may come before its events. But an event's heading in COMPARE
+has `unmatched`, which lists each path declared for it that covers no field of either release, as
+`{"report":"typo","path":"items[].prise"}`. They're in the order of the reports' names and then as
+declared, without repeats. They aren't findings, and the list is left out if it's empty or if either
+profile has uncounted fields.
+
 src/rejection.stet lists the errors, apart from `down`, which means that the store failed. The
 server closes the connection after `auth`, `busy`, `unknown` and `down`. A record that got `down` or
 no reply may have been saved, and is counted twice if it was and you send it again.

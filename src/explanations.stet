@@ -16,8 +16,12 @@ pub data Heading is Json {
   old_records: Int,
   new_records: Int,
   summary: Text,
-  reports: List<Text>,  // All that read the event.
+  reports: List<Text>,          // All that read the event.
+  unmatched: List<Unmatched>?,  // This is none if there are none, or they can't be known.
 }
+
+// A report's path that covers no field of either release, as it was declared.
+pub data Unmatched { report: Text, path: Text }
 
 pub data Explanation {
   event: Text,
@@ -75,9 +79,29 @@ pub fn compare(
     new_records: after?.profile.records else 0,
     summary,
     reports: readings.map(reading => reading.report),
+    unmatched: unmatched(event, before, after, reports),
   }
 
   EventComparison { heading, explanations }
+}
+
+fn unmatched(
+  event: Str,
+  before: SampledProfile?,
+  after: SampledProfile?,
+  reports: [Report],
+) -> List<Unmatched>? {
+  if before?.profile.has_uncounted_fields == true or after?.profile.has_uncounted_fields == true {
+    return none
+  }
+
+  paths = (before?.fields.keys() else []) + (after?.fields.keys() else [])
+  covering = Set.of(paths.flat_map(path => covering_paths(path)))
+  found = reports.flat_map(report => {
+    report.unmatched(event, covering).map(path => Unmatched { report: report.name, path })
+  })
+
+  if found.is_empty() { none } else { found }
 }
 
 fn overview(findings: Size, before: SampledProfile, after: SampledProfile) -> Text {

@@ -1,6 +1,7 @@
 import ./fixtures { release, uniform }
 import ./labels { ProfileKey }
 import ./records
+import ./reports
 
 // Returns the heading's summary, and then each finding's word and summary.
 fn wording(before: SampledProfile, after: SampledProfile) -> List<Text> {
@@ -180,6 +181,49 @@ test "a path that's cut off or has any other index reads nothing" {
   expect named_for("'a':[1]", ["a[", "a[0", "a[-1]", "a[**]", "a[1*]", "a[ 0]", "a[i]", `a[0\]`])
     .is_empty()
   for member in ["'a.b':1", "'a[]':1"] { expect named_for(member, [`a\`]).is_empty() }
+}
+
+fn unmatched_in(before: SampledProfile?, after: SampledProfile?, reports: [Report]) -> List<Text>? {
+  heading = compare("buy", before, after, reports)?.heading else panic("one release has records")
+  heading.unmatched?.map(each => "{each.report} {each.path}")
+}
+
+test "a path is unmatched just if it leads to no field of either release" (
+  earlier: Route,
+  later: Route,
+  other: Route,
+) {
+  routes: List<Route> = [earlier, later, other, Route { ..other, top: later.top }]
+  var expected = List<Text>()
+  for i, route in routes {
+    if not route.leads_to(earlier) and not route.leads_to(later) {
+      expected.push("r{i} {route.path()}")
+    }
+  }
+
+  reports = reports_on(routes.map(route => route.path()))
+  found = unmatched_in(uniform(1, earlier.member()), uniform(1, later.member()), reports)
+  expect found == if expected.is_empty() { none } else { some(expected) }
+}
+
+test "unmatched paths are listed once, as declared, even if one release hasn't sent the event" {
+  declared = [
+    reports.parse("a", `{"buy":["z","id","b[0]","z","b[1]"],"view":["y"]}`),
+    reports.parse("b", `{"buy":["z"]}`),
+    reports.parse("c", `{"view":["x"]}`),
+  ]
+  sent = uniform(1, "'id':1")
+  expected: List<Text> = ["a z", "a b[0]", "a b[1]", "b z"]
+  expect unmatched_in(sent, sent, declared) == expected
+  expect unmatched_in(sent, none, declared) == expected
+  expect unmatched_in(none, sent, declared) == expected
+}
+
+test "no path is called unmatched if it may be a field that wasn't counted" {
+  crowded = uniform(1, List.filled_by(501, i => "'sku{i}':1").join(","))
+  plain = uniform(1, "'id':1")
+  expect unmatched_in(crowded, plain, reports_on(["typo"])) is none
+  expect unmatched_in(plain, crowded, reports_on(["typo"])) is none
 }
 
 type Member = price | price_cents | cost | id

@@ -606,6 +606,17 @@ test "a report that reads one item of a list, or each, is named when the list's 
   })
 }
 
+test "a heading lists the declared paths that match no field, which aren't findings" {
+  with_server(() => {
+    switch_listed_prices()
+    expect query("COMPARE shop v1 v2", ["summary", "unmatched"])[0]
+      == `1 finding. [{"report":"dotted","path":"items.price"},{"report":"typo","path":"items[].prise"}]`
+
+    for name in ["dotted", "typo"] { expect send("analyst", "RETIRE shop {name}") == "OK" }
+    expect not send("analyst", "COMPARE shop v1 v2").contains("unmatched")
+  })
+}
+
 test "a report can be replaced and retired" {
   with_server(() => {
     for body in [`{"buy":["price"]}`, `{"buy":["cents"]}`] {

@@ -29,6 +29,13 @@ pub fn Reading.has_any(self, paths: [Str]) -> Bool { @paths.any(path => paths.ha
 // list that it's inside.
 pub fn covering_paths(field: Str) -> List<Str> { step_ends(field).map(end => field[..end]) }
 
+// Returns the paths that it declares for an event and that cover no field, without repeats.
+// `covering` has the covering paths of all of the event's fields.
+pub fn Report.unmatched(self, event: Str, covering: Set<Str>) -> List<Text> {
+  declared = @reads.get(event) else return []
+  Set.of(declared).keys().filter(path => not covering.has(without_indexes(path)))
+}
+
 // All of a list's items are one field, so `items[0]` and `items[*]` mean `items[]`.
 fn without_indexes(path: Str) -> Text {
   var plain = "", start = 0
