@@ -168,6 +168,7 @@ less plain changes are found, and chance ones aren't.
   everything but send records.
 - A connection only reads the store or changes a report after an analyst's token was accepted, and
   only saves records of the source whose token was. Checking a token is the library's job.
+- Records that are saved together hold at most 65,536 bytes, since the others wait meanwhile.
 - A source's charges, which of its records are refused, and the numbers that the others get don't
   depend on what any other source has sent. That its whole replies don't is only tested. Sources do share the disk,
   the memory and the connections, so one can slow the others or cause `down` or `busy`.

@@ -12,11 +12,11 @@ const other_token = "token-for-another-01234"
 const analyst_token = "token-for-an-analyst-01"
 
 // The connections "shop", "other" and "analyst" are signed in.
-fn with_server(scenario: fn()) {
+fn with_server(scenario: fn(), quota_mb: Int = 1) {
   tokens = "source.shop:{shop_token},source.other:{other_token},analyst.ann:{analyst_token}"
   scenarios.run(
     main,
-    settings: ["--listen", "127.0.0.1:8090", "--quota-mb", "1", "TOKENS={tokens}"],
+    settings: ["--listen", "127.0.0.1:8090", "--quota-mb", "{quota_mb}", "TOKENS={tokens}"],
     () => {
       sign_in_everyone()
       scenario()
@@ -160,6 +160,13 @@ test "a line that's too long is refused behind others too" {
     replies = send("shop", lines.join("\n")).lines().map(line => line.words().list()[..2].join(" "))
     expect replies == ["OK 1", "OK 2", "ERR too_long", "OK 3"]
   })
+}
+
+test "large records that are sent without waiting are all answered, in order" {
+  with_server(() => {
+    lines = List.filled(200, "EVENT shop v1 buy \{{" ".repeat(29_998)}}")
+    expect send_all("shop", lines) == List.filled_by(200, i => "OK {i + 1}\n").join("")
+  }, quota_mb: 10)
 }
 
 test "a record that can't be saved isn't confirmed or shown" {

@@ -37,6 +37,9 @@ pub fn handle_connection(edit connection: listener.Connection, tokens: config.To
     last sign_in returned :source(own) and every record in batch { record.key.source == own }
   }
 
+  // **Short turns.** Other writers wait while a batch is saved, so its size is limited.
+  claim before save_records(batch, _) { batch.sum(record => record.original.size) <= 65_536 }
+
   // There's no other way to make those changes.
   claim never uses saved_state.Database.change except [save_records, declare_report, retire_report]
   claim never uses State.collect except [save_records]
@@ -137,8 +140,14 @@ fn gather_batch(
   caller: Caller,
   take first: Record,
 ) -> List<Record> {
+  claim result.sum(record => record.original.size) <= max(first.original.size, 65_536)
+
   var bytes = first.original.size, batch: List<Record> = [first]
   while batch.size < max_batch_size and connection.buffered().find('\n') is some(end) {
+    invariant batch.sum(record => record.original.size)
+      <= bytes
+      <= max(old first.original.size, 65_536)
+
     bytes += end
     if bytes > protocol.max_line_size { break }
     line = connection.buffered()[..end]
