@@ -1,16 +1,6 @@
 # Notes
 
 ## Open questions
-- **How small is a small sample?** The spec gives no number. No field is declared gone until both
-  releases have 100 records of its event, and a rare field needs many more (README.md, "How it
-  decides"). Records are taken to be independent, which those of one long visit aren't.
-- **How does the server know which reports depend on a field?** The spec doesn't say, so analysts
-  declare each report's fields.
-- **Who may connect?** The spec doesn't say. An agency's clients shouldn't see each other's events,
-  so a source's token only sends that source's records, and only an analyst's token reads.
-- **Is 500 fields enough?** One record with 500 product ids as names fills its profile for good, and
-  fields that it meets later are never compared. The comparison says so. The alternative is to
-  treat such names as one field.
 - **Is "-$5.00" an amount?** The currency sign has to come before or after the number, and anything
   else stays plain text. So today "$-5.00" and "-5,00 €" are amounts, but "-$5.00" isn't, and a
   switch of unit in refunds that are written that way is silent.
@@ -24,6 +14,7 @@
 6. One client can neither read any records nor add to another client's. Its numbers, charges and
    refusals depend only on what it has sent, and a refused record changes nothing.
 7. A finding names every report that reads its field, and no other.
+8. Records that are saved together hold at most 65,536 bytes.
 
 ## Other rules
 - A null, an empty list and an empty object hold no value. So a field that becomes always null is

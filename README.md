@@ -104,6 +104,9 @@ they do (slow/shapes.py).
 Counts are exact. Usual values, units and renames go by a random sample of up to 100 values of each
 form (src/values.stet), so renames and units are informed guesses: read their examples.
 
+Records count as independent, so a burst from one visit can mislead. If one visitor sends most of a
+release's first records, a field that they don't use can look missing.
+
 An amount is a number, or a text that spells one. The text may have commas, and one $, € or £ before
 or after the number, perhaps with a space between. A comma before the last two digits is the decimal
 point, and any dots then group thousands, as in "1.019,99 €". Otherwise commas have to group
