@@ -132,6 +132,19 @@ def check_the_longest_paths():
         assert all(each["new_field"] == each["field"].replace(old, new) for each in findings)
 
 
+def check_the_longest_reports():
+    """Each fills its line with paths, and only the last covers a field."""
+    analyst = Client(ANALYST)
+    paths = [f"p{i}" for i in range(8_000)] + ["price_0"]
+    for i in range(50):
+        analyst.ask(f"REPORT shop long{i:02} {json.dumps({'wide': paths}, separators=(',', ':'))}")
+
+    heading, *findings = analyst.query("COMPARE shop v1 v2 wide")
+    names = [f"long{i:02}" for i in range(50)]
+    assert heading["unmatched"] == [{"report": name, "path": path} for name in names for path in paths[:-1]]
+    assert all(each["reports"] == (names if each["field"] == "price_0" else []) for each in findings)
+
+
 def check_that_the_data_is_private():
     """Another user of the machine could otherwise read any client's records."""
     paths = [os.path.join(folder, name) for folder, _, names in os.walk("data") for name in names]
@@ -157,6 +170,7 @@ try:
     for step in [check_the_findings, check_the_longest_line, check_the_widest_comparison]:
         timed(step)
     timed(check_the_longest_paths)
+    timed(check_the_longest_reports)
     server.terminate()
     assert server.wait(60) == 0, "the server didn't stop cleanly"
     check_that_the_data_is_private()
