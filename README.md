@@ -86,8 +86,8 @@ A record whose charge doesn't fit gets `ERR quota`, and changes nothing. An even
 costs about 0.1 MB in each release beyond its records.
 
 The data folder also has the store's log and its reserve of up to 350 MB. Ordinary records that fill
-a quota of 20 MB leave about 110 MB, and no shape of records that was tried leaves twice as much as
-they do (slow/shapes.py).
+a quota of 20 MB leave about 110 MB. slow/shapes.py tries other shapes with quotas of 20 and 100 MB,
+and checks that none leaves twice as much as ordinary ones.
 
 ## How it decides
 
@@ -162,9 +162,10 @@ Of the steps that make those lines, it's also proved that each finding gets its 
 is called `undecided`. A likely pair of a vanished field and a new one is only left out if one of
 them is in another rename, and a pair only loses to a rival that scores as well.
 
-Which pairs are likely and how they score, changed types and units, which texts are amounts, `kinds`, `absent_from`, the rest
-of the wording, the list of events, and writing the lines out as JSON are only tested. So is that
-less plain changes are found, and chance ones aren't.
+Which pairs are likely and how they score, changed types and units, which texts are amounts,
+`kinds`, `absent_from`, `reports`, `unmatched`, the rest of the wording, the list of events, and
+writing the lines out as JSON are only tested. So is that less plain changes are found, that chance
+ones aren't, and that a partial switch has a switched amount among its examples.
 
 **Keeping clients apart** (src/access.stet, src/talk.stet, src/privacy.stet)
 - The access check lets a source send its own records and do nothing else, and lets an analyst do
@@ -173,8 +174,9 @@ less plain changes are found, and chance ones aren't.
   only saves records of the source whose token was. Checking a token is the library's job.
 - Records that are saved together hold at most 65,536 bytes, since the others wait meanwhile.
 - A source's charges, which of its records are refused, and the numbers that the others get don't
-  depend on what any other source has sent. That its whole replies don't is only tested. Sources do share the disk,
-  the memory and the connections, so one can slow the others or cause `down` or `busy`.
+  depend on what any other source has sent. That its whole replies don't is only tested. Sources do
+  share the disk, the memory and the connections, so one can slow the others or cause `down` or
+  `busy`.
 
 The proofs take the store's word for how its tables behave, and say nothing of a request that
 panics. One more rule is checked on every change to a profile: its count is its number of saved

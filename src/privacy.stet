@@ -19,7 +19,7 @@ pub fn replies_ignore_other_sources(
   prove every size in 0..=batch.size {
     charged_alike(first, second, source, first.admitted(batch[..size], quota))
   } by {
-    charge_alike(first, second, source, first.admitted(batch[..size], quota))
+    stay_alike(first, second, source, first.admitted(batch[..size], quota))
   }
 
   first_replies = first.collect_batch(batch, quota, times.0)
@@ -70,14 +70,14 @@ proof fn admit_alike(first: State, second: State, source: Label, batch: [Record]
     identical(first.admitted(batch[..size], quota), second.admitted(batch[..size], quota))
   } by {
     if size > 0 {
-      charge_alike(first, second, source, first.admitted(batch[..size - 1], quota))
+      stay_alike(first, second, source, first.admitted(batch[..size - 1], quota))
     }
   }
 }
 
-proof fn charge_alike(first: State, second: State, source: Label, saved: [Record]) {
+proof fn stay_alike(first: State, second: State, source: Label, saved: [Record]) {
   require look_alike(first, second, source)
   claim charged_alike(first, second, source, saved)
 
-  if not saved.is_empty() { charge_alike(first, second, source, saved[..saved.size - 1]) }
+  if not saved.is_empty() { stay_alike(first, second, source, saved[..saved.size - 1]) }
 }
