@@ -1,12 +1,17 @@
 # Notes
 
 ## Open questions
-- **Is "-$5.00" an amount?** The currency sign has to come before or after the number, and anything
-  else stays plain text. So today "$-5.00" and "-5,00 €" are amounts, but "-$5.00" isn't, and a
-  switch of unit in refunds that are written that way is silent.
+- **Can a field that's `added` also be `blanked`?** Only a field with no finding about its presence
+  is judged by its blanks, and today `added` doesn't count as one. So a coupon that was in 3% of the
+  records and is now "undefined" in all of them gets both. Otherwise its reports would be `ok`.
+- **How sure must a sample be for `blanked`?** No sample can show that 98% of the texts were real.
+  Today one with no blank is taken to mean that there were none, and anything else that chance could
+  explain is at most `undecided`. README.md gives the limits. An exact count of blank texts would
+  settle it, but only for releases that are still to come.
 
 ## Rules that must always hold
-1. A rare optional field is never declared gone on a small sample.
+1. A rare field or event is never called gone or blanked on a small sample, and chance in a sample
+   of texts mustn't make a field `blanked`.
 2. Old and new releases that run together keep separate profiles.
 3. A vanished field is paired with at most one replacement, and no field replaces two.
 4. An original record is never rewritten or removed, and one that was confirmed is never lost.
@@ -15,6 +20,9 @@
    refusals depend only on what it has sent, and a refused record changes nothing.
 7. A finding names every report that reads its field, and no other.
 8. Records that are saved together hold at most 65,536 bytes.
+9. An old field gets at most one of `missing`, `rarer`, `renamed` and `blanked`.
+10. A report is `ok` only if each event that it reads has 100 records and no uncounted fields in both
+    releases, and COMPARE shows nothing against it.
 
 ## Other rules
 - A null, an empty list and an empty object hold no value. So a field that becomes always null is
@@ -23,6 +31,8 @@
   `price` to `price.amount`, is reported as a rename and not as a new type.
 - Whole numbers and fractions are one kind.
 - The space beside a currency sign may be a no-break one. Which sign it is makes no difference.
+- A number's one sign, + or -, may stand right before its currency sign, as in "-$5.00".
+- A blank text has to be spelled exactly, so "NULL" and " " are real. "$0.00" is an amount of 0.
 - A record counts once for each field. Of a field's values in a list, one is picked at random.
 - A renamed field is also checked for a new type and a new unit, and its findings name the reports
   that read either path.
@@ -37,6 +47,8 @@
 - "Dollars to cents" is only said of a field whose name suggests money. The currency isn't known.
 - An event that one release hasn't sent gets a heading that says so and names its reports, and no
   findings. Its `unmatched` goes by the other release's fields.
+- CHECK judges all events and reports as they were at one moment. Names are in the order of their
+  bytes. An unknown release gets `ERR missing` even if the source has no reports.
 - Release labels have no order. The analyst says which is the old one.
 - A profile counts the first 500 fields that it meets. Records with others are still saved, the
   profile and the comparison say that some are uncounted, and those are never called missing.
