@@ -108,9 +108,10 @@ Records count as independent, so a burst from one visit can mislead. If one visi
 release's first records, a field that they don't use can look missing.
 
 An amount is a number, or a text that spells one. The text may have commas, and one $, € or £ before
-or after the number, perhaps with a space between. A comma before the last two digits is the decimal
-point, and any dots then group thousands, as in "1.019,99 €". Otherwise commas have to group
-thousands in threes. Its kind is still text, and examples show it as it was sent.
+or after the number, perhaps with a space between. The number's one sign may come first, as in
+"-$5.00". A comma before the last two digits is the decimal point, and any dots then group
+thousands, as in "1.019,99 €". Otherwise commas have to group thousands in threes. Its kind is still
+text, and examples show it as it was sent.
 
 A switch of unit on only some pages is `undecided`, with a switched amount among its new examples,
 if all of this holds:

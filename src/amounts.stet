@@ -1,4 +1,4 @@
-// Reads the amount that a text spells, such as "19.99", "$1,019.99" or "1.019,99 €".
+// Reads the amount that a text spells, such as "19.99", "-$1,019.99" or "1.019,99 €".
 
 const currency_signs: List<Text> = ["$", "€", "£"]
 
@@ -6,7 +6,15 @@ const no_break_space = "\u{a0}"  // This is the one that browsers write beside a
 
 // Returns none for any other text, and for a number that's too large for an F64.
 pub fn parse(text: Str) -> F64? {
-  number = without_currency(text)
+  // The number's sign may stand before the currency's. If it has another, it's no number.
+  if text.first_bytes(1) is "-" | "+" {
+    return parse_number("{text[..1]}{without_currency(text[1..])}")
+  }
+
+  parse_number(without_currency(text))
+}
+
+fn parse_number(number: Str) -> F64? {
   if not number.has(',') { return number.to_float() }
 
   unsigned = number.strip_prefix("+") else number.trim_prefix("-")

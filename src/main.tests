@@ -530,8 +530,16 @@ test "a switch to cents is found in prices that had a currency sign or commas" {
   })
 }
 
+test "a switch to cents is found in refunds whose minus came before the currency sign" {
+  with_server(() => {
+    send_prices("v1", "-$N.99")
+    send_prices("v2", "-N99")
+    expect query("COMPARE shop v1 v2", ["finding", "factor"])[1..] == ["unit_changed 100"]
+  })
+}
+
 test "another way to write the same prices, or a text that isn't an amount, is no switch" {
-  (earlier, later) = each(("AN.99", "N99"), ("1,NNN.50", "1.NNN,50"))
+  (earlier, later) = each(("AN.99", "N99"), ("-$-N.99", "-N99"), ("1,NNN.50", "1.NNN,50"))
   with_server(() => {
     send_prices("v1", earlier)
     send_prices("v2", later)
