@@ -94,7 +94,7 @@ and checks that none leaves twice as much as ordinary ones.
 | Finding | When |
 |-|-|
 | `missing` | The field is at most a twentieth as common as it was. Both releases have 100 records, and the fall is far beyond chance. A field that was in 100 of 10,000 records needs 2,000 new ones |
-| `rarer` | The same, but it only fell by half or more |
+| `rarer` | The same, but it only fell by half or more. Or both releases have 100 records, and it went from at least 98% of them to at most 80% |
 | `renamed` | A missing field and a new one are about as common, and are alike in name, values or both. The best pairs are taken first, and each has a `confidence` |
 | `type_changed` | One of its kinds (number, text or boolean) has become much commoner or rarer, beyond chance |
 | `unit_changed` | Nearly all of its amounts moved by about 100, 1,000 or 1,000,000 times, up or down. Each release has 30 amounts other than 0 |

@@ -75,6 +75,14 @@ pub fn compare(before: SampledProfile, after: SampledProfile) -> List<Finding> {
     }
   }
 
+  claim every path, _ in before.fields {
+    if has_lost_part(before.profile, after.profile, path) {
+      any finding in result {
+        finding.path == path and finding.change is :missing | :rarer | :renamed(_)
+      }
+    }
+  }
+
   claim every path, _ in after.fields {
     if has_arrived(before.profile, after.profile, path) {
       any finding in result { finding.tells_origin_of(path) }
@@ -237,8 +245,9 @@ fn presence_change(before: Profile, after: Profile, path: Str) -> Change? {
   }
 
   claim if result is some(:missing) { has_fallen(before, after, path, 20) }
-  claim if result is some(:rarer) { has_fallen(before, after, path, 2) }
+  claim if result is some(:rarer) { has_become_rarer(before, after, path) }
   claim if is_plainly_gone(before, after, path) { result is some(:missing) }
+  claim if has_lost_part(before, after, path) { result is some(:missing | :rarer) }
 
   old_share = try before.presence(path)
   new_share = after.presence(path) else return :undecided(:uncounted)
@@ -317,7 +326,7 @@ pub spec fn Finding.tells_origin_of(self, path: Str) -> Bool {
 pub spec fn is_supported(finding: Finding, before: Profile, after: Profile) -> Bool {
   match finding.change {
     :missing => has_fallen(before, after, finding.path, 20)
-    :rarer => has_fallen(before, after, finding.path, 2)
+    :rarer => has_become_rarer(before, after, finding.path)
     :renamed(_) =>
       has_fallen(before, after, finding.path, 20) and has_arrived(before, after, finding.new_path)
     :added => has_arrived(before, after, finding.new_path)
@@ -337,6 +346,22 @@ pub spec fn has_fallen(before: Profile, after: Profile, path: Str, parts: Int) -
     and after.is_counted(path)
     and evidence.is_large_sample(before.records, before.sightings(path), after.records)
     and parts * after.sightings(path) * before.records <= before.sightings(path) * after.records
+}
+
+pub spec fn has_become_rarer(before: Profile, after: Profile, path: Str) -> Bool {
+  has_fallen(before, after, path, 2) or has_lost_part(before, after, path)
+}
+
+// Whether a field went from 98% of 100 or more records to 80% or less of 100 or more.
+pub spec fn has_lost_part(before: Profile, after: Profile, path: Str) -> Bool {
+  before.is_counted(path)
+    and after.is_counted(path)
+    and evidence.is_partial_loss(
+      before.sightings(path),
+      before.records,
+      after.sightings(path),
+      after.records,
+    )
 }
 
 // Whether a field was in every record of the old release, and is in none of the new one's.

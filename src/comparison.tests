@@ -37,6 +37,18 @@ test "a field that only some pages lost is rarer" {
   expect changes(with_coupons(200, 1), with_coupons(200, 4)) == ["coupon rarer"]
 }
 
+fn with_prices(present: Int, count: Int) -> SampledProfile {
+  release(count, (i, _) => if i < present { "'price':19.99" } else { "" })
+}
+
+test "a field that was in 98% of the records, and is now in 80%, is rarer" {
+  expect changes(with_prices(3000, 3000), with_prices(1800, 3000)) == ["price rarer"]
+  expect changes(with_prices(98, 100), with_prices(80, 100)) == ["price rarer"]
+  expect changes(with_prices(97, 100), with_prices(80, 100)).is_empty()
+  expect changes(with_prices(98, 100), with_prices(81, 100)).is_empty()
+  expect changes(with_prices(100, 100), with_prices(60, 99)).is_empty()
+}
+
 test "a field that a full profile didn't count is neither missing nor added" {
   crowded = release(700, (i, _) => if i < 500 { "'sku{i}':1" } else { "'price':1" })
   plain = uniform(700, "'price':1")

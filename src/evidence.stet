@@ -9,7 +9,7 @@ pub data Share { hits: Size, total: Size } where hits <= total
 pub type Trend =
   | kept    // Nothing shows that it's become much rarer.
   | unsure  // It looks gone, but there are too few tries to tell.
-  | rarer   // It's at most half as common as it was.
+  | rarer   // It's at most half as common as it was, or it's a field that's been partly lost.
   | gone    // It's at most a twentieth as common, so that a few stragglers don't hide the change.
 
 // Returns whether this rate is at most one `parts`-th of the other.
@@ -53,7 +53,15 @@ pub fn presence_trend(before: Share, after: Share) -> Trend {
 
   // A field that's still in use isn't called gone.
   claim if result is :gone { 20 * after.hits * before.total <= before.hits * after.total }
-  claim if result is :rarer { 2 * after.hits * before.total <= before.hits * after.total }
+  claim if result is :rarer {
+    2 * after.hits * before.total <= before.hits * after.total
+      or is_partial_loss(before.hits, before.total, after.hits, after.total)
+  }
+
+  // **Partial losses.** None is passed over.
+  claim if is_partial_loss(before.hits, before.total, after.hits, after.total) {
+    result is :gone | :rarer
+  }
 
   // Caution doesn't hide a plain case: a field that every record had, and that none has now.
   claim if before.total >= 100
@@ -64,8 +72,25 @@ pub fn presence_trend(before: Share, after: Share) -> Trend {
   }
 
   found = trend(before, after)
-  if before.total >= min_records and after.total >= min_records { return found }
-  if found is :gone | :unsure { :unsure } else { :kept }
+  if before.total < min_records or after.total < min_records {
+    return if found is :gone | :unsure { :unsure } else { :kept }
+  }
+
+  if found is not :gone and is_partly_lost(before, after) { :rarer } else { found }
+}
+
+// A field that nearly every record had needn't fall by half to break a report.
+fn is_partly_lost(before: Share, after: Share) -> Bool {
+  100 * before.hits >= 98 * before.total and 100 * after.hits <= 80 * after.total
+}
+
+// Both releases have 100 records. At most 2% of the old ones lack the field, and at least 20% of
+// the new ones do.
+pub spec fn is_partial_loss(old_hits: Int, old_total: Int, new_hits: Int, new_total: Int) -> Bool {
+  old_total >= 100
+    and new_total >= 100
+    and 50 * (old_total - old_hits) <= old_total
+    and 5 * (new_total - new_hits) >= new_total
 }
 
 // Both releases have 100 records, the field was seen at least 17 times, and at its old rate it

@@ -23,9 +23,18 @@ test "stragglers don't hide a change, and a partial one is told apart" {
   expect presence(100, 100, 10_000, 1_000_000) == :gone
   expect presence(1000, 1000, 51, 1000) == :rarer
   expect presence(1000, 1000, 500, 1000) == :rarer
-  expect presence(1000, 1000, 501, 1000) == :kept
+  expect presence(900, 1000, 450, 1000) == :rarer
+  expect presence(900, 1000, 451, 1000) == :kept
   expect presence(6, 1000, 2, 1000) == :kept
   expect presence(0, 1000, 0, 1000) == :kept
+}
+
+test "a field that nearly every record had is rarer once a fifth of them lack it" {
+  expect presence(1000, 1000, 501, 1000) == :rarer
+  expect presence(980, 1000, 800, 1000) == :rarer
+  expect presence(979, 1000, 800, 1000) == :kept
+  expect presence(980, 1000, 801, 1000) == :kept
+  expect presence(99, 99, 60, 100) == :kept
 }
 
 fn binomial_odds(total: Size, rate: F64) -> List<F64> {
@@ -42,7 +51,7 @@ fn binomial_odds(total: Size, rate: F64) -> List<F64> {
 test "a field whose rate hasn't changed is declared missing or rarer under once in 100,000 times" {
   old_total = each(100, 1_000, 20_000)
   new_total = each(100, 1_000, 20_000)
-  rate = each(0.0005, 0.002, 0.01, 0.05, 0.12, 0.2, 0.5)
+  rate = each(0.0005, 0.002, 0.01, 0.05, 0.12, 0.2, 0.5, 0.8, 0.85, 0.9, 0.92, 0.95, 0.98)
   new_odds = binomial_odds(new_total, rate)
   var false_alarms = 0.0
   for old_hits, old_chance in binomial_odds(old_total, rate) {

@@ -291,7 +291,7 @@ spec fn Explanation.later_field(self) -> Str { @new_field else @field }
 spec fn Explanation.is_supported(self, before: Profile, after: Profile) -> Bool {
   match @finding[..] {
     "missing" => comparison.has_fallen(before, after, @field, 20)
-    "rarer" => comparison.has_fallen(before, after, @field, 2)
+    "rarer" => comparison.has_become_rarer(before, after, @field)
     "renamed" => comparison.has_fallen(before, after, @field, 20)
       and comparison.has_arrived(before, after, @later_field())
     "added" => comparison.has_arrived(before, after, @later_field())
@@ -334,6 +334,11 @@ spec fn leaves_nothing_out(
       }
     }
   })
+    and (every path, _ in before.fields {
+      if comparison.has_lost_part(before.profile, after.profile, path) {
+        any line in lines { line.tells_fate_of(path) }
+      }
+    })
     and every path, _ in after.fields {
       if comparison.has_arrived(before.profile, after.profile, path) {
         any line in lines { line.tells_origin_of(path) }
