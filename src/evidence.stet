@@ -13,7 +13,7 @@ pub type Trend =
   | gone    // It's at most a twentieth as common, so that a few stragglers don't hide the change.
 
 // Returns whether this rate is at most one `parts`-th of the other.
-fn Share.is_within(self, parts: u8, of: Share) -> Bool {
+pub fn Share.is_within(self, parts: u8, of: Share) -> Bool {
   i128(@hits) * parts * of.total <= i128(of.hits) * @total
 }
 
@@ -100,4 +100,11 @@ pub spec fn is_large_sample(old_records: Int, sightings: Int, new_records: Int) 
     and new_records >= 100
     and sightings >= 17
     and sightings * new_records >= 12 * old_records
+}
+
+// Whether a large sample shows a fall by half or more, or a partial loss.
+pub spec fn shows_fall(old_hits: Int, old_total: Int, new_hits: Int, new_total: Int) -> Bool {
+  is_large_sample(old_total, old_hits, new_total)
+    and (2 * new_hits * old_total <= old_hits * new_total
+      or is_partial_loss(old_hits, old_total, new_hits, new_total))
 }

@@ -1,3 +1,5 @@
+import ./fixtures { binomial_odds }
+
 fn presence(old_hits: Size, old_total: Size, new_hits: Size, new_total: Size) -> Trend {
   presence_trend(
     Share { hits: old_hits, total: old_total },
@@ -35,16 +37,6 @@ test "a field that nearly every record had is rarer once a fifth of them lack it
   expect presence(979, 1000, 800, 1000) == :kept
   expect presence(980, 1000, 801, 1000) == :kept
   expect presence(99, 99, 60, 100) == :kept
-}
-
-fn binomial_odds(total: Size, rate: F64) -> List<F64> {
-  var odds = List<F64>(), log_odds = F64(total) * (1.0 - rate).ln()
-  for hits in 0..=total {
-    odds.push(log_odds.exp())
-    log_odds += (F64(total - hits) / F64(hits + 1) * rate / (1.0 - rate)).ln()
-  }
-
-  odds
 }
 
 // This adds up the exact odds of every pair of counts, so it shares nothing with the margins above.

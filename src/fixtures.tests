@@ -25,3 +25,14 @@ pub fn release(
 
 // A release whose records are all the same.
 pub fn uniform(count: Int, members: Str) -> SampledProfile { release(count, (_, _) => members) }
+
+// Returns the chance of each number of hits in this many tries.
+pub fn binomial_odds(total: Size, rate: F64) -> List<F64> {
+  var odds = List<F64>(), log_odds = F64(total) * (1.0 - rate).ln()
+  for hits in 0..=total {
+    odds.push(log_odds.exp())
+    log_odds += (F64(total - hits) / F64(hits + 1) * rate / (1.0 - rate)).ln()
+  }
+
+  odds
+}

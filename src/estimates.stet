@@ -1,0 +1,68 @@
+// Decides whether something has become rarer, when part of its count is only known from a sample.
+import ./evidence { Share, Trend }
+
+// Of `total` tries, `certain` are known to be hits. `pool` more may be, and `sample` was drawn from
+// those at random. The rest are known not to be.
+pub data Estimate { total: Size, certain: Size, pool: Size, sample: Share }
+  where certain + pool <= total
+
+// Returns the share of hits, moved up or down by this many of the sample's standard errors.
+pub fn Estimate.share(self, errors: F64 = 0.0) -> Share {
+  claim result.total == @total and @certain <= result.hits <= @certain + @pool
+  claim if @sample.total == @pool { result.hits == @certain + @sample.hits }
+
+  if @sample.total == @pool {
+    return Share { hits: @certain + @sample.hits, total: @total }
+  }
+
+  // The less of the pool that was left out, the less the sample can be off by.
+  left_out = F64(@pool - @sample.total) / F64(@pool)
+  rate = moved_rate(@sample, errors * left_out.sqrt())
+  hits = (rate * F64(@pool)).round().to_int(0, @pool) else panic("a rate is from 0 to 1")
+  Share { hits: @certain + hits, total: @total }
+}
+
+// Upward this is Wilson's bound, since a sample with no hits can come from a pool with some.
+// Downward it's the normal one, by which a few hits count for nothing, and a sample with no misses
+// is taken at its word. Otherwise no sample could show a share of 98%.
+fn moved_rate(sample: Share, errors: F64) -> F64 {
+  (hits, size) = (F64(sample.hits), F64(sample.total))
+  variance = hits * (size - hits) / size
+  if errors <= 0.0 { return max(hits + errors * variance.sqrt(), 0.0) / size }
+
+  square = errors * errors
+  (hits + square / 2.0 + errors * (variance + square / 4.0).sqrt()) / (size + square)
+}
+
+// Three standard errors in all, whether they're in the old sample, in both or in the new one.
+const bad_luck: [(F64, F64); 3] = [(3.0, 0.0), (2.1, 2.1), (0.0, 3.0)]
+
+// This is `evidence.presence_trend`, except that a fall which may be the samples' luck is `unsure`.
+pub fn trend(before: Estimate, after: Estimate) -> Trend {
+  // **Small samples.** A fall is only declared if counts that are possible would show one.
+  claim if result is :gone | :rarer {
+    any old_hits in before.certain..=before.certain + before.pool {
+      any new_hits in after.certain..=after.certain + after.pool {
+        evidence.shows_fall(old_hits, before.total, new_hits, after.total)
+      }
+    }
+  }
+
+  // Where nothing is estimated, nothing changes.
+  claim if before.sample.total == before.pool and after.sample.total == after.pool {
+    result == evidence.presence_trend(before.share(), after.share())
+  }
+
+  likely = evidence.presence_trend(before.share(), after.share())
+  if likely is :kept | :unsure { return likely }
+
+  is_sure = bad_luck.all(((old_errors, new_errors)) => {
+    evidence.presence_trend(before.share(-old_errors), after.share(new_errors)) is :gone | :rarer
+  })
+
+  if is_sure { return likely }
+
+  // Two samples of something rare often differ by half, which is no reason for doubt.
+  samples_differ = not before.share(-2.0).is_within(1, after.share(2.0))
+  if likely is :gone or samples_differ { :unsure } else { :kept }
+}
