@@ -3,7 +3,7 @@
 ## Open questions
 - **Can a field that's `added` also be `blanked`?** Only a field with no finding about its presence
   is judged by its blanks, and today `added` doesn't count as one. So a coupon that was in 3% of the
-  records and is now "undefined" in all of them gets both. Otherwise its reports would be `ok`.
+  records and is now 0 in all of them gets both. Otherwise its reports would be `ok`.
 - **How sure must a sample be for `blanked`?** No sample can show that 98% of the texts were real.
   Today one with no blank is taken to mean that there were none, and anything else that chance could
   explain is at most `undecided`. README.md gives the limits. An exact count of blank texts would

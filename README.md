@@ -96,10 +96,11 @@ and checks that none leaves twice as much as ordinary ones.
 | `missing` | The field is at most a twentieth as common as it was. Both releases have 100 records, and the fall is far beyond chance. A field that was in 100 of 10,000 records needs 2,000 new ones |
 | `rarer` | The same, but it only fell by half or more. Or both releases have 100 records, and it went from at least 98% of them to at most 80% |
 | `renamed` | A missing field and a new one are about as common, and are alike in name, values or both. The best pairs are taken first, and each has a `confidence` |
+| `blanked` | It isn't missing, rarer or renamed, but would be `missing` or `rarer` if its blanks (below) were absent |
 | `type_changed` | One of its kinds (number, text or boolean) has become much commoner or rarer, beyond chance |
 | `unit_changed` | Nearly all of its amounts moved by about 100, 1,000 or 1,000,000 times, up or down. Each release has 30 amounts other than 0 |
 | `added` | The old release's records seldom or never had the field, and it replaces nothing. If they're few, it may just be rare |
-| `undecided` | It looks missing, or seems to have a new type or unit, but there's too little to go on. Or some of its amounts fit a new unit, but not all (below) |
+| `undecided` | It looks missing or blanked, or seems to have a new type or unit, but there's too little to go on. Or some of its amounts fit a new unit, but not all (below) |
 
 Counts are exact. Usual values, units and renames go by a random sample of up to 100 values of each
 form (src/values.stet), so renames and units are informed guesses: read their examples.
@@ -112,6 +113,19 @@ or after the number, perhaps with a space between. The number's one sign may com
 "-$5.00". A comma before the last two digits is the decimal point, and any dots then group
 thousands, as in "1.019,99 €". Otherwise commas have to group thousands in threes. Its kind is still
 text, and examples show it as it was sent.
+
+A blank is an amount of 0, or one of the texts "", "undefined", "null", "NaN" and "[object Object]".
+Every other value is real, including false. A line about blanks has a real value among its old
+examples and a blank among its new ones. `present` and `kinds` count blanks too.
+
+Blank numbers are counted exactly. Where a field has over 100 plain texts, the blank ones are
+estimated from its sample. Then it's only `blanked` if it still would be with the samples three
+standard errors off, and is `undecided` if they only suggest it. For large releases:
+- Texts that were all real are `blanked` once 32 of the 100 sampled are blank, and `undecided` from
+  20. An old sample with no blank is taken at its word, though 1 in 20 have none when 3% are blank.
+- Texts that are now all blank are `blanked` if 17 of the old sample were real, `undecided` if fewer
+  were, and silent if none was. So a text that's real in 3% of the records is `undecided` by chance
+  in about 1 of 20 comparisons, and more records don't settle it.
 
 A switch of unit on only some pages is `undecided`, with a switched amount among its new examples,
 if all of this holds:

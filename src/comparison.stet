@@ -1,4 +1,5 @@
 // Compares two releases' profiles of one event.
+import ./estimates
 import ./evidence
 import ./fields { Field, SampledProfile }
 import ./profiles { Profile, Tally }
@@ -10,6 +11,7 @@ pub type Change =
   | renamed(Grounds)
   | missing
   | rarer
+  | blanked
   | added
   | type_changed
   | unit_changed(Shift)
@@ -18,6 +20,7 @@ pub type Change =
 // What may have happened, though the evidence doesn't show it.
 pub type Doubt =
   | presence    // The field may be gone.
+  | blanks      // Its values may have turned blank.
   | kind        // Its type may have changed.
   | unit        // Its unit may have changed.
   | mixed_unit  // Some of its amounts fit a new unit, but not all.
@@ -29,8 +32,8 @@ pub data Finding { path: Text, new_path: Text, change: Change }
 // Returns the findings in the order of their paths. A field may have several, as when it's renamed
 // and switches unit at once.
 pub fn compare(before: SampledProfile, after: SampledProfile) -> List<Finding> {
-  // **Small samples.** No field is said to be missing, rarer or renamed on a small sample, or
-  // unless both profiles counted it. And each finding agrees with the counts.
+  // **Small samples.** No field is said to be missing, rarer, renamed or blanked on a small sample,
+  // or unless both profiles counted it. And each finding agrees with the counts.
   claim every finding in result { is_supported(finding, before.profile, after.profile) }
 
   // **One replacement.** Two renames have the same old field exactly if they have the same new one.
@@ -190,8 +193,7 @@ fn old_field_findings(
     }
 
     replacement = renamed.first_where(rename => rename.from == path)?.to
-    if replacement is none
-        and presence_change(before.profile, after.profile, path) is some(change) {
+    if replacement is none and fate_of(before, after, path) is some(change) {
       findings.push(Finding { path, new_path: path, change })
     }
 
@@ -239,6 +241,10 @@ fn added_fields(before: SampledProfile, after: SampledProfile, renamed: [Rename]
   findings
 }
 
+fn fate_of(before: SampledProfile, after: SampledProfile, path: Str) -> Change? {
+  presence_change(before.profile, after.profile, path) else blank_change(before, after, path)
+}
+
 fn presence_change(before: Profile, after: Profile, path: Str) -> Change? {
   claim if result is some(change) {
     change is :missing | :rarer | :undecided(:presence | :uncounted)
@@ -256,6 +262,18 @@ fn presence_change(before: Profile, after: Profile, path: Str) -> Change? {
     :unsure => :undecided(:presence)
     :rarer => :rarer
     :gone => :missing
+  }
+}
+
+// Judges a field's presence again, with its blanks counted as absent. Both releases have the field.
+fn blank_change(before: SampledProfile, after: SampledProfile, path: Str) -> Change? {
+  claim if result is some(change) { change is :blanked | :undecided(:blanks) }
+  claim if result is some(:blanked) { has_lost_real_values(before.profile, after.profile, path) }
+
+  match estimates.trend(before.real_values(path), after.real_values(path)) {
+    :kept => none
+    :unsure => :undecided(:blanks)
+    :rarer | :gone => :blanked
   }
 }
 
@@ -316,7 +334,12 @@ fn unit_change(before: [F64], after: [F64]) -> Change? {
 // ## What the claims mean
 
 pub spec fn Finding.tells_fate_of(self, path: Str) -> Bool {
-  @path == path and @change is :renamed(_) | :missing | :rarer | :undecided(:presence | :uncounted)
+  @path == path
+    and @change is :renamed(_)
+      | :missing
+      | :rarer
+      | :blanked
+      | :undecided(:presence | :blanks | :uncounted)
 }
 
 pub spec fn Finding.tells_origin_of(self, path: Str) -> Bool {
@@ -327,6 +350,7 @@ pub spec fn is_supported(finding: Finding, before: Profile, after: Profile) -> B
   match finding.change {
     :missing => has_fallen(before, after, finding.path, 20)
     :rarer => has_become_rarer(before, after, finding.path)
+    :blanked => has_lost_real_values(before, after, finding.path)
     :renamed(_) =>
       has_fallen(before, after, finding.path, 20) and has_arrived(before, after, finding.new_path)
     :added => has_arrived(before, after, finding.new_path)
@@ -360,6 +384,19 @@ pub spec fn has_lost_part(before: Profile, after: Profile, path: Str) -> Bool {
       before.sightings(path),
       before.records,
       after.sightings(path),
+      after.records,
+    )
+}
+
+// Whether a large sample shows that fewer records have a real value, if any plain text may have
+// been real before and may be blank now.
+pub spec fn has_lost_real_values(before: Profile, after: Profile, path: Str) -> Bool {
+  before.fields.get(path) is some(earlier)
+    and after.fields.get(path) is some(later)
+    and evidence.shows_fall(
+      earlier.numbers + earlier.numerals + earlier.booleans + earlier.texts,
+      before.records,
+      later.numbers + later.numerals + later.booleans,
       after.records,
     )
 }

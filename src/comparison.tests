@@ -57,6 +57,77 @@ test "a field that a full profile didn't count is neither missing nor added" {
   expect not changes(crowded, plain).any(each => each.starts_with("price"))
 }
 
+// ## Blanks
+
+test "an amount of 0 is a blank however it's written, and so are five texts" {
+  for blank in [
+    "0", "-0.0", "0e3", "'0'", "'0.00'", "'$0.00'", "'-$0'", "'0,00 €'", "''", "'undefined'",
+    "'null'", "'NaN'", "'[object Object]'",
+  ] {
+    expect changes(uniform(100, "'a':1"), uniform(100, "'a':{blank}")).has("a blanked")
+  }
+
+  for real in [
+    "false", "'false'", "' '", "'NULL'", "'nan'", "'none'", "'$'", "'0x'", "0.01", "1e999",
+  ] {
+    expect not changes(uniform(100, "'a':1"), uniform(100, "'a':{real}")).has("a blanked")
+  }
+}
+
+// The first `real` of 100 records have a real value, and the next `blank` have a blank.
+fn with_blanks(real: Int, blank: Int) -> SampledProfile {
+  release(100, (i, _) => if i < real {
+    "'user':'u{i}'"
+  } else if i < real + blank {
+    "'user':''"
+  } else {
+    ""
+  })
+}
+
+test "blanks count as absent, but only in a field with no finding about its presence" {
+  expect changes(with_blanks(98, 2), with_blanks(80, 20)) == ["user blanked"]
+  expect changes(with_blanks(100, 0), with_blanks(80, 1)) == ["user blanked"]
+  expect changes(with_blanks(97, 3), with_blanks(80, 20)).is_empty()
+  expect changes(with_blanks(98, 2), with_blanks(81, 19)).is_empty()
+  expect changes(with_blanks(100, 0), with_blanks(0, 80)) == ["user rarer"]
+  expect changes(with_blanks(100, 0), with_blanks(0, 1)) == ["user missing"]
+  expect changes(with_blanks(0, 100), with_blanks(100, 0)).is_empty()
+  expect changes(with_blanks(100, 0), uniform(99, "'user':''")) == ["user undecided(blanks)"]
+}
+
+test "a rare field that's now always sent, and always blank, is both blanked and added" {
+  before = with_coupons(2000, 40)
+  expect changes(before, uniform(2000, "'id':1,'coupon':0"))
+    == ["coupon blanked", "coupon type_changed", "coupon added"]
+
+  // A sample of 100 texts could miss the one in 40 that's real.
+  expect changes(before, uniform(2000, "'id':1,'coupon':'undefined'"))
+    == ["coupon undecided(blanks)", "coupon added"]
+}
+
+test "a rare amount is only blanked once the new release has enough records" {
+  before = release(10_000, (i, _) => if i % 100 == 99 { "'discount':5" } else { "'discount':0" })
+  expect changes(before, uniform(1_999, "'discount':0")) == ["discount undecided(blanks)"]
+  expect changes(before, uniform(2_000, "'discount':0")) == ["discount blanked"]
+}
+
+fn with_rare_coupons(seed: Int) -> SampledProfile {
+  release(
+    3_000,
+    (_, rng) => if rng.below(100) < 3 { "'coupon':'SAVE'" } else { "'coupon':''" },
+    seed,
+  )
+}
+
+test "chance in a sample doesn't make a rare text blanked" {
+  set_time_limit(120s)
+  for draw in 0..100 {
+    found = changes(with_rare_coupons(2 * draw), with_rare_coupons(2 * draw + 1))
+    expect found.all(each => each == "coupon undecided(blanks)")
+  }
+}
+
 // ## Types
 
 test "a number that's now a text has changed type" {
@@ -67,7 +138,7 @@ test "a number that's now a text has changed type" {
 
 test "whole numbers, fractions and zeros are one type" {
   after = release(100, (i, _) => if i % 2 == 0 { "'price':0" } else { "'price':19.99" })
-  expect changes(uniform(100, "'price':20"), after).is_empty()
+  expect changes(uniform(100, "'price':20"), after) == ["price blanked"]
 }
 
 test "a type that only some pages changed is found, but a stray value isn't a change" {

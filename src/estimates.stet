@@ -6,12 +6,14 @@ import ./evidence { Share, Trend }
 pub data Estimate { total: Size, certain: Size, pool: Size, sample: Share }
   where certain + pool <= total
 
+pub fn Estimate.is_exact(self) -> Bool { @sample.total == @pool }
+
 // Returns the share of hits, moved up or down by this many of the sample's standard errors.
 pub fn Estimate.share(self, errors: F64 = 0.0) -> Share {
   claim result.total == @total and @certain <= result.hits <= @certain + @pool
   claim if @sample.total == @pool { result.hits == @certain + @sample.hits }
 
-  if @sample.total == @pool {
+  if @is_exact() {
     return Share { hits: @certain + @sample.hits, total: @total }
   }
 
@@ -39,13 +41,9 @@ const bad_luck: [(F64, F64); 3] = [(3.0, 0.0), (2.1, 2.1), (0.0, 3.0)]
 
 // This is `evidence.presence_trend`, except that a fall which may be the samples' luck is `unsure`.
 pub fn trend(before: Estimate, after: Estimate) -> Trend {
-  // **Small samples.** A fall is only declared if counts that are possible would show one.
+  // **Small samples.** A fall is only declared if the counts leave room for one.
   claim if result is :gone | :rarer {
-    any old_hits in before.certain..=before.certain + before.pool {
-      any new_hits in after.certain..=after.certain + after.pool {
-        evidence.shows_fall(old_hits, before.total, new_hits, after.total)
-      }
-    }
+    evidence.shows_fall(before.certain + before.pool, before.total, after.certain, after.total)
   }
 
   // Where nothing is estimated, nothing changes.

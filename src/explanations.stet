@@ -1,7 +1,7 @@
 // How a comparison is shown to an analyst.
 import json { Json }
 import ./comparison { Change, Finding }
-import ./fields { Example, Field, SampledProfile }
+import ./fields { Example, Field, SampledProfile, Wanted }
 import ./names
 import ./profiles { Profile }
 import ./renames { Confidence }
@@ -162,6 +162,10 @@ fn explain(
     )
     :missing => ("missing", "{path} has gone missing. It's in {counts}.")
     :rarer => ("rarer", "{path} is sent much less often. It's in {counts}.")
+    :blanked => (
+      "blanked",
+      "{path} has turned blank. It has a real value in {real_counts(before, after, path)}.",
+    )
     :added => ("added", "{path} is new. It's in {counts}.")
     :type_changed =>
       ("type_changed", "{path} was {kinds(before, path)}, and is now {kinds(after, new_path)}.")
@@ -175,15 +179,15 @@ fn explain(
     :undecided(:kind) =>
       ("undecided", "{path} may have changed type, but has too few values to tell.")
     :undecided(:presence) => ("undecided", "{path} is in {counts}, which is too few to judge by.")
+    :undecided(:blanks) => (
+      "undecided",
+      "{path} may have turned blank. It has a real value in {real_counts(before, after, path)}, but too few values are known to tell.",
+    )
     :undecided(:uncounted) => ("undecided", "The new release has too many fields to count {path}.")
   }
 
   covering = covering_paths(path) + covering_paths(new_path)
-  switched = if change is :undecided(:unit | :mixed_unit) {
-    units.switched_amounts(before.fields[path].amounts(), after.fields[new_path].amounts())
-  } else {
-    List<F64>()
-  }
+  (old_wanted, new_wanted) = wanted_examples(finding, before, after)
 
   Explanation {
     event,
@@ -194,8 +198,25 @@ fn explain(
     factor: if change is :unit_changed(shift) { F64(10).powi(shift) } else { none },
     summary,
     reports: readings.filter_map(each => if each.has_any(covering) { each.report } else { none }),
-    before: side(before, path),
-    after: side(after, new_path, switched),
+    before: side(before, path, old_wanted),
+    after: side(after, new_path, new_wanted),
+  }
+}
+
+// Returns what the old examples and the new ones have to include, for a finding to be believed.
+fn wanted_examples(
+  finding: Finding,
+  before: SampledProfile,
+  after: SampledProfile,
+) -> (Wanted, Wanted) {
+  match finding.change {
+    :blanked | :undecided(:blanks) => (:real, :blank)
+    :undecided(:unit | :mixed_unit) => {
+      old_amounts = before.fields[finding.path].amounts()
+      new_amounts = after.fields[finding.new_path].amounts()
+      (:anything, :amounts(units.switched_amounts(old_amounts, new_amounts)))
+    }
+    else => (:anything, :anything)
   }
 }
 
@@ -215,14 +236,23 @@ fn sightings(release: SampledProfile, path: Str) -> Text {
   "{share.hits} of {share.total}"
 }
 
+fn real_counts(before: SampledProfile, after: SampledProfile, path: Str) -> Text {
+  "{real_sightings(before, path)} old records and {real_sightings(after, path)} new ones"
+}
+
+fn real_sightings(release: SampledProfile, path: Str) -> Text {
+  real = release.real_values(path)
+  "{if real.is_exact() { "" } else { "about " }}{real.share().hits} of {real.total}"
+}
+
 // Returns "number", or for a mix "number (60) or text (40)".
 fn kinds(release: SampledProfile, path: Str) -> Text {
   counts = summaries.kind_counts(release.fields[path].tally)
   counts.map((kind, count) => if counts.size == 1 { kind } else { "{kind} ({count})" }).join(" or ")
 }
 
-// The examples include one of the `wanted` amounts, if there are any.
-fn side(release: SampledProfile, path: Str, wanted: [F64] = []) -> Side {
+// The examples include one of the `wanted` sort, if the sample has any.
+fn side(release: SampledProfile, path: Str, wanted: Wanted = :anything) -> Side {
   claim result.shows(release, path)
 
   field = release.fields.get(path)
@@ -234,7 +264,7 @@ fn side(release: SampledProfile, path: Str, wanted: [F64] = []) -> Side {
   }
 }
 
-fn examples(field: Field, wanted: [F64]) -> List<ShownExample> {
+fn examples(field: Field, wanted: Wanted) -> List<ShownExample> {
   claim every shown in result { shown.is_in(field.sample) }
   claim result.is_empty() == field.sample.is_empty()
 
@@ -272,6 +302,7 @@ spec fn word_for(change: Change) -> Str {
     :renamed(_) => "renamed"
     :missing => "missing"
     :rarer => "rarer"
+    :blanked => "blanked"
     :added => "added"
     :type_changed => "type_changed"
     :unit_changed(_) => "unit_changed"
@@ -292,6 +323,7 @@ spec fn Explanation.is_supported(self, before: Profile, after: Profile) -> Bool 
   match @finding[..] {
     "missing" => comparison.has_fallen(before, after, @field, 20)
     "rarer" => comparison.has_become_rarer(before, after, @field)
+    "blanked" => comparison.has_lost_real_values(before, after, @field)
     "renamed" => comparison.has_fallen(before, after, @field, 20)
       and comparison.has_arrived(before, after, @later_field())
     "added" => comparison.has_arrived(before, after, @later_field())
@@ -315,7 +347,11 @@ spec fn has_one_verdict_each(lines: [Explanation]) -> Bool {
 }
 
 spec fn Explanation.tells_fate_of(self, path: Str) -> Bool {
-  @field == path and (@finding == "renamed" or @finding == "missing" or @finding == "rarer")
+  @field == path
+    and (@finding == "renamed"
+      or @finding == "missing"
+      or @finding == "rarer"
+      or @finding == "blanked")
 }
 
 spec fn Explanation.tells_origin_of(self, path: Str) -> Bool {
@@ -336,7 +372,7 @@ spec fn leaves_nothing_out(
   })
     and (every path, _ in before.fields {
       if comparison.has_lost_part(before.profile, after.profile, path) {
-        any line in lines { line.tells_fate_of(path) }
+        any line in lines { line.tells_fate_of(path) and line.finding != "blanked" }
       }
     })
     and every path, _ in after.fields {

@@ -47,6 +47,30 @@ test "a field that wasn't counted is shown with no count, and no record that's s
   expect shown.present is none and shown.absent_from is none
 }
 
+test "blanks are worded with their counts, which say if they're estimated" {
+  expect wording(uniform(200, "'price':5,'user':'ann'"), uniform(100, "'price':0,'user':''"))[1..]
+    == [
+      "blanked: price has turned blank. It has a real value in 200 of 200 old records and 0 of 100 new ones.",
+      "blanked: user has turned blank. It has a real value in about 200 of 200 old records and 0 of 100 new ones.",
+    ]
+  expect wording(uniform(100, "'price':5"), uniform(9, "'price':0"))[1..] == [
+    "undecided: price may have turned blank. It has a real value in 100 of 100 old records and 0 of 9 new ones, but too few values are known to tell.",
+  ]
+}
+
+test "a line about blanks shows a real old value and a new blank, even if they aren't typical" {
+  seldom_real = release(100, (i, _) => if i == 0 { "'a':'x'" } else { "'a':''" })
+  doubted = compare("buy", seldom_real, uniform(100, "'a':''"), [])?.explanations[0]
+  expect doubted?.finding == "undecided"
+  expect doubted?.before.examples.map(example => example.value) == ["", "x"]
+
+  seldom_blank =
+    release(100, (i, _) => if i == 0 { "'a':'null'" } else if i <= 80 { "'a':'x'" } else { "" })
+  blanked = compare("buy", uniform(100, "'a':'x'"), seldom_blank, [])?.explanations[0]
+  expect blanked?.finding == "blanked"
+  expect blanked?.after.examples.map(example => example.value) == ["x", "null"]
+}
+
 test "a switch back from cents is called that" {
   expect wording(uniform(30, "'price':500"), uniform(30, "'price':5"))[1..] == [
     "unit_changed: price is now about 100 times smaller, as if it switched from cents to dollars.",
@@ -227,7 +251,7 @@ test "no path is called unmatched if it may be a field that wasn't counted" {
 }
 
 type Member = price | price_cents | cost | id
-type Written = dollars | cents | numeral | word | flag | zero | huge | list
+type Written = dollars | cents | numeral | word | flag | zero | empty | patchy | huge | list
 
 // One record in `period` has the member.
 data Habit { written: Written, period: Period }
@@ -246,6 +270,8 @@ fn Site.members(self, i: Int) -> Text {
         :word => "'w{i}'"
         :flag => "true"
         :zero => "0"
+        :empty => "''"
+        :patchy => if i % 3 == 0 { "'null'" } else { "'w{i}'" }
         :huge => "1e{300 + i}"
         :list => "[{i},'x']"
       }
@@ -267,6 +293,11 @@ test "any two releases can be compared, and what's shown is true of their record
   for line in compared.explanations {
     expect_true_of(earlier, line.field, line.before)
     expect_true_of(later, line.new_field else line.field, line.after)
+    if line.summary.contains(" turned blank") {
+      blanks = ["0", "", "null"]
+      expect line.before.examples.any(example => not blanks.has(example.value))
+      expect line.after.examples.any(example => blanks.has(example.value))
+    }
   }
 }
 

@@ -1,4 +1,6 @@
 // One field of one profile, with a sample from which to tell its usual values.
+import ./estimates { Estimate }
+import ./evidence { Share }
 import ./profiles { Profile, Tally }
 import ./sampling
 import ./values { Form, Value }
@@ -10,6 +12,19 @@ pub data Field { path: Text, tally: Tally, sample: List<Example> }
 
 // A profile, with a Field for each of its paths.
 pub data SampledProfile { profile: Profile, fields: Map<Text, Field> }
+
+// How many records had a real value in this field. Only plain texts can be either real or blank, so
+// only their share goes by the sample.
+pub fn SampledProfile.real_values(self, path: Str) -> Estimate {
+  tally = @profile.fields[path]
+  texts = @fields[path].sample.filter(example => example.value.form is :text)
+  Estimate {
+    total: @profile.records,
+    certain: tally.numbers + tally.numerals + tally.booleans,
+    pool: tally.texts,
+    sample: Share { hits: texts.count(example => not example.value.is_blank()), total: texts.size },
+  }
+}
 
 // Estimates the share of the field's values that each sampled text makes up. They add up to 1.
 pub fn Field.shares(self) -> Map<Text, F64> {
@@ -49,22 +64,30 @@ fn Field.amounts_as(self, form: Form) -> List<F64> {
 // This is in proportion to how many values each sampled one of the form stands for.
 fn Field.sample_weight(self, form: Form) -> Int { max(@tally.of_form(form), sampling.sample_size) }
 
-// Returns the typical examples, with one more if none of them has any of the `wanted` amounts.
-pub fn Field.examples(self, wanted: [F64]) -> List<Example> {
+// The sort of value that shows what a finding is about.
+pub type Wanted = anything | real | blank | amounts(List<F64>)
+
+// Returns the typical examples, with one more if none of them is of the `wanted` sort.
+pub fn Field.examples(self, wanted: Wanted) -> List<Example> {
   claim every example in result { @sample.has(example) }
   claim result.is_empty() == @sample.is_empty()
 
   var examples = @typical_examples()
-  if not examples.any(example => example.is_among(wanted))
-      and @sample.first_where(example => example.is_among(wanted)) is some(found) {
+  if not examples.any(example => example.is_wanted(wanted))
+      and @sample.first_where(example => example.is_wanted(wanted)) is some(found) {
     examples.push(found)
   }
 
   examples
 }
 
-fn Example.is_among(self, amounts: [F64]) -> Bool {
-  @value.amount() is some(amount) and amounts.has(amount)
+fn Example.is_wanted(self, wanted: Wanted) -> Bool {
+  match wanted {
+    :anything => true
+    :real => not @value.is_blank()
+    :blank => @value.is_blank()
+    :amounts(amounts) => @value.amount() is some(amount) and amounts.has(amount)
+  }
 }
 
 // Returns a low, a middle and a high value of each form, without repeats.

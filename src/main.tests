@@ -482,6 +482,50 @@ test "a changed type is shown with a count of each kind" {
   })
 }
 
+// Sends 300 purchases in v1 and v2, whose members in v2 are given by their count from 1.
+fn send_purchases(later: fn(Int) -> Text) {
+  send_records("shop v1 buy", 300, i => purchase(i + 1))
+  send_records("shop v2 buy", 300, i => later(i + 1))
+}
+
+fn purchase(i: Int) -> Text { "'price':{10 + i % 90}.99,'user':'u{i}','gift':true" }
+
+test "fields that are now always 0 or undefined are blanked, and still count as present" {
+  with_server(() => {
+    send_purchases(_ => "'price':0,'user':'undefined','gift':false")
+    expect query("COMPARE shop v1 v2", ["finding", "field"])[1..]
+      == ["blanked price", "blanked user"]
+    expect query("COMPARE shop v1 v2", ["old"])[1..]
+      .all(side => side.starts_with(`{"present":300,`))
+    sides = query("COMPARE shop v1 v2", ["new"])[1..]
+    expect sides[0].starts_with(`{"present":300,"kinds":{"number":300},`)
+    expect sides[1].starts_with(`{"present":300,"kinds":{"text":300},`)
+    expect example_values("new") == ["0"] and sides[1].contains(`"value":"undefined"`)
+  })
+}
+
+test "a number that's now NaN is both blanked and of a new type" {
+  with_server(() => {
+    send_purchases(_ => "'price':'NaN','user':'undefined','gift':false")
+    expect query("COMPARE shop v1 v2", ["finding", "field"])[1..]
+      == ["blanked price", "type_changed price", "blanked user"]
+  })
+}
+
+test "a text that's now empty in two of every five records is blanked" {
+  first = each(0..5)
+  with_server(() => {
+    send_purchases(i => if (i + first) % 5 < 2 {
+      purchase(i).replace("u{i}", "")
+    } else {
+      purchase(i)
+    })
+
+    expect query("COMPARE shop v1 v2", ["finding", "field"])[1..] == ["blanked user"]
+    expect example_values("new").has("")
+  })
+}
+
 test "only money is said to have switched from dollars to cents" {
   with_server(() => {
     send_records("shop v1 buy", 40, i => "'price':{i + 5}.99,'wait':{i + 1}000,'width':{i + 1}")

@@ -28,6 +28,17 @@ pub fn Value.amount(self) -> F64? {
   if number == 0.0 { none } else { number }
 }
 
+const blank_texts: List<Text> = ["", "undefined", "null", "NaN", "[object Object]"]
+
+// A blank is what a site sends when it has lost a value. Every other value is real.
+pub fn Value.is_blank(self) -> Bool {
+  match @form {
+    :zero => true
+    :text => blank_texts.has(@text) or amounts.parse(@text) == 0.0
+    :number | :numeral | :boolean => false
+  }
+}
+
 pub fn of_number(written: Str) -> Value {
   Value { form: if written.to_float() == 0.0 { :zero } else { :number }, text: shorten(written) }
 }
