@@ -51,7 +51,11 @@ pub data Side {
 
 pub data ShownExample { record: Int, kind: Kind, value: Text }
 
-pub data EventComparison { heading: Heading, explanations: List<Explanation> }
+pub data EventComparison {
+  heading: Heading,
+  explanations: List<Explanation>,
+  has_uncounted_fields: Bool,  // In either release.
+}
 
 // Returns none if neither release has sent the event.
 pub fn compare(
@@ -62,6 +66,8 @@ pub fn compare(
 ) -> EventComparison? {
   claim is_account_of(result, before, after)
 
+  has_uncounted_fields =
+    before?.profile.has_uncounted_fields == true or after?.profile.has_uncounted_fields == true
   readings = reports.filter_map(report => report.reading(event))
   (summary, explanations) = match (before, after) {
     (none, none) => return none
@@ -79,10 +85,10 @@ pub fn compare(
     new_records: after?.profile.records else 0,
     summary,
     reports: readings.map(reading => reading.report),
-    unmatched: unmatched(event, before, after, reports),
+    unmatched: if has_uncounted_fields { none } else { unmatched(event, before, after, reports) },
   }
 
-  EventComparison { heading, explanations }
+  EventComparison { heading, explanations, has_uncounted_fields }
 }
 
 fn unmatched(
@@ -91,10 +97,6 @@ fn unmatched(
   after: SampledProfile?,
   reports: [Report],
 ) -> List<Unmatched>? {
-  if before?.profile.has_uncounted_fields == true or after?.profile.has_uncounted_fields == true {
-    return none
-  }
-
   paths = (before?.fields.keys() else []) + (after?.fields.keys() else [])
   covering = Set.of(paths.flat_map(path => covering_paths(path)))
   found = reports.flat_map(report => {
@@ -283,9 +285,13 @@ pub spec fn is_account_of(
   before: SampledProfile?,
   after: SampledProfile?,
 ) -> Bool {
-  EventComparison { heading, explanations } = account else return before is none and after is none
+  EventComparison { heading, explanations, has_uncounted_fields } =
+    account else return before is none and after is none
   heading.old_records == (before?.profile.records else 0)
     and heading.new_records == (after?.profile.records else 0)
+    and has_uncounted_fields
+      == ((before?.profile.has_uncounted_fields else false)
+        or (after?.profile.has_uncounted_fields else false))
     and match (before, after) {
       (none, none) => false
       (some(_), none) | (none, some(_)) => explanations.is_empty()
