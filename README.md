@@ -2,7 +2,8 @@
 
 A TCP server that collects tracking events and learns the fields of each kind of event in each
 release. An analyst asks it to compare two releases, and gets likely renames, missing fields,
-changed types and switched units, each with examples and the reports that depend on it.
+changed types and switched units, each with examples and the reports that depend on it. It also says
+which reports can still be trusted.
 
 ## Running it
 
@@ -29,6 +30,7 @@ isn't a command, so the server hangs up.
     AUTH demo-token-for-ann
     REPORT shop revenue {"purchase":["price"]}
     COMPARE shop v1 v2
+    CHECK shop v1 v2
     END
 
 One of the two findings is this, which comes as a single line:
@@ -38,6 +40,11 @@ One of the two findings is this, which comes as a single line:
      "reports":["revenue"],
      "old":{"present":100,"kinds":{"number":100},"examples":[{"record":11,"kind":"number","value":"11.99"},…]},
      "new":{"present":100,"kinds":{"number":100},"examples":[{"record":11,"kind":"number","value":"1199"},…]}}
+
+CHECK gives a line for each report:
+
+    {"report":"revenue","status":"broken","reasons":[{"event":"purchase","why":"unit_changed","field":"price",
+     "summary":"price is now about 100 times larger, as if it switched from dollars to cents."}]}
 
 ## The protocol
 
@@ -53,6 +60,7 @@ A request is one line of at most 65,536 bytes. Its reply is any number of lines 
 | `PROFILES [source [release]]` | analyst | Lists the events that each release has sent |
 | `PROFILE source release event` | analyst | Shows each field's presence, kinds and usual values |
 | `COMPARE source old new [event]` | analyst | Gives a heading for each event, and then its findings |
+| `CHECK source old new [report]` | analyst | Says whether each report, or just this one, is `broken`, `unsure` or `ok` |
 | `REPORT source name {"event":["path",…]}` | analyst | Declares the fields that a report reads, or replaces them |
 | `REPORTS source`, `RETIRE source name` | analyst | Lists the reports, or removes one |
 
@@ -140,6 +148,32 @@ if all of this holds:
 
 A switch by fewer, or one that lands among the old amounts, is silent unless about 60% of the
 amounts made it.
+
+## Which reports broke
+
+CHECK takes each event that a report reads, in the order of their names, and gives these reasons in
+this order:
+
+| `why` | When |
+|-|-|
+| `event_missing` | The new release hasn't sent the event, and it would be `missing` if it were a field. A release's records are here those of all the events that the old one has sent |
+| `too_few` | Otherwise, either release has under 100 records of it |
+| `uncounted` | Either profile has uncounted fields |
+| A finding's word | COMPARE has that finding, other than `added`, and it names the report. It comes with its `field`, any `new_field` and its summary |
+| `unmatched` | The event's heading lists one of the report's paths, which is given as `field` |
+
+A report is `broken` if it has `event_missing` or a finding other than `undecided`, `unsure` if it
+has any other reason, and `ok` if it has none. They come in that order, and then by name. An unknown
+release or report gets `ERR missing`.
+
+`ok` means that nothing above was found, and not that nothing changed. It can't see:
+- a smaller loss, such as a field that went from all of the records to 85%, or from 90% to 50%, or
+  blanks that the samples don't show
+- a new way to write the same kind of value, such as a price text that gains a "$"
+- wrong values that aren't blank, such as a flag that's now always false, a user that's always
+  "guest", or prices that doubled
+- an event that's sent much less often, once it has 100 records
+- a field that the report reads but didn't declare.
 
 ## What's proved
 

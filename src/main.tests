@@ -691,6 +691,122 @@ test "a report can be replaced and retired" {
   })
 }
 
+// ## Checking
+
+data ShownVerdict is json.Json { report: Text, status: Text, reasons: List<ShownReason> }
+data ShownReason { event: Text, why: Text, field: Text?, new_field: Text?, summary: Text }
+
+// Returns each verdict as its report and status, and then its reasons without their summaries.
+fn verdicts(arguments: Str = "shop v1 v2") -> List<Text> {
+  var lines = send("analyst", "CHECK {arguments}").lines().map(line => "{line}")
+  expect lines.pop() == "OK"
+  lines.map(line => {
+    verdict = json.decode_strict<ShownVerdict>(line)
+    reasons = verdict.reasons.map(reason => {
+      paths = [reason.field, reason.new_field].filter_map(path => path.map(each => " {each}"))
+      ", {reason.event} {reason.why}{paths.join("")}"
+    })
+
+    "{verdict.report} {verdict.status}{reasons.join("")}"
+  })
+}
+
+fn declare(name: Str, reads: Str) { expect send("analyst", "REPORT shop {name} {reads}") == "OK" }
+
+test "each report gets a verdict with its reasons, and the broken ones come first" {
+  with_server(() => {
+    send_records("shop v1 purchase", 200, i => "'price':{i + 1}.99,'cur':'USD'")
+    send_records("shop v2 purchase", 200, i => "'price':{i + 1}99,'currency':'USD'")
+    send_records("shop v1 view", 200, _ => "'page':'/'")
+    send_records("shop v2 view", 200, _ => "'page':'/','theme':'dark'")
+    for release in ["v1", "v2"] { send_records("shop {release} refund", 20, _ => "'amount':5") }
+
+    declare("revenue", `{"purchase":["price","cur"]}`)
+    declare("refunds", `{"refund":["amount"]}`)
+    declare("typo", `{"view":["pgae"]}`)
+    declare("traffic", `{"view":["page","theme"]}`)
+    expect verdicts() == [
+      "revenue broken, purchase renamed cur currency, purchase unit_changed price",
+      "refunds unsure, refund too_few",
+      "typo unsure, view unmatched pgae",
+      "traffic ok",
+    ]
+    expect send("analyst", "CHECK shop v1 v2 typo")
+      == `{"report":"typo","status":"unsure","reasons":[{"event":"view","why":"unmatched","field":"pgae",`
+        + `"summary":"pgae matches no field that either release has sent."}]}`
+        + "\nOK"
+    expect send("analyst", "CHECK shop v1 v2 traffic")
+      == `{"report":"traffic","status":"ok","reasons":[]}` + "\nOK"
+
+    expect send("analyst", "RETIRE shop typo") == "OK"
+    for arguments in ["shop v1 v2 typo", "shop v1 v9", "shop v9 v2 revenue", "other v1 v2"] {
+      expect send("analyst", "CHECK {arguments}").starts_with("ERR missing")
+    }
+  })
+}
+
+test "a source with no reports gets no verdicts, whatever reports the others have" {
+  with_server(() => {
+    expect send("analyst", `REPORT other sales {"buy":[]}`) == "OK"
+    for release in ["v1", "v2"] { send_records("shop {release} buy", 1, _ => "") }
+
+    expect send("analyst", "CHECK shop v1 v2") == "OK"
+    expect send("analyst", "CHECK shop v1 v2 sales").starts_with("ERR missing")
+    expect send("analyst", "CHECK shop v1 v9").starts_with("ERR missing")
+  })
+}
+
+test "an event is missing once the new release has sent enough of the old one's other events" {
+  with_server(() => {
+    declare("orders", `{"purchase":[]}`)
+    send_records("shop v1 view", 900, _ => "")
+    send_records("shop v1 purchase", 100, _ => "")
+    send_records("shop v2 view", 199, _ => "")
+    send_records("shop v2 scroll", 5_000, _ => "")
+    expect verdicts() == ["orders unsure, purchase too_few"]
+
+    send_records("shop v2 view", 1, _ => "")
+    expect verdicts() == ["orders broken, purchase event_missing"]
+    expect verdicts("shop v1 v2 orders") == ["orders broken, purchase event_missing"]
+
+    send_records("shop v2 purchase", 1, _ => "")
+    expect verdicts() == ["orders unsure, purchase too_few"]
+
+    send_records("shop v2 purchase", 99, _ => "")
+    expect verdicts() == ["orders ok"]
+  })
+}
+
+test "a report's events come in the order of their names, even one that nobody has sent" {
+  with_server(() => {
+    members = List.filled_by(501, i => "'k{i}':1").join(",")
+    for release in ["v1", "v2"] { send_records("shop {release} wide", 100, _ => members) }
+
+    declare("both", `{"wide":["k0"],"signup":["x"]}`)
+    expect verdicts() == ["both unsure, signup too_few, wide uncounted"]
+  }, quota_mb: 10)
+}
+
+test "a check sees one moment, while records arrive and its report is replaced" {
+  with_server(() => {
+    sign_in("colleague", analyst_token)
+    declare("sales", `{"buy":["typo"]}`)
+    for labels in ["shop v1 buy", "shop v2 view"] { send_records(labels, 1, _ => "'id':1") }
+
+    requests = [
+      ("analyst", "CHECK shop v1 v2"),
+      ("shop", `EVENT shop v1 buy {"typo":1}`),
+      ("colleague", `REPORT shop sales {"buy":["id"]}`),
+    ]
+    replies = simulate(only: [], () => tasks.map(requests, ((name, line)) => send(name, line)))
+
+    reasons = json.decode<ShownVerdict>(replies[0].cut('\n').0).reasons
+    counts = reasons[0].summary.words().list()[2]
+    expect (counts, reasons.size) is ("1", 2) | ("1", 1) | ("2", 1)
+    expect verdicts() == ["sales unsure, buy too_few"]
+  })
+}
+
 // ## Access
 
 test "a connection that doesn't begin with a valid token is closed" {
@@ -712,6 +828,7 @@ test "a source only sends its own records, and an analyst sends none" {
       "PROFILES",
       "PROFILE shop v1 buy",
       "COMPARE shop v1 v1",
+      "CHECK shop v1 v1",
       `REPORT shop sales {"buy":[]}`,
       "RETIRE shop sales",
       "REPORTS shop",
@@ -739,6 +856,7 @@ fn replies_to_shop<E>(other_source_acts: fn() fails E) -> List<Text> {
       "PROFILES other",
       "PROFILE other secret launch",
       "COMPARE other v1 secret",
+      "CHECK other v1 secret sales",
       "RETIRE other sales",
       "REPORTS other",
     ] {

@@ -17,6 +17,7 @@ pub type Query =
   | profiles(Scope)
   | profile(ProfileKey)
   | compare(releases: Releases, event: Label?)
+  | check(releases: Releases, report: Label?)
   | reports(source: Label)
 
 pub data Releases { source: Label, before: Label, after: Label }
@@ -51,6 +52,11 @@ pub fn parse(line: [u8]) -> Request {
     "COMPARE" => match arguments.words().map(word => parse_label(word)) {
       [source, before, after] => :query(:compare(Releases { source, before, after }, none))
       [source, before, after, event] => :query(:compare(Releases { source, before, after }, event))
+      else => fail Rejection.usage
+    }
+    "CHECK" => match arguments.words().map(word => parse_label(word)) {
+      [source, before, after] => :query(:check(Releases { source, before, after }, none))
+      [source, before, after, report] => :query(:check(Releases { source, before, after }, report))
       else => fail Rejection.usage
     }
     "REPORT" => {

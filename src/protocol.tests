@@ -10,6 +10,8 @@ test "a command with too few or too many arguments is refused" {
     "PROFILE a b c d",
     "COMPARE a b",
     "COMPARE a b c d e",
+    "CHECK a b",
+    "CHECK a b c d e",
     "REPORT a",
     "RETIRE a",
     "RETIRE a b c",

@@ -8,8 +8,10 @@ import ./labels { Label, ProfileKey, Scope }
 import ./profiles { Profile }
 import ./protocol { Query, Releases }
 import ./rejection { Rejection }
+import ./reports { Report }
 import ./state { database, State }
 import ./summaries
+import ./verdicts { Objections, Traffic, Verdict }
 
 pub fn run(edit connection: listener.Connection, query: Query) {
   match query {
@@ -36,6 +38,9 @@ pub fn run(edit connection: listener.Connection, query: Query) {
       if event is some(name) { return send_comparison(edit connection, releases, name) }
       compare_all_events(edit connection, releases)
     }
+    :check(releases, report) => for verdict in check(releases, report) {
+      send_json(edit connection, verdict)
+    }
     :reports(source) => for report in look_up(state => state.reports_of(source)) {
       send_json(edit connection, report)
     }
@@ -53,12 +58,19 @@ fn compare_all_events(edit connection: listener.Connection, releases: Releases) 
 }
 
 fn send_comparison(edit connection: listener.Connection, releases: Releases, event: Label) {
-  compared = look_up(state => compare_event(state, releases, event)) else fail Rejection.missing
+  compared = look_up(
+    state => compare_event(state, releases, event, state.reports_of(releases.source))
+  ) else fail Rejection.missing
   send_json(edit connection, compared.heading)
   for explanation in compared.explanations { send_json(edit connection, explanation) }
 }
 
-fn compare_event(state: State, releases: Releases, event: Label) -> EventComparison? {
+fn compare_event(
+  state: State,
+  releases: Releases,
+  event: Label,
+  reports: [Report],
+) -> EventComparison? {
   // **Separate releases.** The old side is what's saved for the old release, and the new side is
   // what's saved for the new one.
   claim any before: SampledProfile? {
@@ -81,8 +93,48 @@ fn compare_event(state: State, releases: Releases, event: Label) -> EventCompari
     event,
     state.sampled_profile(old_key),
     state.sampled_profile(new_key),
-    state.reports_of(releases.source),
+    reports,
   )
+}
+
+// Every read is of one snapshot, so that the counts add up while more records arrive. Each event is
+// compared just once, however many reports read it.
+fn check(releases: Releases, name: Label?) -> List<Verdict> {
+  snapshot = database.state()
+  before = records_by_event(snapshot, releases.source, releases.before)
+  after = records_by_event(snapshot, releases.source, releases.after)
+  if before.is_empty() or after.is_empty() { fail Rejection.missing }
+
+  reports: List<Report> = if name is some(wanted) {
+    [
+      look_up_in(snapshot, state => state.report(releases.source, wanted))
+        else fail Rejection.missing,
+    ]
+  } else {
+    look_up_in(snapshot, state => state.reports_of(releases.source))
+  }
+
+  traffic = Traffic(before, after)
+  var events = Map<Text, Objections>()
+  for event in before.keys() + after.keys() {
+    if events.has(event) or not reports.any(report => report.reads.has(event)) { continue }
+    compared = look_up_in(snapshot, state => compare_event(state, releases, event, reports))
+      else panic("one of the releases has sent it")
+    events[event] = verdicts.objections(compared, traffic)
+  }
+
+  verdicts.judge_all(reports, events)
+}
+
+fn records_by_event(snapshot: Frozen<State>, source: Label, release: Label) -> Map<Label, Size> {
+  scope = Scope.release(source, release)
+  var counts = Map<Label, Size>(), previous: ProfileKey? = none
+  while look_up_in(snapshot, state => state.next_profile(scope, previous)) is some((key, profile)) {
+    counts[key.event] = profile.records
+    previous = key
+  }
+
+  counts
 }
 
 // Reads the profiles one at a time, so that a listing of any length takes little memory.
@@ -99,6 +151,8 @@ fn send_json<T: Json>(edit connection: listener.Connection, line: T) {
 }
 
 // Reads what has been saved, while other connections carry on.
-fn look_up<T: Copy + Owned>(find: fn(State) -> T) -> T {
-  store.read_state(database.state(), state => find(state))
+fn look_up<T: Copy + Owned>(find: fn(State) -> T) -> T { look_up_in(database.state(), find) }
+
+fn look_up_in<T: Copy + Owned>(snapshot: Frozen<State>, find: fn(State) -> T) -> T {
+  store.read_state(snapshot, state => find(state))
 }

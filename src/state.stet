@@ -240,6 +240,8 @@ pub fn State.retire_report(edit self, source: Label, name: Label) {
   @reports.remove((source, name))
 }
 
+pub fn State.report(self, source: Label, name: Label) -> Report? { @reports.get((source, name)) }
+
 pub fn State.reports_of(self, source: Label) -> List<Report> {
   @reports.all().under(source).values()
 }

@@ -2,6 +2,7 @@
 import json { Json }
 import ./evidence { min_records, Share }
 import ./explanations { EventComparison, Heading }
+import ./labels { Label }
 import ./reports { Report }
 
 pub type Status = broken | unsure | ok  // Verdicts are given in this order.
@@ -23,7 +24,7 @@ pub data Verdict is Json { report: Text, status: Status, reasons: Reasons }
 pub data Traffic { before: Size, after: Size }
 
 // Each Map has a release's number of records of each event that it has sent.
-pub fn Traffic.new(before: Map<Text, Size>, after: Map<Text, Size>) -> Traffic {
+pub fn Traffic.new(before: Map<Label, Size>, after: Map<Label, Size>) -> Traffic {
   Traffic {
     before: before.values().sum(),
     after: before.keys().sum(event => after.get(event) else 0),

@@ -76,8 +76,8 @@ test "an event is only missing if it would have been seen among the new release'
 }
 
 test "events that only the new release has sent aren't part of its traffic" {
-  before = Map.of_pairs<Text, Size>([("buy", 100), ("view", 900)])
-  after = Map.of_pairs<Text, Size>([("scroll", 5_000), ("view", 199)])
+  before = Map.of_pairs<Label, Size>([("buy", 100), ("view", 900)])
+  after = Map.of_pairs<Label, Size>([("scroll", 5_000), ("view", 199)])
   expect Traffic(before, after) == Traffic { before: 1_000, after: 199 }
 }
 
