@@ -787,6 +787,114 @@ test "a report's events come in the order of their names, even one that nobody h
   }, quota_mb: 10)
 }
 
+type Event = buy | add | view
+type Count = Int where it is 0 | 20 | 99 | 100 | 300
+type Shape = plain | in_cents | blank | quoted | renamed | patchy
+type Read = price | price_usd | id | typo
+data Stream { count: Count, shape: Shape }
+type Site = Map<Event, Stream>
+type Reads = Map<Event, Set<Read>> where not it.is_empty()
+type Agency = List<Reads> where it.size <= 4
+
+fn send_site(release: Str, site: Site) {
+  send_records("shop {release} ping", 1, _ => "")
+  for event, stream in site {
+    if stream.count == 0 { continue }
+    send_records("shop {release} {event}", stream.count, i => match stream.shape {
+      :plain => "'id':1,'price':5"
+      :in_cents => "'id':1,'price':500"
+      :blank => "'id':'','price':0"
+      :quoted => "'id':'1','price':5"
+      :renamed => "'price_usd':5"
+      :patchy => if i % 3 == 0 { "'id':1" } else { "'id':1,'price':5" }
+    })
+  }
+}
+
+// A heading or a finding.
+data ComparedLine is json.Json {
+  event: Text,
+  finding: Text?,
+  field: Text?,
+  new_field: Text?,
+  reports: List<Text>,
+  unmatched: List<UnmatchedPath> = [],
+}
+
+data UnmatchedPath { report: Text, path: Text }
+
+// The ticket's rule for an event's first reason, with README.md's rule for a missing field.
+fn expected_shortage(event: Event, earlier: Site, later: Site) -> Text? {
+  (old_count, new_count) = (earlier.get(event)?.count else 0, later.get(event)?.count else 0)
+  known = Event.all.filter(each => (earlier.get(each)?.count else 0) > 0)
+  old_total = 1 + known.sum(each => Int(earlier[each].count))
+  new_total = 1 + known.sum(each => Int(later.get(each)?.count else 0))
+  least = old_count - (16 * old_count).isqrt()
+  if new_count == 0 and min(old_total, new_total) >= 100 and least * new_total >= 12 * old_total {
+    return "event_missing"
+  }
+
+  if min(old_count, new_count) < 100 { "too_few" } else { none }
+}
+
+fn expected_verdict(
+  name: Str,
+  reads: Reads,
+  earlier: Site,
+  later: Site,
+  lines: [ComparedLine],
+) -> Text {
+  var reasons = List<Text>()
+  for event in reads.keys().sorted_by(each => each.name) {
+    if expected_shortage(event, earlier, later) is some(why) { reasons.push(", {event} {why}") }
+    own = lines.filter(line => line.event == event.name and line.reports.has(name))
+    for line in own {
+      if line.finding is some(why) and why != "added" {
+        reasons.push(
+          ", {event} {[why, line.field else "", line.new_field else ""].join(" ").trim()}"
+        )
+      }
+    }
+
+    for each in own.flat_map(line => line.unmatched) {
+      if each.report == name { reasons.push(", {event} unmatched {each.path}") }
+    }
+  }
+
+  breaking = [
+    "event_missing", "missing", "rarer", "renamed", "blanked", "type_changed", "unit_changed",
+  ]
+  is_broken = reasons.any(reason => reason.words().any(word => breaking.has(word)))
+  "{name} {if is_broken { "broken" } else if reasons.is_empty() { "ok" } else { "unsure" }}{reasons.join("")}"
+}
+
+test "CHECK agrees with what an analyst would piece together from COMPARE" (
+  earlier: Site,
+  later: Site,
+  agency: Agency,
+) {
+  set_time_limit(120s)
+  with_server(() => {
+    send_site("v1", earlier)
+    send_site("v2", later)
+    for i, reads in agency {
+      events =
+        reads.map((event, paths) => "\"{event}\":[{paths.map(path => "\"{path}\"").join(",")}]")
+      declare("r{i}", "\{{events.join(",")}}")
+    }
+
+    lines = send("analyst", "COMPARE shop v1 v2")
+      .trim_suffix("OK")
+      .lines()
+      .map(line => json.decode<ComparedLine>(line))
+    expected =
+      List.filled_by(agency.size, i => expected_verdict("r{i}", agency[i], earlier, later, lines))
+    expect verdicts() == ["broken", "unsure", "ok"].flat_map(
+      status => expected.filter(each => each.contains(" {status}"))
+    )
+  })
+}
+
 test "a check sees one moment, while records arrive and its report is replaced" {
   with_server(() => {
     sign_in("colleague", analyst_token)
