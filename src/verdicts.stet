@@ -35,6 +35,29 @@ pub fn Traffic.new(before: Map<Label, Size>, after: Map<Label, Size>) -> Traffic
 pub data Objections { to_all: Reasons, by_report: Map<Text, Reasons> }
 
 pub fn objections(compared: EventComparison, traffic: Traffic) -> Objections {
+  // **Enough to go on.** Each report has a reason unless both releases have 100 records and no
+  // uncounted fields.
+  claim result.to_all.is_empty()
+    == (compared.heading.old_records >= 100
+      and compared.heading.new_records >= 100
+      and not compared.has_uncounted_fields)
+
+  // **Small samples.** An event is only called missing where a field could be.
+  claim every reason in result.to_all {
+    if reason.why == "event_missing" { has_stopped(compared.heading, traffic) }
+  }
+
+  // **Nothing left out.** A report has a reason of its own if COMPARE shows anything against it.
+  claim every line in compared.explanations {
+    if line.finding != "added" {
+      every report in line.reports { has_reason(result.by_report, report) }
+    }
+  }
+
+  claim if compared.heading.unmatched is some(paths) {
+    every each in paths { has_reason(result.by_report, each.report) }
+  }
+
   event = compared.heading.event
   var to_all = Reasons(), by_report = Map<Text, Reasons>()
   if shortage(compared.heading, traffic) is some(reason) { to_all.push(Frozen.of(reason)) }
@@ -95,14 +118,33 @@ fn too_few(event: Str, old_records: Int, new_records: Int) -> Reason {
 
 // `events` has each event that a report reads, unless neither release has sent it.
 pub fn judge_all(reports: [Report], events: Map<Text, Objections>) -> List<Verdict> {
+  // **Trust.** Each report gets a verdict, which is `ok` just if each event that it reads has been
+  // compared, and has nothing against it.
+  claim result.size == reports.size
+  claim every verdict in result {
+    any report in reports {
+      verdict.report == report.name and (verdict.status is :ok) == is_clear(report, events)
+    }
+  }
+
+  claim every report in reports {
+    any verdict in result { verdict.report == report.name }
+  }
+
   reports
     .map(report => judge(report, events))
     .sorted_by(verdict => (Int(verdict.status), verdict.report[..]))
 }
 
 fn judge(report: Report, events: Map<Text, Objections>) -> Verdict {
+  claim result.report == report.name and (result.status is :ok) == is_clear(report, events)
+
+  names = report.reads.keys().sorted()
   var reasons = Reasons()
-  for event in report.reads.keys().sorted() {
+  for at, event in names {
+    invariant reasons.is_empty()
+      == every each in names[..at] { is_clear_in(each, report.name, events) }
+
     if events.get(event) is some(found) {
       reasons.extend(found.to_all)
       if found.by_report.get(report.name) is some(own) { reasons.extend(own) }
@@ -121,4 +163,25 @@ fn status_of(reasons: [Frozen<Reason>]) -> Status {
 
 fn Reason.is_doubt(self) -> Bool {
   @why[..] is "too_few" | "uncounted" | "undecided" | "unmatched"
+}
+
+// ## What the claims mean
+
+spec fn has_stopped(heading: Heading, traffic: Traffic) -> Bool {
+  heading.new_records == 0
+    and evidence.is_large_sample(traffic.before, heading.old_records, traffic.after)
+}
+
+spec fn has_reason(by_report: Map<Text, Reasons>, report: Str) -> Bool {
+  by_report.get(report) is some(own) and not own.is_empty()
+}
+
+spec fn is_clear(report: Report, events: Map<Text, Objections>) -> Bool {
+  every event, _ in report.reads { is_clear_in(event, report.name, events) }
+}
+
+spec fn is_clear_in(event: Str, report: Str, events: Map<Text, Objections>) -> Bool {
+  events.get(event) is some(found)
+    and found.to_all.is_empty()
+    and not has_reason(found.by_report, report)
 }
