@@ -131,6 +131,7 @@ estimated from its sample. Then it's only `blanked` if it still would be with th
 standard errors off, and is `undecided` if they only suggest it. For large releases:
 - Texts that were all real are `blanked` once 32 of the 100 sampled are blank, and `undecided` from
   20. An old sample with no blank is taken at its word, though 1 in 20 have none when 3% are blank.
+  If it has even one, real values may have to fall by half for more than `undecided`.
 - Texts that are now all blank are `blanked` if 17 of the old sample were real, `undecided` if fewer
   were, and silent if none was. So a text that's real in 3% of the records is `undecided` by chance
   in about 1 of 20 comparisons, and more records don't settle it.
@@ -197,15 +198,19 @@ lines that COMPARE builds for an event, by their `finding` words.
   side's from the new one's.
 - A field is never `missing`, `rarer` or `renamed` unless both profiles counted it and have 100
   records, it was seen at least 17 times, and at its old rate it would have been in at least 12 of
-  the new records. It has also become at most a twentieth as common, or for `rarer`, half.
-- An old field has at most one `missing`, `rarer` or `renamed`. A new field is `added` or a
-  replacement at most once, and only if the new release has sent it and it was at most a twentieth
+  the new records. It has also become at most a twentieth as common, or for `rarer`, half as
+  common or gone from at least 98% of the records to at most 80%.
+- A field is never `blanked` unless it would meet that rule for `rarer` with its numbers that are 0
+  left out, and with every plain text taken as real in the old release and as blank in the new one.
+- An old field has at most one `missing`, `rarer`, `renamed` or `blanked`. A new field is `added` or
+  a replacement at most once, and only if the new release has sent it and it was at most a twentieth
   as common before. No finding pairs two fields unless a rename does.
 - An `undecided` line's summary says that there's too little to tell by, or too many fields to
   count.
 - With 100 records in each release, a field that was in every old record and is counted in no new
-  one is `missing` or `renamed`. A field that both profiles counted, and that has become twenty times
-  as common, is `added` or a replacement.
+  one is `missing` or `renamed`, and one that's counted in at least 98% and then at most 80% is one
+  of those or `rarer`. A field that both profiles counted, and that has become twenty times as
+  common, is `added` or a replacement.
 
 Of the steps that make those lines, it's also proved that each finding gets its own word, so a doubt
 is called `undecided`. A likely pair of a vanished field and a new one is only left out if one of
@@ -214,7 +219,21 @@ them is in another rename, and a pair only loses to a rival that scores as well.
 Which pairs are likely and how they score, changed types and units, which texts are amounts,
 `kinds`, `absent_from`, `reports`, `unmatched`, the rest of the wording, the list of events, and
 writing the lines out as JSON are only tested. So is that less plain changes are found, that chance
-ones aren't, and that a partial switch has a switched amount among its examples.
+ones aren't, and that a partial switch has a switched amount among its examples. Which values are
+blank, that blanked fields are found and shown with the right examples, and that chance in a sample
+of texts doesn't make one are only tested too.
+
+**Checking** (src/verdicts.stet). These hold of the steps that turn COMPARE's lines into verdicts.
+- An event counts against all of its reports just if a release has under 100 records of it or a
+  profile has uncounted fields. It also counts against each report that's named in `unmatched`, or
+  by a finding other than `added`.
+- Each report gets a verdict, which is `ok` just if each event that it reads was compared, and
+  doesn't count against it.
+- An event is never `event_missing` unless the new release has none of it, both releases have 100
+  records, it was seen at least 17 times, and at its old rate it would have been 12 of the new ones.
+
+Gathering the reports and the comparisons, adding up each release's records, choosing between
+`broken` and `unsure`, and the reasons' order and wording are only tested.
 
 **Keeping clients apart** (src/access.stet, src/talk.stet, src/privacy.stet)
 - The access check lets a source send its own records and do nothing else, and lets an analyst do
