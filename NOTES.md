@@ -21,8 +21,8 @@
 7. A finding names every report that reads its field, and no other.
 8. Records that are saved together hold at most 65,536 bytes.
 9. An old field gets at most one of `missing`, `rarer`, `renamed` and `blanked`.
-10. A report is `ok` only if each event that it reads has 100 records and no uncounted fields in both
-    releases, and COMPARE shows nothing against it.
+10. A report is `ok` only if each event that it reads has 100 records and no uncounted fields in
+    both releases, and COMPARE shows nothing against it.
 
 ## Other rules
 - A null, an empty list and an empty object hold no value. So a field that becomes always null is

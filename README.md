@@ -232,8 +232,9 @@ of texts doesn't make one are only tested too.
 - An event is never `event_missing` unless the new release has none of it, both releases have 100
   records, it was seen at least 17 times, and at its old rate it would have been 12 of the new ones.
 
-Gathering the reports and the comparisons, adding up each release's records, choosing between
-`broken` and `unsure`, and the reasons' order and wording are only tested.
+That a finding counts against no other report is only tested. So are gathering the reports and the
+comparisons, adding up each release's records, choosing between `broken` and `unsure`, and the
+reasons' order and wording.
 
 **Keeping clients apart** (src/access.stet, src/talk.stet, src/privacy.stet)
 - The access check lets a source send its own records and do nothing else, and lets an analyst do
