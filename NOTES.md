@@ -1,13 +1,12 @@
 # Notes
 
 ## Open questions
-- **Can a field that's `added` also be `blanked`?** Only a field with no finding about its presence
-  is judged by its blanks, and today `added` doesn't count as one. So a coupon that was in 3% of the
-  records and is now 0 in all of them gets both. Otherwise its reports would be `ok`.
-- **How sure must a sample be for `blanked`?** No sample can show that 98% of the texts were real.
-  Today one with no blank is taken to mean that there were none, and anything else that chance could
-  explain is at most `undecided`. README.md gives the limits. An exact count of blank texts would
-  settle it, but only for releases that are still to come.
+- **What should a record get if its id is saved, but with another text?** The ticket calls it a
+  resend, which gets `OK n`. That would confirm a record and then lose it, against rule 4: a release
+  that sent "undefined" as every id would be told that all was saved. So today it gets
+  `ERR conflict`. As the ticket asks, it changes nothing. A site that stamps each try with a new
+  time gets that error too, and is still counted once. If the id alone should decide, rule 4 needs
+  an exception.
 
 ## Rules that must always hold
 1. A rare field or event is never called gone or blanked on a small sample, and chance in a sample
@@ -23,6 +22,8 @@
 9. An old field gets at most one of `missing`, `rarer`, `renamed` and `blanked`.
 10. A report is `ok` only if each event that it reads has 100 records and no uncounted fields in
     both releases, and COMPARE shows nothing against it.
+11. However often a record with an id is resent, it's counted and charged once.
+12. A record without an id is never taken for a resend, and pays nothing for an id.
 
 ## Other rules
 - A null, an empty list and an empty object hold no value. So a field that becomes always null is
@@ -33,6 +34,7 @@
 - The space beside a currency sign may be a no-break one. Which sign it is makes no difference.
 - A number's one sign, + or -, may stand right before its currency sign, as in "-$5.00".
 - A blank text has to be spelled exactly, so "NULL" and " " are real. "$0.00" is an amount of 0.
+- A field that's `added` can also be `blanked`, as a rare coupon that's now always 0 is.
 - A record counts once for each field. Of a field's values in a list, one is picked at random.
 - A renamed field is also checked for a new type and a new unit, and its findings name the reports
   that read either path.
@@ -53,6 +55,10 @@
 - A profile counts the first 500 fields that it meets. Records with others are still saved, the
   profile and the comparison say that some are uncounted, and those are never called missing.
 - A record is refused if it repeats a name, is over 100 levels deep, or has a path over 256 bytes.
+- An id is measured and compared once its JSON escapes are decoded, and half a surrogate pair is
+  then U+FFFD. A resend's whole text is compared byte for byte, including its spaces.
+- A line that isn't a valid record gets its usual error, whatever id it has.
+- Records that were saved before ids were remembered have none, and no id is ever forgotten.
 - An example's value is cut after 100 bytes. RECORD has all of it.
 - No charge is ever refunded or worked out again, so profiles and samples that were saved before the
   quota counted them stay free. A source that has used its quota up waits for a higher `--quota-mb`.
