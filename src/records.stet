@@ -6,11 +6,15 @@ import ./values { Value }
 
 pub const max_path_size = 256
 
+// What a site calls one of its records, so that it can send it again.
+pub type Id = Text where 1 <= it.size <= 100
+
 // A field is named by its path, such as `cart.total` or `items[].price`. It has several values if
 // it's in a list. A null, an empty list and an empty object hold no value, so they make no field.
 pub type Record {
   pub readonly key: ProfileKey,
   pub readonly original: Text,
+  pub readonly id: Id?,
   pub readonly fields: Map<Text, List<Value>>,
 }
 
@@ -25,8 +29,11 @@ pub fn parse(key: ProfileKey, text: Str) -> Record {
   var fields = Map<Text, List<Value>>()
   for member in members { add_fields(edit fields, escape(member.name), member.value) }
 
-  Record { key, original: text, fields }
+  Record { key, original: text, id: id_of(document.root()), fields }
 }
+
+// This doesn't go by the record's fields, whose long values are cut.
+fn id_of(record: json.Node) -> Id? { Id.of(try record.get("event_id")?.as_text()) }
 
 // allow(may-not-terminate): each level makes the path longer, and its size is limited.
 fn add_fields(edit fields: Map<Text, List<Value>>, path: Str, node: json.Node) {

@@ -39,6 +39,26 @@ test "a path has a longest size" {
   expect paths_of("\{\"a\":{"[".repeat(9000)}{"]".repeat(9000)}}") fails Rejection.record
 }
 
+fn id_in(value: Str) -> Id? { parse(key, "\{\"event_id\":{value}}").id }
+
+test "an id is a top-level event_id that's a text, which is still a field" {
+  expect id_in(`"a1"`) == "a1" and id_in(`"7"`) == "7" and id_in(`" "`) == " "
+  expect id_in(each("7", "true", "null", `["a1"]`, `{"event_id":"a1"}`)) is none
+  expect parse(key, each(`{}`, `{"Event_id":"a1"}`, `{"meta":{"event_id":"a1"}}`)).id is none
+  expect paths_of(`{"event_id":"a1"}`) == ["event_id"]
+}
+
+test "an id has 1 to 100 bytes, once its escapes are decoded" {
+  expect id_in(`""`) is none
+  for (written, decoded) in [("x", "x"), ("é", "é"), (`\u00e9`, "é")] {
+    longest = 100 / decoded.size
+    expect id_in("\"{written.repeat(longest)}\"") == decoded.repeat(longest)
+    expect id_in("\"{written.repeat(longest)}x\"") is none
+  }
+
+  expect parse(key, `{"event\u005fid":"\u00611"}`).id == "a1"
+}
+
 test "any JSON is kept as it was written, or rejected" (sample: json.Sample) {
   text = "\{\"a\": {json.encode(sample.tree())}}"
   record = parse(key, text) catch _ { return }
