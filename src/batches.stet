@@ -1,19 +1,20 @@
 // Saves the records that arrived together, as far as their source's quota allows.
 part of state
 
-// Returns each record's number, or none for one that its source's quota has no room for.
-pub fn State.collect_batch(edit self, batch: [Record], quota: Int, now: Moment) -> List<Int?> {
+// Returns what became of each record.
+pub fn State.collect_batch(edit self, batch: [Record], quota: Int, now: Moment) -> List<Outcome> {
   spec saved = (old self).admitted(batch, quota)
 
-  // **Replies.** A record is refused just if it doesn't fit, and otherwise gets the next number.
+  // **Replies.** A record whose id is saved is answered from that. Any other is refused just if it
+  // doesn't fit, and otherwise gets the next number.
   claim result.size == batch.size
   claim every i, record in batch {
     (old self).is_reply(result[i], (old self).admitted(batch[..i], quota), record, quota)
   }
 
   // **Originals.** Each number is new, and is where that same record is saved.
-  claim every i, number in result {
-    if number is some(n) {
+  claim every i, outcome in result {
+    if outcome is :saved(n) {
       (old @originals).row((batch[i].key, n)) is none
         and @originals.row((batch[i].key, n))?.text == some(batch[i].original)
     }
@@ -22,7 +23,7 @@ pub fn State.collect_batch(edit self, batch: [Record], quota: Int, now: Moment) 
   claim keeps_originals(old self, self)
 
   // **Separate releases.** A profile and its samples only learn from the records that were saved
-  // under its labels. A refused record changes nothing.
+  // under its labels. A resent or refused record changes nothing.
   claim every key: ProfileKey { @has_counted(old self, key, saved) }
   claim every key: ProfileKey {
     if not saved.any(record => record.key == key) { @is_same_under(key, old self) }
@@ -38,15 +39,15 @@ pub fn State.collect_batch(edit self, batch: [Record], quota: Int, now: Moment) 
   // **Real examples.**
   claim @has_sampled(old self, batch, result)
 
-  var numbers = List<Int?>()
+  var outcomes = List<Outcome>()
   for at, record in batch {
-    invariant numbers.size == at
+    invariant outcomes.size == at
     invariant every i in 0..at {
-      (old self).is_reply(numbers[i], (old self).admitted(batch[..i], quota), batch[i], quota)
+      (old self).is_reply(outcomes[i], (old self).admitted(batch[..i], quota), batch[i], quota)
     }
 
-    invariant every i, number in numbers {
-      if number is some(n) {
+    invariant every i, outcome in outcomes {
+      if outcome is :saved(n) {
         (old @originals).row((batch[i].key, n)) is none
           and @originals.row((batch[i].key, n))?.text == some(batch[i].original)
       }
@@ -74,12 +75,12 @@ pub fn State.collect_batch(edit self, batch: [Record], quota: Int, now: Moment) 
     }
 
     invariant if (old self).admitted(batch[..at], quota).is_empty() { identical(self, old self) }
-    invariant @has_sampled(old self, batch, numbers)
+    invariant @has_sampled(old self, batch, outcomes)
 
-    numbers.push(@collect(record, quota, now))
+    outcomes.push(@collect(record, quota, now))
   }
 
-  numbers
+  outcomes
 }
 
 // ## What the claims mean
@@ -94,6 +95,27 @@ spec fn State.counts_after(self, key: ProfileKey, saved: [Record]) -> Profile {
   last = saved.last() else return @counts(key)
   counts = @counts_after(key, saved[..saved.size - 1])
   if last.key == key { charges.addition(counts, last).counts.undated() } else { counts }
+}
+
+// The number that an id has, once these records have been saved.
+spec fn State.number_after(self, key: ProfileKey, id: Id?, saved: [Record]) -> Int? {
+  last = saved.last() else return @number_of(key, id)
+  earlier = saved[..saved.size - 1]
+  if has_id(last, key, id) { @next_number(key, earlier) } else { @number_after(key, id, earlier) }
+}
+
+spec fn State.text_after(self, key: ProfileKey, number: Int, saved: [Record]) -> Text? {
+  last = saved.last() else return @text_of(key, number)
+  earlier = saved[..saved.size - 1]
+  if last.key == key and number == @next_number(key, earlier) {
+    last.original
+  } else {
+    @text_after(key, number, earlier)
+  }
+}
+
+spec fn State.next_number(self, key: ProfileKey, earlier: [Record]) -> Int {
+  @record_count(key) + earlier.count(each => each.key == key) + 1
 }
 
 // A charge only depends on the record, and on the counts of its own profile.
@@ -114,20 +136,29 @@ spec fn State.fits(self, earlier: [Record], record: Record, quota: Int) -> Bool 
     <= quota
 }
 
-// The records of a batch that aren't refused.
+// The records of a batch that are neither resent nor refused.
 spec fn State.admitted(self, batch: [Record], quota: Int) -> [Record] {
   claim every record in result { batch.has(record) }
 
   last = batch.last() else return []
   earlier = @admitted(batch[..batch.size - 1], quota)
-  if @fits(earlier, last, quota) { earlier + [last] } else { earlier }
+  is_new = @number_after(last.key, last.id, earlier) is none
+  if is_new and @fits(earlier, last, quota) { earlier + [last] } else { earlier }
 }
 
-spec fn State.is_reply(self, reply: Int?, earlier: [Record], record: Record, quota: Int) -> Bool {
-  match reply {
-    none => not @fits(earlier, record, quota)
-    some(number) => @fits(earlier, record, quota)
-      and number == @record_count(record.key) + earlier.count(each => each.key == record.key) + 1
+spec fn State.is_reply(
+  self,
+  reply: Outcome,
+  earlier: [Record],
+  record: Record,
+  quota: Int,
+) -> Bool {
+  if @number_after(record.key, record.id, earlier) is some(number) {
+    is_answer(reply, record, number, @text_after(record.key, number, earlier))
+  } else if @fits(earlier, record, quota) {
+    reply is :saved(number) and number == @next_number(record.key, earlier)
+  } else {
+    reply is :over_quota
   }
 }
 
@@ -160,11 +191,11 @@ spec fn State.has_counted(self, before: State, key: ProfileKey, saved: [Record])
 }
 
 // Whether each value that's new in a sample is from a record of the batch, and has its number.
-spec fn State.has_sampled(self, before: State, batch: [Record], numbers: [Int?]) -> Bool {
+spec fn State.has_sampled(self, before: State, batch: [Record], outcomes: [Outcome]) -> Bool {
   every key: SampleKey {
     @samples.row(key) == before.samples.row(key)
-      or (@samples.row(key) is some(sampled) and any i in 0..min(batch.size, numbers.size) {
-        numbers[i] is some(number) and is_taken_from(key, sampled, batch[i], number)
+      or (@samples.row(key) is some(sampled) and any i in 0..min(batch.size, outcomes.size) {
+        outcomes[i] is :saved(number) and is_taken_from(key, sampled, batch[i], number)
       })
   }
 }

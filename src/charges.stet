@@ -29,6 +29,7 @@ fn charge_for(record: Record, chosen: Map<Text, Value>, counts: Profile) -> Int 
   labels = record.key.source.size + record.key.release.size + record.key.event.size
   var charge = max(labels + record.original.size, entry_size)
   if counts.records == 1 { charge += entry_size + labels }
+  if record.id is some(id) { charge += entry_size + labels + id.size }
   for path, value in chosen {
     tally = counts.fields.get(path) else continue
     if tally.total() == 1 { charge += field_weight * (entry_size + path.size) }

@@ -203,6 +203,66 @@ test "a source that has used up its quota doesn't stop the others" {
   })
 }
 
+// ## Resending
+
+fn with_id(id: Str, labels: Str = "shop v1 purchase") -> Text {
+  "EVENT {labels} \{\"event_id\":\"{id}\",\"price\":19.99}"
+}
+
+fn confirmations(numbers: [Int]) -> Text { numbers.map(number => "OK {number}\n").join("") }
+
+test "a resent record gets its first number, and changes nothing in its profile" {
+  with_server(() => {
+    expect ["a1", "a2", "a1", "a3"].map(id => send("shop", with_id(id)))
+      == ["OK 1", "OK 2", "OK 1", "OK 3"]
+    expect query("PROFILE shop v1 purchase", ["records", "field", "present"])
+      == ["3", "event_id 3", "price 3"]
+    expect send("analyst", "RECORD shop v1 purchase 3")
+      == `{"event_id":"a3","price":19.99}` + "\nOK"
+    expect send("analyst", "RECORD shop v1 purchase 4").starts_with("ERR missing")
+
+    profile = send("analyst", "PROFILE shop v1 purchase")
+    wait(1s)
+    expect send("shop", with_id("a2")) == "OK 2"
+    expect send("analyst", "PROFILE shop v1 purchase") == profile
+  })
+}
+
+test "a different record with a saved id is refused, since confirming it would lose it" {
+  with_server(() => {
+    first = with_id("a1")
+    refusal = "ERR conflict a different record is already saved with that event_id\n"
+    expect send_all("shop", [first, first.replace("19.99", "5"), first, "{first} ", with_id("a2")])
+      == "OK 1\n{refusal}OK 1\n{refusal}OK 2\n"
+    expect query("RECORD shop v1 purchase 1", ["price"]) == ["19.99"]
+    expect query("PROFILES", ["records"]) == ["2"]
+  })
+}
+
+test "an id belongs to one source, release and event" {
+  with_server(() => {
+    expect send("shop", with_id("a1")) == "OK 1"
+    for labels in ["shop v2 purchase", "shop v1 refund", "other v1 purchase"] {
+      expect send_all(labels.cut(' ').0, [with_id("a2", labels), with_id("a1", labels)])
+        == confirmations([1, 2])
+    }
+  })
+}
+
+test "a record without an id is saved each time that it's sent" {
+  with_server(() => {
+    lines = [
+      `{"price":5}`,
+      `{"event_id":7}`,
+      `{"event_id":""}`,
+      `{"meta":{"event_id":"a1"}}`,
+      `{"event_id":"X"}`.replace("X", "x".repeat(101)),
+      `{"event_id":"X"}`.replace("X", "x".repeat(100)),
+    ].flat_map(text => List.filled(2, "EVENT shop v1 purchase {text}"))
+    expect send_all("shop", lines) == confirmations([1, 2, 3, 4, 5, 6, 7, 8, 9, 10, 11, 11])
+  })
+}
+
 // ## Profiles
 
 test "releases that run together keep separate profiles" {
@@ -742,6 +802,19 @@ test "each report gets a verdict with its reasons, and the broken ones come firs
     for arguments in ["shop v1 v2 typo", "shop v1 v9", "shop v9 v2 revenue", "other v1 v2"] {
       expect send("analyst", "CHECK {arguments}").starts_with("ERR missing")
     }
+  })
+}
+
+test "one purchase that's caught in a retry loop doesn't break a report" {
+  with_server(() => {
+    declare("promos", `{"purchase":["coupon"]}`)
+    send_records("shop v1 purchase", 300, i => {
+      "'event_id':'p{i + 1}','price':19.99{if i % 2 == 1 { ",'coupon':'SAVE'" } else { "" }}"
+    })
+
+    send_records("shop v2 purchase", 150, _ => "'event_id':'a1','price':19.99")
+    expect query("PROFILES shop v2", ["records"]) == ["1"]
+    expect verdicts() == ["promos unsure, purchase too_few, purchase undecided coupon"]
   })
 }
 

@@ -12,6 +12,7 @@ pub table Rejection | message: Str                                      | ends_c
   path              | "a field's path is at most 256 bytes"             | false
   report            | `a report is a JSON object such as {"purchase":["price"]}` | false
   quota             | "the source has used up its quota"                | false
+  conflict          | "a different record is already saved with that event_id" | false
   missing           | "nothing has been saved under that name"          | false
 }
 

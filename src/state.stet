@@ -7,7 +7,7 @@ import ./charges { Addition }
 import ./fields { Example, Field, SampledProfile }
 import ./labels { KeyParts, Label, ProfileKey, Scope }
 import ./profiles { Profile }
-import ./records { Record }
+import ./records { Id, Record }
 import ./rejection { Rejection }
 import ./reports { Report }
 import ./sampling
@@ -17,6 +17,7 @@ const max_reports_per_source = 1_000
 
 data Original { text: Text }
 data Usage { bytes: Int }
+data Identified { record: Int }  // The number of the record that was saved with an id.
 
 // A sample has a row for each value, so that a record only writes the few that it replaces.
 type SampleKey = (ProfileKey, Text, Text, Int)  // The field's path, the form's name and the slot.
@@ -26,6 +27,7 @@ pub type State {
   profiles: store.Table<KeyParts, Profile, store.OnDisk> = store.Table(),
   // Each profile's records are numbered from 1, in the order that they arrived.
   originals: store.Table<(ProfileKey, Int), Original, store.OnDisk> = store.Table(),
+  ids: store.Table<(ProfileKey, Id), Identified, store.OnDisk> = store.Table(),
   samples: store.Table<SampleKey, Sampled, store.OnDisk> = store.Table(),
   usage: store.Table<Label, Usage> = store.Table(),                            // by source
   reports: store.Table<(Label, Label), Report, store.OnDisk> = store.Table(),  // by source and name
@@ -45,6 +47,14 @@ pub State is saved_state.Stored {
       tx.keeps_rule("an original record is never rewritten or removed", originals_are_fixed)
     proved require kept_originals_are_fixed
 
+    ids_are_fixed = after.ids.all_changes(before.ids, ((key, _), earlier, row) => {
+      earlier is none and row is some(named) and after.originals.has((key, named.record))
+    })
+
+    kept_ids_are_fixed =
+      tx.keeps_rule("an id names a record of its own profile, for good", ids_are_fixed)
+    proved require kept_ids_are_fixed
+
     counts_match = after.profiles.all_changes(before.profiles, (parts, _, profile) => {
       profile?.records == after.originals.count_under(ProfileKey.of_parts(parts))
     })
@@ -63,22 +73,49 @@ pub State is saved_state.Stored {
 
 // ## Records and profiles
 
-// Saves a record, adds it to the profile for its labels, and returns its number. Returns none if
-// its source's quota has no room for it.
-pub fn State.collect(edit self, record: Record, quota: Int, now: Moment) -> Int? {
-  spec added = charges.addition((old self).counts(record.key), record)
+// What became of a record. Only `saved` changes anything.
+pub type Outcome =
+  | saved(Int)   // It's new, and has this number.
+  | resent(Int)  // It was already saved, with this number.
+  | conflict     // Its id is saved with another text.
+  | over_quota
 
-  // **Quota.** It's refused just if its charge doesn't fit, and then it changes nothing.
-  claim (result is none) == ((old self).used(record.key.source) + added.charge > quota)
-  claim if result is none { identical(self, old self) }
+// Saves a record and adds it to the profile for its labels, unless its id is already saved there or
+// its source's quota has no room for it.
+pub fn State.collect(edit self, record: Record, quota: Int, now: Moment) -> Outcome {
+  spec added = charges.addition((old self).counts(record.key), record)
+  spec known = (old self).number_of(record.key, record.id)
+
+  // **Resends.** A record whose id is saved isn't saved again, whatever the quota.
+  claim match known {
+    some(number) => is_answer(result, record, number, (old self).text_of(record.key, number))
+    none => result is :saved(_) | :over_quota
+  }
+
+  // An id is remembered just if its record is saved.
+  claim every key: ProfileKey {
+    every id: Id? {
+      @number_of(key, id)
+        == if result is :saved(number) and has_id(record, key, id) {
+          some(number)
+        } else {
+          (old self).number_of(key, id)
+        }
+    }
+  }
+
+  // **Quota.** Any other is refused just if its charge doesn't fit.
+  claim (result is :over_quota)
+    == (known is none and (old self).used(record.key.source) + added.charge > quota)
+  claim if result is not :saved(_) { identical(self, old self) }
   claim every source: Label {
     @used(source)
       == (old self).used(source)
-        + if result is not none and source == record.key.source { added.charge } else { 0 }
+        + if result is :saved(_) and source == record.key.source { added.charge } else { 0 }
   }
 
   // **Separate releases.** A record is counted in its own profile, and changes no other.
-  claim if result is some(number) {
+  claim if result is :saved(number) {
     @profiles.row(record.key.parts())?.records == some(number)
       and number == ((old @profiles).row(record.key.parts())?.records else 0) + 1
       and identical(@counts(record.key), added.counts.undated())
@@ -90,13 +127,13 @@ pub fn State.collect(edit self, record: Record, quota: Int, now: Moment) -> Int?
   }
 
   // **Exact counts.** It adds one to the count of each field that it has, and to no other.
-  claim if result is not none {
+  claim if result is :saved(_) {
     @profiles.row(record.key.parts()) is some(profile)
       and profile.adds((old @profiles).row(record.key.parts()) else Profile(now), [record.fields])
   }
 
   // **Real examples.** A sample only gains a value that this record has for that field.
-  claim if result is some(number) {
+  claim if result is :saved(number) {
     every key: SampleKey {
       @samples.row(key) == (old @samples).row(key)
         or (@samples.row(key) is some(sampled) and is_taken_from(key, sampled, record, number))
@@ -104,17 +141,24 @@ pub fn State.collect(edit self, record: Record, quota: Int, now: Moment) -> Int?
   }
 
   // **Originals.** It's saved as it was sent, under a number that no other record had.
-  claim if result is some(number) {
+  claim if result is :saved(number) {
     @originals.row((record.key, number))?.text == some(record.original)
       and (old @originals).row((record.key, number)) is none
       and @originals.differs_only_at(old @originals, (record.key, number))
+  }
+
+  if record.id is some(id) and @ids.get((record.key, id)) is some(named) {
+    text = @original(record.key, named.record) else panic("an id names a saved record")
+
+    // To confirm a different text would be to lose it.
+    return if text == record.original { :resent(named.record) } else { :conflict }
   }
 
   earlier = @profile(record.key) else Profile(now)
   first_seen = earlier.first_seen
   Addition { counts, chosen, charge } = charges.addition(earlier.undated(), record)
   used = @usage.get(record.key.source)?.bytes else 0
-  if charge > quota - used { return none }
+  if charge > quota - used { return :over_quota }
   @usage.put(record.key.source, Usage { bytes: used + charge })
 
   number = counts.records
@@ -129,7 +173,27 @@ pub fn State.collect(edit self, record: Record, quota: Int, now: Moment) -> Int?
 
   @profiles.put(record.key.parts(), counts.dated(first_seen, now))
   @originals.insert((record.key, number), Original { text: record.original })
-  number
+  if record.id is some(id) { @ids.insert((record.key, id), Identified { record: number }) }
+  :saved(number)
+}
+
+spec fn State.number_of(self, key: ProfileKey, id: Id?) -> Int? { @ids.row((key, try id))?.record }
+
+spec fn State.text_of(self, key: ProfileKey, number: Int) -> Text? {
+  @originals.row((key, number))?.text
+}
+
+spec fn has_id(record: Record, key: ProfileKey, id: Id?) -> Bool {
+  record.key == key and record.id == id and id is not none
+}
+
+// Whether this is the answer to a record whose id is saved with this number and text.
+spec fn is_answer(outcome: Outcome, record: Record, number: Int, text: Text?) -> Bool {
+  if text == some(record.original) {
+    outcome is :resent(n) and n == number
+  } else {
+    outcome is :conflict
+  }
 }
 
 spec fn is_taken_from(key: SampleKey, sampled: Sampled, record: Record, number: Int) -> Bool {

@@ -10,7 +10,7 @@ fn State.send(edit self, release: Label, text: Str) {
 // Returns whether the rules allow this edit, starting from a State with a record in each release.
 fn is_allowed<E>(make_edit: fn(edit State) fails E) -> Bool {
   var before = State()
-  for release in ["v1", "v2"] { before.send(release, `{"a":1}`) }
+  for release in ["v1", "v2"] { before.send(release, `{"a":1,"event_id":"a"}`) }
 
   var after = copy before, tx = saved_state.fake_tx("", Moment.epoch())
   make_edit(edit after)
@@ -22,6 +22,16 @@ test "an original can be added, but not rewritten or removed" {
   expect is_allowed(state => state.send("v1", `{"a":2}`))
   expect not is_allowed(state => state.originals.put((key_of("v1"), 1), Original { text: "\{}" }))
   expect not is_allowed(state => state.originals.remove((key_of("v1"), 1)))
+}
+
+test "an id can be added with its record, but not moved, forgotten or left with no record" {
+  expect is_allowed(state => state.send("v1", `{"event_id":"b"}`))
+  expect not is_allowed(state => state.ids.remove((key_of("v1"), "a")))
+  expect not is_allowed(state => state.ids.put((key_of("v1"), "b"), Identified { record: 2 }))
+  expect not is_allowed(state => {
+    state.send("v1", `{}`)
+    state.ids.put((key_of("v1"), "a"), Identified { record: 2 })
+  })
 }
 
 test "a profile can't count another release's record" {
@@ -120,7 +130,7 @@ test "a record that's refused partway through a batch takes no number and none o
   new_profile = 16 + "shopv1buy".size
   with_new_field = `shopv1buy{"a":1}`.size + 32 * (16 + "a".size) + 16 + "shopv1buya1".size
   expect state.collect_batch(batch, new_profile + 2 * with_new_field, Moment.epoch())
-    == [1, none, 2, none]
+    == [:saved(1), :over_quota, :saved(2), :over_quota]
   expect state.original(key_of("v1"), 2) == `{"b":3}`
   expect state.profile(key_of("v1"))?.fields.keys() == ["a", "b"]
 }
@@ -212,7 +222,8 @@ test "what a source was charged under the earlier rule stands" {
   state.usage.put("shop", Usage { bytes: `shopv1buy{"a":1}`.size })
 
   batch = [`{}`, `{}`].map(text => records.parse(key_of("v1"), text))
-  expect state.collect_batch(batch, `shopv1buy{"a":1}`.size + 16, Moment.epoch()) == [2, none]
+  expect state.collect_batch(batch, `shopv1buy{"a":1}`.size + 16, Moment.epoch())
+    == [:saved(2), :over_quota]
 }
 
 test "a source that has all the reports it may have can still change them" {

@@ -13,7 +13,7 @@ import ./queries
 import ./records { Record }
 import ./rejection { Rejection }
 import ./reports { Report }
-import ./state { database, State }
+import ./state { database, Outcome, State }
 
 pub const options: listener.Options = listener.Options {
   idle_timeout: 5m,
@@ -94,11 +94,7 @@ fn serve_request(edit connection: listener.Connection, caller: Caller, quota: In
   match allowed_request(caller, line) {
     :event(first) => {
       batch = gather_batch(edit connection, caller, first)
-      for number in save_records(batch, quota) {
-        connection.send(
-          if number is some(saved) { "OK {saved}\n" } else { Rejection.quota.reply() }
-        )
-      }
+      for outcome in save_records(batch, quota) { connection.send(reply_to(outcome)) }
     }
     :declare_report(source, report) => {
       declare_report(source, report)
@@ -115,11 +111,19 @@ fn serve_request(edit connection: listener.Connection, caller: Caller, quota: In
   }
 }
 
-fn save_records(batch: [Record], quota: Int) -> List<Int?> {
+fn reply_to(outcome: Outcome) -> Text {
+  match outcome {
+    :saved(number) | :resent(number) => "OK {number}\n"
+    :conflict => Rejection.conflict.reply()
+    :over_quota => Rejection.quota.reply()
+  }
+}
+
+fn save_records(batch: [Record], quota: Int) -> List<Outcome> {
   claim before State.collect_batch(_, given, _, _) { identical(given, batch) }
   claim never uses State.collect except [State.collect_batch]
   claim if succeeds {
-    any State.collect_batch(_, _, _, _) returned numbers { numbers == result }
+    any State.collect_batch(_, _, _, _) returned outcomes { outcomes == result }
   }
 
   database.change(rules.no_caller(), (state, tx) => state.collect_batch(batch, quota, tx.now))
