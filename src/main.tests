@@ -2,7 +2,7 @@
 import json
 import tasks
 import server/scenarios {
-  close, power_loss, set_disk_fault, start, wait, write_bytes, write_bytes_until,
+  close, kill, power_loss, set_disk_fault, start, wait, write_bytes, write_bytes_until,
 }
 
 with scenarios
@@ -51,6 +51,10 @@ fn sign_in_everyone() {
 
 fn restart_after_power_loss() {
   power_loss()
+  start_again()
+}
+
+fn start_again() {
   start([])
   for connection in ["shop", "other", "analyst"] { close(connection) }
 
@@ -260,6 +264,92 @@ test "a record without an id is saved each time that it's sent" {
       `{"event_id":"X"}`.replace("X", "x".repeat(100)),
     ].flat_map(text => List.filled(2, "EVENT shop v1 purchase {text}"))
     expect send_all("shop", lines) == confirmations([1, 2, 3, 4, 5, 6, 7, 8, 9, 10, 11, 11])
+  })
+}
+
+test "resends are known among lines sent without waiting, and on two connections at once" {
+  with_server(() => {
+    expect send_all("shop", ["a1", "a1", "a1", "a2"].map(id => with_id(id)))
+      == confirmations([1, 1, 1, 2])
+
+    sign_in("twin", shop_token)
+    lines = List.filled_by(1000, i => with_id("b{i + 1}"))
+    replies = tasks.map(["shop", "twin"], connection => send_all(connection, lines))
+    expect replies == List.filled(2, confirmations(List.filled_by(1000, i => i + 3)))
+    expect query("PROFILES", ["records"]) == ["1002"]
+  })
+}
+
+test "of the records that race for one id, just the copies of the saved one are confirmed" {
+  with_server(() => {
+    for i in 0..3 { sign_in("client-{i}", shop_token) }
+
+    lines = ["1", "1", "2"].map(price => with_id("a1").replace("19.99", price))
+    replies = simulate(only: [], () => tasks.map_index(3, i => send("client-{i}", lines[i])))
+
+    saved = send("analyst", "RECORD shop v1 purchase 1").trim_suffix("\nOK")
+    for i, reply in replies {
+      expect if lines[i].ends_with(saved) {
+        reply == "OK 1"
+      } else {
+        reply.starts_with("ERR conflict")
+      }
+    }
+
+    expect query("PROFILES", ["records"]) == ["1"]
+  })
+}
+
+test "ids are remembered after a kill or a power failure" {
+  loses_power = each(false, true)
+  with_server(() => {
+    expect send_all("shop", ["a1", "a2"].map(id => with_id(id))) == confirmations([1, 2])
+    if loses_power { power_loss() } else { kill() }
+    start_again()
+    expect ["a2", "a1", "a3"].map(id => send("shop", with_id(id))) == ["OK 2", "OK 1", "OK 3"]
+  })
+}
+
+test "a resend isn't confirmed while its first copy is still on its way to the disk" {
+  with_server(() => {
+    sign_in("twin", shop_token)
+    set_disk_fault(:slow(2s))
+    for connection in ["shop", "twin"] {
+      expect write_bytes(connection, "{with_id("a1")}\n", 200ms).bytes().is_empty()
+    }
+
+    for connection in ["shop", "twin"] {
+      expect write_bytes(connection, "", 10s).bytes() == "OK 1\n"
+    }
+  })
+}
+
+test "a record that couldn't be saved leaves no id, so its resend isn't confirmed" {
+  with_server(() => {
+    sign_in("twin", shop_token)
+    set_disk_fault(:full)
+    for connection in ["shop", "twin"] {
+      expect send(connection, with_id("a1")).starts_with("ERR down")
+    }
+  })
+}
+
+test "whatever fails, sending everything again saves each record once, under its confirmed number" {
+  with_server(() => {
+    sign_in("twin", shop_token)
+    lines = ["a1", "a2"].map(id => with_id(id))
+    replies = simulate(() => tasks.map(["shop", "twin"], connection => send_all(connection, lines)))
+
+    settle_after_faults()
+    restart_after_power_loss()
+    confirmed = replies.flat_map(reply => reply.lines().filter(line => line.starts_with("OK")))
+    for line in confirmed {
+      number = line.trim_prefix("OK ")
+      expect query("RECORD shop v1 purchase {number}", ["event_id"]) == ["a{number}"]
+    }
+
+    expect send_all("shop", lines) == confirmations([1, 2])
+    expect query("PROFILE shop v1 purchase", ["records", "present"]) == ["2", "2", "2"]
   })
 }
 
