@@ -464,14 +464,15 @@ test "whatever fails during a batch, each confirmed number is its own record's" 
 type Source = shop | other
 type Release = v1 | v10
 type Member = a | ab | b
+type Tag = x | xy  // A record's event_id.
 
 // A large record takes a third of the `room` that each source is left.
-data Sent { source: Source, release: Release, members: Set<Member>, is_large: Bool }
+data Sent { source: Source, release: Release, members: Set<Member>, is_large: Bool, tag: Tag? }
 type Lines = List<Sent> where it.size <= 5
-type Action = both_send(shop: Lines, other: Lines) | lose_power
+type Action = both_send(shop: Lines, other: Lines) | resend_all | lose_power
 type Actions = List<Action> where it.size <= 5
 
-data Saved { labels: Text, members: Set<Member>, id: Int, text: Text }
+data Saved { labels: Text, members: Set<Member>, id: Int, tag: Tag?, text: Text }
 
 const room = 6_000
 
@@ -486,9 +487,11 @@ fn fill_quota(source: Source, leaving: Int) {
 
 // Each member's value is `id`, so that a record can't be mistaken for another.
 fn Sent.to_saved(self, id: Int) -> Saved {
-  members = @members.map(member => "\"{member}\":{id}").join(",")
+  var members = @members.map(member => "\"{member}\":{id}")
+  if @tag is some(tag) { members.push("\"event_id\":\"{tag}\"") }
   padding = if @is_large { " ".repeat(room / 3) } else { "" }
-  Saved { labels: "{@source} {@release} buy", members: @members, id, text: "\{{members}{padding}}" }
+  text = "\{{members.join(",")}{padding}}"
+  Saved { labels: "{@source} {@release} buy", members: @members, id, tag: @tag, text }
 }
 
 // README.md's rule, for records that are too few to fill a sample.
@@ -503,6 +506,12 @@ fn total_charge(own: [Saved]) -> Int {
       if not earlier.any(each => each.members.has(member)) { total += 32 * (16 + member.name.size) }
       total += 16 + labels + member.name.size + "{record.id}".size
     }
+
+    if record.tag is some(tag) {
+      if earlier.all(each => each.tag is none) { total += 32 * (16 + "event_id".size) }
+      total += 16 + labels + "event_id".size + tag.name.size  // for its sample
+      total += 16 + labels + tag.name.size
+    }
   }
 
   total
@@ -511,6 +520,12 @@ fn total_charge(own: [Saved]) -> Int {
 // Returns the start of the reply that a source should get. `own` has only that source's records.
 fn offer(edit own: List<Saved>, source: Source, record: Saved) -> Text {
   if not record.labels.starts_with("{source} ") { return "ERR forbidden" }
+  for i, earlier in own.filter(each => each.labels == record.labels) {
+    if record.tag is not none and record.tag == earlier.tag {
+      return if record.text == earlier.text { "OK {i + 1}" } else { "ERR conflict" }
+    }
+  }
+
   if total_charge(own + [record]) > room { return "ERR quota" }
   own.push(record)
   "OK {own.count(each => each.labels == record.labels)}"
@@ -533,6 +548,9 @@ fn expect_profile(labels: Str, saved: [Saved]) {
     if present > 0 { counts.push("{member} {present}") }
   }
 
+  tagged = saved.count(record => record.tag is not none)
+  if tagged > 0 { counts.push("event_id {tagged}") }
+
   expect query("PROFILE {labels}", ["records", "field", "present"]) == counts
 }
 
@@ -542,17 +560,28 @@ test "the server agrees with a plain list of each source's records" (actions: Ac
     for source in Source.all { fill_quota(source, leaving: room) }
 
     var model = [List<Saved>(), List<Saved>()], id = 0
+    var history = [List<Saved>(), List<Saved>()]
     for action in actions {
-      :both_send(from_shop, from_other) = action else {
-        restart_after_power_loss()
-        continue
+      var outgoing = [List<Saved>(), List<Saved>()]
+      match action {
+        :both_send(from_shop, from_other) => for at, lines in [from_shop, from_other] {
+          for sent in lines {
+            id += 1
+            outgoing[at].push(sent.to_saved(id))
+          }
+
+          history[at].extend(outgoing[at])
+        }
+        :resend_all => outgoing = copy history
+        :lose_power => {
+          restart_after_power_loss()
+          continue
+        }
       }
 
       var requests = [List<Text>(), List<Text>()], expected = [List<Text>(), List<Text>()]
-      for at, lines in [from_shop, from_other] {
-        for sent in lines {
-          id += 1
-          record = sent.to_saved(id)
+      for at, lines in outgoing {
+        for record in lines {
           requests[at].push("EVENT {record.labels} {record.text}\n")
           expected[at].push(offer(edit model[at], Source.all[at], record))
         }

@@ -178,6 +178,10 @@ fn plain_charge(record: Record, before: State, after: State) -> Int {
   old_paths = before.profile(record.key)?.fields.keys()
   var charge = max(16, labels + record.original.size)
     + if old_paths is none { 16 + labels } else { 0 }
+  for at in after.ids.all().keys() {
+    if not before.ids.has(at) { charge += 16 + labels + at.1.size }
+  }
+
   for path in after.profile(record.key)?.fields.keys() else [] {
     if not (old_paths?.has(path) else false) { charge += 32 * (16 + path.size) }
   }
@@ -207,6 +211,43 @@ test "a record is charged for what it adds, before its samples are full and afte
       `{"id":"I","tags":[7,"long"],"mixed":M}`.replace("I", "i".repeat(i)).replace("M", mixed)
     )
   }
+}
+
+test "an id is charged by its bytes, even where event_id goes uncounted" {
+  var state = State()
+  if each(false, true) {
+    state.expect_plain_charge("\{{List.filled_by(501, i => "\"k{i}\":1").join(",")}}")
+  }
+
+  for value in [`"a"`, `"\u00e9"`, `"X"`, `"Xx"`, `""`, "7"] {
+    state.expect_plain_charge(`{"event_id":V}`.replace("V", value.replace("X", "x".repeat(100))))
+  }
+
+  expect state.ids.size() == 3
+}
+
+test "a resend is free when the quota is used up, and a refused record leaves no id" {
+  key = ProfileKey { source: "shop", release: "v1", event: "purchase" }
+  [first, second] = [`{"event_id":"a1"}`, `{"event_id":"a2"}`].map(text => records.parse(key, text))
+    else panic("there are two")
+  var state = State()
+  expect state.collect_batch([first, first], 900, Moment.epoch()) == [:over_quota, :over_quota]
+  expect state.collect_batch([first, second, first], 901, Moment.epoch())
+    == [:saved(1), :over_quota, :resent(1)]
+  expect state.collect(first, 0, Moment.epoch()) == :resent(1)
+  expect state.usage.get("shop")?.bytes == 901
+  expect state.collect(second, 2_000, Moment.epoch()) == :saved(2)
+}
+
+test "a record that an earlier build saved has no id" {
+  var state = State()
+  state.send("v1", `{"event_id":"a1"}`)
+  state.ids.clear()  // Earlier builds had every table but this one.
+
+  batch =
+    ["a1", "a1", "a2"].map(id => records.parse(key_of("v1"), `{"event_id":"I"}`.replace("I", id)))
+  expect state.collect_batch(batch, Int.max_value(), Moment.epoch())
+    == [:saved(2), :resent(2), :saved(3)]
 }
 
 test "a field that a full profile has no room for costs only its share of the record" {
