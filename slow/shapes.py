@@ -40,6 +40,8 @@ def shapes(quota_mb):
     short_paths = [f"{i:x}" for i in range(500)]
     yield "empty", 1000, repeated(10**9, lambda _: {})
     yield "empty, each a new event", 1000, repeated(1, lambda _: {})
+    for size in [8, 100]:
+        yield f"ids of {size} bytes", 1000, repeated(10**9, lambda _: {"event_id": noise(size)})
     yield "large", 10, repeated(10**9, lambda _: {"a": noise(60_000)})
     yield "long labels", 10, ((noise(100), dict.fromkeys(short_paths, 1)) for _ in itertools.count())
     for n in [1, 100, 1000]:

@@ -16,7 +16,8 @@ TOKENS = {name: f"a-token-for-{name.replace('.', '-')}-0123" for name in NAMES}
 
 
 @contextmanager
-def fresh_server(quota_mb=20):
+def running_server(quota_mb):
+    """Kills it at the end, and leaves its data."""
     command = [os.environ["PROGRAM"], "--listen", f"127.0.0.1:{PORT}", "--quota-mb", str(quota_mb)]
     env = {**os.environ, "TOKENS": ",".join(f"{name}:{token}" for name, token in TOKENS.items())}
     server = subprocess.Popen(command, env=env, stdout=subprocess.PIPE)
@@ -26,6 +27,14 @@ def fresh_server(quota_mb=20):
     finally:
         server.kill()
         server.wait()
+
+
+@contextmanager
+def fresh_server(quota_mb=20):
+    try:
+        with running_server(quota_mb):
+            yield
+    finally:
         shutil.rmtree("data")
 
 
