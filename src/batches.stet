@@ -22,6 +22,16 @@ pub fn State.collect_batch(edit self, batch: [Record], quota: Int, now: Moment) 
 
   claim keeps_originals(old self, self)
 
+  // **Resends.** Just the saved records leave their ids and their texts.
+  claim @has_remembered(old self, saved)
+
+  // No id is saved twice, and one that was already saved keeps its number.
+  claim saves_ids_once(batch, result)
+  claim keeps_ids(old self, self)
+
+  // Whether it's new or resent, a record is only confirmed with a number that holds its text.
+  claim every i, outcome in result { @backs_up(outcome, batch[i]) }
+
   // **Separate releases.** A profile and its samples only learn from the records that were saved
   // under its labels. A resent or refused record changes nothing.
   claim every key: ProfileKey { @has_counted(old self, key, saved) }
@@ -54,6 +64,10 @@ pub fn State.collect_batch(edit self, batch: [Record], quota: Int, now: Moment) 
     }
 
     invariant keeps_originals(old self, self)
+    invariant @has_remembered(old self, (old self).admitted(batch[..at], quota))
+    invariant saves_ids_once(batch, outcomes)
+    invariant keeps_ids(old self, self)
+    invariant every i, outcome in outcomes { @backs_up(outcome, batch[i]) }
     invariant every key: ProfileKey {
       @has_counted(old self, key, (old self).admitted(batch[..at], quota))
     }
@@ -190,6 +204,24 @@ spec fn State.has_counted(self, before: State, key: ProfileKey, saved: [Record])
     }
 }
 
+spec fn State.has_remembered(self, before: State, saved: [Record]) -> Bool {
+  every key: ProfileKey {
+    (every id: Id? { @number_of(key, id) == before.number_after(key, id, saved) })
+      and every number: Int {
+        @text_of(key, number) == before.text_after(key, number, saved)
+      }
+  }
+}
+
+// Whether a confirmed record is saved under its number, and any id of its names that number.
+spec fn State.backs_up(self, outcome: Outcome, record: Record) -> Bool {
+  match outcome {
+    :saved(number) | :resent(number) => @text_of(record.key, number) == some(record.original)
+      and (record.id is none or @number_of(record.key, record.id) == some(number))
+    :conflict | :over_quota => true
+  }
+}
+
 // Whether each value that's new in a sample is from a record of the batch, and has its number.
 spec fn State.has_sampled(self, before: State, batch: [Record], outcomes: [Outcome]) -> Bool {
   every key: SampleKey {
@@ -213,5 +245,25 @@ spec fn State.is_same_under(self, key: ProfileKey, before: State) -> Bool {
 spec fn keeps_originals(before: State, after: State) -> Bool {
   every key: (ProfileKey, Int) {
     if before.originals.row(key) is some(original) { after.originals.row(key) == some(original) }
+  }
+}
+
+// Whether ids have only been added, each with a record of its own profile.
+spec fn keeps_ids(before: State, after: State) -> Bool {
+  every key: (ProfileKey, Id) {
+    after.ids.row(key) == before.ids.row(key)
+      or (before.ids.row(key) is none
+        and after.ids.row(key) is some(named)
+        and after.originals.row((key.0, named.record)) is not none)
+  }
+}
+
+spec fn saves_ids_once(batch: [Record], outcomes: [Outcome]) -> Bool {
+  every later in 0..min(batch.size, outcomes.size) {
+    every i in 0..later {
+      if outcomes[i] is :saved(_) and has_id(batch[later], batch[i].key, batch[i].id) {
+        outcomes[later] is :resent(_) | :conflict
+      }
+    }
   }
 }

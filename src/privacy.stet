@@ -43,10 +43,15 @@ pub fn other_sources_leave_no_trace(
   proof_only(look_alike(before, state, source))
 }
 
-// Whether two states agree on a source's charges and counts. They may differ in everything else.
+// Whether two states agree on a source's charges, counts, ids and records. They may differ in
+// everything else.
 spec fn look_alike(first: State, second: State, source: Label) -> Bool {
   first.used(source) == second.used(source) and every key: ProfileKey {
-    if key.source == source { identical(first.counts(key), second.counts(key)) }
+    if key.source == source {
+      identical(first.counts(key), second.counts(key))
+        and (every id: Id? { first.number_of(key, id) == second.number_of(key, id) })
+        and every number: Int { first.text_of(key, number) == second.text_of(key, number) }
+    }
   }
 }
 
@@ -55,6 +60,12 @@ spec fn charged_alike(first: State, second: State, source: Label, saved: [Record
   first.charged(source, saved) == second.charged(source, saved) and every key: ProfileKey {
     if key.source == source {
       identical(first.counts_after(key, saved), second.counts_after(key, saved))
+        and (every id: Id? {
+          first.number_after(key, id, saved) == second.number_after(key, id, saved)
+        })
+        and every number: Int {
+          first.text_after(key, number, saved) == second.text_after(key, number, saved)
+        }
     }
   }
 }

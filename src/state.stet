@@ -1,5 +1,5 @@
 // The stored data, and the rules that every change to it has to follow.
-part batches, privacy
+part batches, privacy, resends
 
 import server/saved_state
 import server/store
@@ -180,7 +180,12 @@ pub fn State.collect(edit self, record: Record, quota: Int, now: Moment) -> Outc
 spec fn State.number_of(self, key: ProfileKey, id: Id?) -> Int? { @ids.row((key, try id))?.record }
 
 spec fn State.text_of(self, key: ProfileKey, number: Int) -> Text? {
-  @originals.row((key, number))?.text
+  // A spec's numbers have no limit, but a table's keys do.
+  if Int.min_value() <= number <= Int.max_value() {
+    @originals.row((key, number))?.text
+  } else {
+    none
+  }
 }
 
 spec fn has_id(record: Record, key: ProfileKey, id: Id?) -> Bool {
