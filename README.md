@@ -55,7 +55,7 @@ A request is one line of at most 65,536 bytes. Its reply is any number of lines 
 | Request | Who | What it does |
 |-|-|-|
 | `AUTH token` | everyone, first | Signs in |
-| `EVENT source release event {…}` | that source | Saves a JSON object. Replies `OK n` once it's on disk, where n counts that release's records of that event |
+| `EVENT source release event {…}` | that source | Saves a JSON object. Replies `OK n` once it's on disk, where n counts that release's records of that event. A resend (below) gets its first n |
 | `RECORD source release event n` | analyst | Returns a record exactly as it was sent |
 | `PROFILES [source [release]]` | analyst | Lists the events that each release has sent |
 | `PROFILE source release event` | analyst | Shows each field's presence, kinds and usual values |
@@ -75,8 +75,27 @@ declared, without repeats. They aren't findings, and the list is left out if it'
 profile has uncounted fields.
 
 src/rejection.stet lists the errors, apart from `down`, which means that the store failed. The
-server closes the connection after `auth`, `busy`, `unknown` and `down`. A record that got `down` or
-no reply may have been saved, and is counted twice if it was and you send it again.
+server closes the connection after `auth`, `busy`, `unknown` and `down`.
+
+## Resending safely
+
+A record that got `down` or no reply may have been saved. To be able to send it again:
+
+1. Give each record its own top-level `event_id`, a text of 1 to 100 bytes such as a UUID. It's
+   still a field like any other.
+2. Keep the line, and send exactly that line until it's answered, on any connection. Don't give a
+   later try a new id, time or release label.
+
+| A record whose id is | Reply | What changes |
+|-|-|-|
+| New to its source, release and event | `OK n`, or `ERR quota` | It's saved with its id. If it's refused it leaves no id, and can be sent later |
+| Saved there with the same text | `OK n`, with the saved record's number | Nothing: no count, sample, time or charge |
+| Saved there with another text | `ERR conflict` | Nothing. If it really is another record, send it with a new id |
+
+Ids are kept for good, through restarts and crashes, and a resend is answered even when the quota is
+used up. A record with any other `event_id`, or none, has no id, and is counted each time that it's
+sent. Records that were saved before the server remembered ids have none either, so the first resend
+of one is counted again. Those earlier builds can't open the data once this one has used it.
 
 ## The quota
 
@@ -86,6 +105,7 @@ A record is charged for itself, and for each entry that it adds to profiles and 
 | What it adds | Bytes charged |
 |-|-|
 | The record | labels + its text, and at least 16 |
+| Its id, if it has one | 16 + labels + the id |
 | A new profile | 16 + labels |
 | A new field in the profile | 32 × (16 + the path), since every later record rewrites it |
 | A value in a sample, which holds 100 of each form of a field | 16 + labels + the path + the value, or just the value once it replaces another |
@@ -178,19 +198,25 @@ release or report gets `ERR missing`.
 
 ## What's proved
 
-**Collecting** (src/batches.stet, src/state.stet, src/profiles.stet)
-- A record is saved with the labels and the text of its line. It's refused for its quota just if its
-  charge doesn't fit, and then it changes nothing. Otherwise its source pays that charge, which is
-  more than the record's size, and it gets its profile's next number, which holds that record.
-- No change to the store rewrites or removes a saved record.
+**Collecting** (src/batches.stet, src/state.stet, src/resends.stet, src/profiles.stet)
+- A record is saved with the labels and the text of its line. Unless its id is already saved under
+  those labels, it's refused for its quota just if its charge doesn't fit, and then it changes
+  nothing. Otherwise its source pays that charge, which is more than the record's size, and it gets
+  its profile's next number, which holds that record.
+- A record whose id is already saved under its labels changes nothing, whatever the quota. It gets
+  the saved record's number if their texts are the same, and is refused if they aren't. So a record
+  is only confirmed with a number that holds its text.
+- An id is remembered just if its record is saved. Once a record with an id is confirmed, it gets the
+  same number whenever it's sent again, in the same batch or a later one.
+- No change to the store rewrites or removes a saved record or its id.
 - A saved record adds one to its own profile's count of records, and to the count of each of its
   fields. It changes no other count, and no profile or sample of another source, release or event.
   A field only goes uncounted in a profile that has 500, and its count is never begun later.
 - A value only enters a sample from a record of that profile, which has it in that field, and it's
   kept with that record's number.
 
-That a charge is the one in the table above, gathering the lines into a batch, finding the fields in
-a record's JSON, and sending each number back in its turn are only tested.
+That a charge is the one in the table above, gathering the lines into a batch, finding the id and
+the fields in a record's JSON, and sending each reply back in its turn are only tested.
 
 **Comparing** (src/queries.stet, src/explanations.stet, src/comparison.stet). These hold of the
 lines that COMPARE builds for an event, by their `finding` words.
@@ -252,4 +278,4 @@ panics. One more rule is checked on every change to a profile: its count is its 
 records.
 
 Everything else is only tested. That includes reports, what PROFILE, PROFILES and RECORD send, and
-that confirmed records survive crashes and power failures.
+that confirmed records and their ids survive crashes and power failures.
