@@ -199,15 +199,15 @@ release or report gets `ERR missing`.
 ## What's proved
 
 **Collecting** (src/batches.stet, src/state.stet, src/resends.stet, src/profiles.stet)
-- A record is saved with the labels and the text of its line. Unless its id is already saved under
-  those labels, it's refused for its quota just if its charge doesn't fit, and then it changes
-  nothing. Otherwise its source pays that charge, which is more than the record's size, and it gets
-  its profile's next number, which holds that record.
+- A record is saved with the labels and the text of its line.
+- A new record is saved if its charge fits the quota. Its source pays that charge, which is more than
+  the record's size, and it gets its profile's next number. If the charge doesn't fit, it's refused
+  and changes nothing.
 - A record whose id is already saved under its labels changes nothing, whatever the quota. It gets
   the saved record's number if their texts are the same, and is refused if they aren't. So a record
   is only confirmed with a number that holds its text.
-- An id is remembered just if its record is saved. Once a record with an id is confirmed, it gets the
-  same number whenever it's sent again, in the same batch or a later one.
+- An id is remembered when its record is saved, and only then. Once a record with an id is
+  confirmed, it gets the same number whenever it's sent again.
 - No change to the store rewrites or removes a saved record or its id.
 - A saved record adds one to its own profile's count of records, and to the count of each of its
   fields. It changes no other count, and no profile or sample of another source, release or event.
@@ -215,52 +215,55 @@ release or report gets `ERR missing`.
 - A value only enters a sample from a record of that profile, which has it in that field, and it's
   kept with that record's number.
 
-That a charge is the one in the table above, gathering the lines into a batch, finding the id and
-the fields in a record's JSON, and sending each reply back in its turn are only tested.
+These are only tested: that a charge is the one in the table above, finding the id and the fields in
+a record's JSON, gathering the lines that are saved together, and sending each reply in its turn.
 
 **Comparing** (src/queries.stet, src/explanations.stet, src/comparison.stet). These hold of the
-lines that COMPARE builds for an event, by their `finding` words.
+findings that COMPARE builds for an event.
 - The old side's count and examples come from the old release's own profile and samples, and the new
   side's from the new one's.
 - A field is never `missing`, `rarer` or `renamed` unless both profiles counted it and have 100
   records, it was seen at least 17 times, and at its old rate it would have been in at least 12 of
   the new records. It has also become at most a twentieth as common, or for `rarer`, half as
   common or gone from at least 98% of the records to at most 80%.
-- A field is never `blanked` unless it would meet that rule for `rarer` with its numbers that are 0
-  left out, and with every plain text taken as real in the old release and as blank in the new one.
+- A field is never `blanked` on a smaller sample than that. If it holds only numbers, those other
+  than 0 have also fallen as far as `rarer` needs. That its texts really turned blank is only tested.
 - An old field has at most one `missing`, `rarer`, `renamed` or `blanked`. A new field is `added` or
   a replacement at most once, and only if the new release has sent it and it was at most a twentieth
   as common before. No finding pairs two fields unless a rename does.
 - An `undecided` line's summary says that there's too little to tell by, or too many fields to
   count.
-- With 100 records in each release, a field that was in every old record and is counted in no new
-  one is `missing` or `renamed`, and one that's counted in at least 98% and then at most 80% is one
-  of those or `rarer`. A field that both profiles counted, and that has become twenty times as
-  common, is `added` or a replacement.
+- These changes are always found, if both profiles counted the field. The first two need 100 records
+  in each release.
+  - A field that went from every record to none is `missing` or `renamed`.
+  - One that went from at least 98% of them to at most 80% is `missing`, `renamed` or `rarer`.
+  - One that has become twenty times as common is `added` or a replacement.
 
-Of the steps that make those lines, it's also proved that each finding gets its own word, so a doubt
-is called `undecided`. A likely pair of a vanished field and a new one is only left out if one of
-them is in another rename, and a pair only loses to a rival that scores as well.
+Two more rules are proved of a step on the way, and not of the finished findings. A doubt is always
+called `undecided`. And a likely rename is only left out if one of its fields is in another rename
+that scores at least as well.
 
-Which pairs are likely and how they score, changed types and units, which texts are amounts,
-`kinds`, `absent_from`, `reports`, `unmatched`, the rest of the wording, the list of events, and
-writing the lines out as JSON are only tested. So is that less plain changes are found, that chance
-ones aren't, and that a partial switch has a switched amount among its examples. Which values are
-blank, that blanked fields are found and shown with the right examples, and that chance in a sample
-of texts doesn't make one are only tested too.
+No other change is proved to be found, and some large ones aren't: a field that goes from 97 of 100
+records to 30 gets no finding (see REVIEWS.md). These are only tested:
+- finding other losses, blanks, new types and new units, and not mistaking chance for them
+- which renames are likely and how they score, which texts are amounts, and which values are blank
+- which reports a finding names, and which paths are `unmatched`
+- that the examples include a blank or a switched amount where they should
+- the list of events, `kinds`, `absent_from`, the rest of the wording, and writing the JSON.
 
-**Checking** (src/verdicts.stet). These hold of the steps that turn COMPARE's lines into verdicts.
-- An event counts against all of its reports just if a release has under 100 records of it or a
-  profile has uncounted fields. It also counts against each report that's named in `unmatched`, or
-  by a finding other than `added`.
-- Each report gets a verdict, which is `ok` just if each event that it reads was compared, and
-  doesn't count against it.
-- An event is never `event_missing` unless the new release has none of it, both releases have 100
-  records, it was seen at least 17 times, and at its old rate it would have been 12 of the new ones.
+**Checking** (src/verdicts.stet). These hold of the steps that turn COMPARE's findings into verdicts.
+They take those findings as given, so an `ok` report isn't proved to be unharmed.
+- Each report gets a verdict, which is `ok` if there's no reason against it, and only then.
+- A report has a reason against it if it reads an event that has uncounted fields, or under 100
+  records, in either release.
+- It also has one if it's named in `unmatched`, or by a finding other than `added`.
+- An event is never `event_missing` unless the new release has none of it, and the old one sent it
+  at least 17 times. Each release also has 100 records over all of the old one's events, and at its
+  old rate the event would have been at least 12 of the new ones.
 
-That a finding counts against no other report is only tested. So are gathering the reports and the
-comparisons, adding up each release's records, choosing between `broken` and `unsure`, and the
-reasons' order and wording.
+These are only tested: that a finding counts against no report that it doesn't name, gathering the
+reports and the comparisons, adding up each release's records, choosing between `broken` and
+`unsure`, and the reasons' order and wording.
 
 **Keeping clients apart** (src/access.stet, src/talk.stet, src/privacy.stet)
 - The access check lets a source send its own records and do nothing else, and lets an analyst do
@@ -268,14 +271,13 @@ reasons' order and wording.
 - A connection only reads the store or changes a report after an analyst's token was accepted, and
   only saves records of the source whose token was. Checking a token is the library's job.
 - Records that are saved together hold at most 65,536 bytes, since the others wait meanwhile.
-- A source's charges, which of its records are refused, and the numbers that the others get don't
-  depend on what any other source has sent. That its whole replies don't is only tested. Sources do
-  share the disk, the memory and the connections, so one can slow the others or cause `down` or
-  `busy`.
+- A source's charges, its records' numbers and which of them are refused don't depend on what any
+  other source has sent. That nothing else in its replies does is only tested. Sources do share the
+  disk, the memory and the connections, so one can slow the others or cause `down` or `busy`.
 
 The proofs take the store's word for how its tables behave, and say nothing of a request that
-panics. One more rule is checked on every change to a profile: its count is its number of saved
-records.
+panics or runs out of memory. One more rule is checked on every change to a profile: its count is
+its number of saved records.
 
 Everything else is only tested. That includes reports, what PROFILE, PROFILES and RECORD send, and
 that confirmed records and their ids survive crashes and power failures.
