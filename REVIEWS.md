@@ -83,3 +83,75 @@ list of what `ok` can't see doesn't name them.
   optional coupon `missing` and its report `broken`. The ticket asks for this.
 - **Should names that are data fill a profile?** With a cart keyed by 600 product ids, a price that
   went from every record to none is only `undecided`.
+
+## 2027-01-09, a second review, of ee89e58
+
+The code is the same as above, so I looked elsewhere and didn't try those four bugs again. I tried
+the built server with:
+- switches of unit while the best seller changes, 15 factors from 10 to 60,000, about 20 renames, and
+  fields that mix kinds and blanks but don't change
+- NULs in names and ids, odd spaces in labels, extreme numbers, malformed reports, and whether
+  samples are fair
+- 2 million records with ids, 400 senders at once and 40 analysts at once, each with 256 MB
+- data saved by two earlier builds, a write that fails for want of room, a table file that's damaged,
+  cut short or removed, and a data folder that's reached through a link or removed while in use
+- 20,000 events with 1,000 small reports. COMPARE took 23 s, and 0.5 s with no reports.
+
+I found no fault in storage. Damage always gave `ERR down` or a refusal to start.
+
+### Bugs, worst first
+In both, shop sends one event in v1 and v2, and a report reads the field. Then come
+`COMPARE shop v1 v2` and `CHECK shop v1 v2`.
+
+**1. Every price can switch from dollars to cents, and the report is `ok`.** A shop has two plans,
+and the release that switches to cents also makes the dearer plan the best seller. v1 has 90 records
+`{"price":9.99}` and 10 of `{"price":19.99}`.
+
+| v2's prices | The program says |
+|-|-|
+| 20 of 999 and 80 of 1999 | **"0 findings.", `ok`** |
+| 10 of 999, 40 of 1999, 10 of 9.99 and 40 of 19.99 (the same sales, and only half switched) | `undecided`, `unsure` |
+| 90 of 999 and 10 of 1999 | `unit_changed`, `broken` |
+
+The first row is just as silent with 10,000 shuffled records in each release, or from cents to
+dollars. Of 200 fields drawn at random in those shares, with 1,000 records in each release, 155 got
+no line.
+
+The right answer is `unit_changed` with factor 100, or at the least `undecided`. This is SPEC.md's own
+example: each new amount is exactly 100 times an old one, and about 50 times the dearest old one or
+more. The owner's ticket in 3f2d1cf asks for `undecided` whenever a quarter or more of the amounts
+switch unit and land well outside the old ones. README.md excuses "a change of all prices, where the
+other amounts moved too", but here no price changed, and there are no other amounts.
+
+**2. Minor: `unit_changed` can state a factor that's far from the true one.** Each release has 100
+records, and i goes from 1 to 100.
+
+| v1 | v2 | The program says |
+|-|-|-|
+| `duration` is i (minutes) | 60 × i (seconds) | factor 100, "about 100 times larger" |
+| `price` is i × i | 35 or 300 times that (another currency) | factor 100, "as if it switched from dollars to cents" |
+| `price` is i × i | 3,600 times that | factor 1000, "about 1,000 times larger" |
+
+The report is rightly `broken`, but the number is wrong, with no word of doubt. An analyst who mends
+the report by dividing by `factor` is still out by 1.7 to 3.6 times. README.md gives `unit_changed`
+for amounts that moved by about 100 or 1,000 times. The right answer is the true factor, or the
+`undecided` that the program gives when prices of i become 35 × i or 300 × i.
+
+### Gaps for the owner to decide
+Each follows from README.md or NOTES.md, and I saw each.
+- **Should analysts hear of refused records?** v2 sent 1,000 purchases, and 900 had `"price":NaN`, as
+  Python writes it. Those got `ERR record`, which only the site sees. CHECK judged the other 100, and
+  said `ok`. README.md's list of what `ok` can't see doesn't name this.
+- **Is a value that becomes an object or a list on some pages a new type?** 1,900 of 10,000 prices
+  became `{"amount":19.99}`. The only line was `added`, and the report on `price` was `ok`. Yet 100
+  of 10,000 that become texts make it `broken`.
+- **Should "0,250" and "1.299 €" be read as a German would?** They're read as 250 and 1.299. So
+  "0,250" to "0.250", and "1.299 €" to "1.299,00 €", are each a false `unit_changed` by 1,000. And
+  the real switches "0,250" to "250", "1.299 €" to "129900" and "19,9" to "1990" are `ok`.
+- **Should renaming a source's only event break its reports?** With 10,000 of `purchase` in v1 and
+  10,000 of `Purchase` in v2, CHECK only says `unsure`, by `too_few`. More records won't change that.
+- **Should one source be able to take every connection?** With 256 MB, there's room for 128. Once shop
+  held the rest open and idle, another source and an analyst each got `ERR busy`.
+- **Are the limits that README.md names acceptable?** These are `ok`: an event that fell from 100,000
+  records to 100, a flag that's now always false, a user that's always "guest", and "19.99" to
+  "$19.99". And a burst of 100 records without an optional coupon makes its report `broken`.
