@@ -1107,6 +1107,45 @@ test "a check sees one moment, while records arrive and its report is replaced" 
   })
 }
 
+// ## Whether revenue can be trusted
+
+// Each run is a number of purchases and their price in JSON, or "" if they have none.
+fn send_runs(release: Str, runs: [(Int, Str)]) {
+  for (count, price) in runs {
+    send_records("shop {release} purchase", count, _ => {
+      if price.is_empty() { "" } else { "'price':{price}" }
+    })
+  }
+}
+
+// Returns the status of a report that reads price, and then COMPARE's findings.
+fn revenue(earlier: [(Int, Str)], later: [(Int, Str)]) -> Text {
+  var words = List<Text>()
+  with_server(() => {
+    declare("revenue", `{"purchase":["price"]}`)
+    send_runs("v1", earlier)
+    send_runs("v2", later)
+    words = query("CHECK shop v1 v2", ["status"])
+    words.extend(query("COMPARE shop v1 v2", ["finding"])[1..])
+  })
+
+  words.join(" ")
+}
+
+test "a switch to cents is doubted though the best seller changed in the same release" {
+  dollars = [(90, "9.99"), (10, "19.99")]
+  cents = [(20, "999"), (80, "1999")]
+  expect revenue(dollars, cents) == "unsure undecided"
+  expect revenue(cents, dollars) == "unsure undecided"
+  expect revenue(dollars, [(20, "9.99"), (80, "19.99")]) == "ok"
+}
+
+test "prices that grew over tenfold are doubted, though the factor is no known unit's" {
+  expect revenue([(100, "29.99")], [(100, "1949")]) == "unsure undecided"
+  expect revenue([(100, "1999")], [(100, "19990000")]) == "unsure undecided"
+  expect revenue([(100, "5")], [(100, "40")]) == "ok"
+}
+
 // ## Access
 
 test "a connection that doesn't begin with a valid token is closed" {
