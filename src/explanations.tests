@@ -118,6 +118,48 @@ test "a unit that a quarter or more of the amounts switched to is doubted, truly
   expect lines[0].after.examples.any(example => example.value.contains("e"))
 }
 
+// Returns a release of 100 records or fewer, so that its sample has all of these prices.
+fn priced(amounts: [F64]) -> SampledProfile {
+  release(amounts.size, (i, _) => "'price':{amounts[i]}")
+}
+
+type Amount = Int where -1_000_000 <= it <= 1_000_000 and it != 0
+type Amounts = List<Amount> where 1 <= it.size <= 8
+type MovedPercent = Int where 25 <= it <= 100
+
+// Some of the new amounts are just over 10 times beyond the old ones, times any of the `factors`.
+// The rest can be anything.
+data Leap { earlier: Amounts, factors: Amounts, rest: Amounts, percent: MovedPercent, is_up: Bool }
+
+test "amounts that moved over tenfold are never passed over, and get a true line with an example" (
+  leap: Leap,
+  old_sales: Sales,
+  new_sales: Sales,
+) {
+  before = List.filled_by(old_sales, i => F64(leap.earlier[i % leap.earlier.size]))
+  sizes = before.map(amount => amount.abs()).sorted_by(size => size)
+  (low, high) = (sizes[0] / 10.0, sizes[sizes.size - 1] * 10.0)
+  after = List.filled_by(new_sales, i => {
+    if 100 * i >= leap.percent * new_sales { return F64(leap.rest[i % leap.rest.size]) }
+    factor = 1.001 * F64(leap.factors[i % leap.factors.size])
+    if leap.is_up { high * factor } else { low / factor }
+  })
+
+  lines = compare("buy", priced(before), priced(after), [])?.explanations else []
+  expect lines.size == 1 and lines[0].finding[..] is "unit_changed" | "undecided"
+
+  shown = lines[0].after.examples.filter_map(example => example.value.to_float())
+  expect shown.any(amount => not (low <= amount.abs() <= high))
+
+  summary = lines[0].summary
+  larger = after.count(amount => amount.abs() > high)
+  smaller = after.count(amount => amount.abs() < low)
+  expect not summary.contains("too few amounts")
+  if summary.contains("over 10 times larger") { expect 5 * larger > new_sales }
+  if summary.contains("over 10 times smaller") { expect 5 * smaller > new_sales }
+  if summary.contains("Some of its amounts") { expect max(larger, smaller) < new_sales }
+}
+
 test "a renamed field's new type is that of its replacement" {
   expect wording(uniform(100, "'userId':7"), uniform(100, "'user_id':'ann'"))[1..] == [
     "renamed: userId was probably renamed to user_id: the names have the same words, and the values differ.",
