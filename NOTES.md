@@ -44,8 +44,9 @@
   site sent both names for a while, compare with a release from before that.
 - A field that was seen fewer than 17 times stays undecided, however many new records lack it.
 - A field's amounts are all of those that it has as numbers or as texts, in proportion.
-- Any number is checked for a new unit, so a counter such as an order id that has grown 100 times
-  can be reported as one.
+- Any number is checked for a new unit, so a counter such as an order id can be `undecided` once it
+  has grown 10 times, and `unit_changed` at 100.
+- The quarter of the amounts that has to move over tenfold is 25% to the nearest percent.
 - "Dollars to cents" is only said of a field whose name suggests money. The currency isn't known.
 - An event that one release hasn't sent gets a heading that says so and names its reports, and no
   findings. Its `unmatched` goes by the other release's fields.

@@ -128,7 +128,7 @@ and checks that none leaves twice as much as ordinary ones.
 | `type_changed` | One of its kinds (number, text or boolean) has become much commoner or rarer, beyond chance |
 | `unit_changed` | Nearly all of its amounts moved by about 100, 1,000 or 1,000,000 times, up or down. Each release has 30 amounts other than 0 |
 | `added` | The old release's records seldom or never had the field, and it replaces nothing. If they're few, it may just be rare |
-| `undecided` | It looks missing or blanked, or seems to have a new type or unit, but there's too little to go on. Or some of its amounts fit a new unit, but not all (below) |
+| `undecided` | It looks missing or blanked, or seems to have a new type or unit, but there's too little to go on. Or some of its amounts fit a new unit, but not all, or many moved over tenfold (below) |
 
 Counts are exact. Usual values, units and renames go by a random sample of up to 100 values of each
 form (src/values.stet), so renames and units are informed guesses: read their examples.
@@ -156,8 +156,13 @@ standard errors off, and is `undecided` if they only suggest it. For large relea
   were, and silent if none was. So a text that's real in 3% of the records is `undecided` by chance
   in about 1 of 20 comparisons, and more records don't settle it.
 
-A switch of unit on only some pages is `undecided`, with a switched amount among its new examples,
-if all of this holds:
+Where each release has 30 amounts, and a quarter or more of the new sample is over 10 times larger
+than every amount in the old one, the field is `unit_changed` or `undecided`. That holds whatever
+the factor and however the other amounts moved, and the same goes for smaller. Signs are ignored,
+and the new examples include a moved amount.
+
+A switch of unit on only some pages is also `undecided`, with a switched amount among its new
+examples, if all of this holds:
 - At least 12% of the new sample is over 3 times larger or smaller than each amount in the old one.
   Where a quarter of the amounts are, 999 in 1,000 full samples have that many.
 - There are too many for chance, which would give such a run under once in 400 times. That takes 8

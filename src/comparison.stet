@@ -4,7 +4,7 @@ import ./evidence
 import ./fields { Field, SampledProfile }
 import ./profiles { Profile, Tally }
 import ./renames { Grounds, Rename }
-import ./units { Shift }
+import ./units { Direction, Shift }
 import ./values { Kind }
 
 pub type Change =
@@ -19,12 +19,13 @@ pub type Change =
 
 // What may have happened, though the evidence doesn't show it.
 pub type Doubt =
-  | presence    // The field may be gone.
-  | blanks      // Its values may have turned blank.
-  | kind        // Its type may have changed.
-  | unit        // Its unit may have changed.
-  | mixed_unit  // Some of its amounts fit a new unit, but not all.
-  | uncounted   // The new profile had no room to count the field.
+  | presence         // The field may be gone.
+  | blanks           // Its values may have turned blank.
+  | kind             // Its type may have changed.
+  | unit             // Its unit may have changed.
+  | mixed_unit       // Some of its amounts fit a new unit, but not all.
+  | leap(Direction)  // Many of its amounts are far beyond all of the old ones.
+  | uncounted        // The new profile had no room to count the field.
 
 // `new_path` is the same as `path` unless the field was renamed.
 pub data Finding { path: Text, new_path: Text, change: Change }
@@ -292,7 +293,7 @@ fn is_new(before: Profile, after: Profile, path: Str) -> Bool {
 
 fn value_changes(before: Field, after: Field) -> List<Change> {
   claim every change in result {
-    change is :type_changed | :unit_changed(_) | :undecided(:kind | :unit | :mixed_unit)
+    change is :type_changed | :unit_changed(_) | :undecided(:kind | :unit | :mixed_unit | :leap(_))
   }
 
   var changes = List<Change>()
@@ -321,14 +322,23 @@ fn type_change(before: Tally, after: Tally) -> Change? {
 fn unit_change(before: [F64], after: [F64]) -> Change? {
   old_spread = try units.spread_of(before)
   new_spread = try units.spread_of(after)
-  if not units.has_mostly_moved(old_spread, new_spread)
-      and units.switched_amounts(before, after).is_empty() {
-    return none
+  some_fit = units.has_mostly_moved(old_spread, new_spread)
+    or not units.switched_amounts(before, after).is_empty()
+  if min(before.size, after.size) < units.min_amounts {
+    return if some_fit { :undecided(:unit) } else { none }
   }
 
-  if min(before.size, after.size) < units.min_amounts { return :undecided(:unit) }
-  shift = units.find_shift(old_spread, new_spread) else return :undecided(:mixed_unit)
-  :unit_changed(shift)
+  if some_fit and units.find_shift(old_spread, new_spread) is some(shift) {
+    return :unit_changed(shift)
+  }
+
+  // A switch by some pages says more than a leap does, but it can't explain a leap by all.
+  if units.find_leap(before, after) is some(leap)
+      and (not some_fit or leap.amounts.size == after.size) {
+    return :undecided(:leap(leap.direction))
+  }
+
+  if some_fit { :undecided(:mixed_unit) } else { none }
 }
 
 // ## What the claims mean

@@ -287,6 +287,25 @@ test "a few stray amounts, or prices that all moved up to tenfold, raise no doub
   expect unit_change(before, before + before.last_items(8).map(price => price * 100.0)) is none
 }
 
+test "a leap takes 30 amounts in each release, and a quarter that moved over tenfold" {
+  before = List.filled(100, 19.99)
+  leapt = Change.undecided(:leap(:larger))
+  expect unit_change(before, before[..75] + List.filled(25, 200.0)) == leapt
+  expect unit_change(before, before[..76] + List.filled(24, 200.0)) is none
+  expect unit_change(before[..30], List.filled(30, 200.0)) == leapt
+  expect unit_change(before[..29], List.filled(30, 200.0)) is none
+  expect unit_change(before[..30], List.filled(29, 200.0)) is none
+
+  quarter = release(2000, (i, _) => if i % 4 == 0 { "'price':'200'" } else { "'price':19.99" })
+  expect changes(uniform(2000, "'price':19.99"), quarter)
+    == ["price type_changed", "price undecided(leap(larger))"]
+}
+
+test "a price that moved exactly tenfold hasn't leapt, however it's rounded" (price: Price) {
+  (low, high) = (List.filled(30, F64(price) / 100.0), List.filled(30, F64(price) / 10.0))
+  expect unit_change(low, high) is none and unit_change(high, low) is none
+}
+
 test "amounts count by how often they're sent, though a rare form is sampled as fully" {
   before = uniform(2000, "'price':5")
   quarter = release(2000, (i, _) => if i % 4 == 0 { "'price':'500'" } else { "'price':5" })

@@ -178,6 +178,10 @@ fn explain(
       "undecided",
       "{path} may have changed unit. Some of its amounts fit a new one, but too few to tell.",
     )
+    :undecided(:leap(direction)) => (
+      "undecided",
+      "{path} may have changed unit. Many of its amounts are over {units.leap_factor} times {direction} than the usual old ones, but there's too little to tell.",
+    )
     :undecided(:kind) =>
       ("undecided", "{path} may have changed type, but has too few values to tell.")
     :undecided(:presence) => ("undecided", "{path} is in {counts}, which is too few to judge by.")
@@ -210,15 +214,17 @@ fn wanted_examples(
   finding: Finding,
   before: SampledProfile,
   after: SampledProfile,
-) -> (Wanted, Wanted) {
+) -> (List<Wanted>, List<Wanted>) {
   match finding.change {
-    :blanked | :undecided(:blanks) => (:real, :blank)
-    :undecided(:unit | :mixed_unit) => {
+    :blanked | :undecided(:blanks) => ([:real], [:blank])
+    :unit_changed(_) | :undecided(:unit | :mixed_unit | :leap(_)) => {
       old_amounts = before.fields[finding.path].amounts()
       new_amounts = after.fields[finding.new_path].amounts()
-      (:anything, :amounts(units.switched_amounts(old_amounts, new_amounts)))
+      switched = units.switched_amounts(old_amounts, new_amounts)
+      leapt = units.find_leap(old_amounts, new_amounts)?.amounts else []
+      ([], [:amounts(switched), :amounts(leapt)])
     }
-    else => (:anything, :anything)
+    else => ([], [])
   }
 }
 
@@ -253,8 +259,8 @@ fn kinds(release: SampledProfile, path: Str) -> Text {
   counts.map((kind, count) => if counts.size == 1 { kind } else { "{kind} ({count})" }).join(" or ")
 }
 
-// The examples include one of the `wanted` sort, if the sample has any.
-fn side(release: SampledProfile, path: Str, wanted: Wanted = :anything) -> Side {
+// The examples include one of each `wanted` sort, if the sample has any.
+fn side(release: SampledProfile, path: Str, wanted: [Wanted]) -> Side {
   claim result.shows(release, path)
 
   field = release.fields.get(path)
@@ -266,7 +272,7 @@ fn side(release: SampledProfile, path: Str, wanted: Wanted = :anything) -> Side 
   }
 }
 
-fn examples(field: Field, wanted: Wanted) -> List<ShownExample> {
+fn examples(field: Field, wanted: [Wanted]) -> List<ShownExample> {
   claim every shown in result { shown.is_in(field.sample) }
   claim result.is_empty() == field.sample.is_empty()
 

@@ -43,7 +43,7 @@ test "a field that wasn't counted is shown with no count, and no record that's s
 
   expect wording(after, before)[0].ends_with("so some weren't compared.")
 
-  shown = side(after, "price")
+  shown = side(after, "price", [])
   expect shown.present is none and shown.absent_from is none
 }
 
@@ -83,6 +83,14 @@ test "a switch that most records made, but not all, is worded as a doubt" {
     "1 finding.",
     "undecided: price may have changed unit. Some of its amounts fit a new one, but too few to tell.",
   ]
+}
+
+test "amounts that leapt are worded as a doubt, which doesn't say that they fit a unit" {
+  (dollars, cents) = (uniform(100, "'price':29.99"), uniform(100, "'price':1949"))
+  expect wording(dollars, cents)[1..] == [
+    "undecided: price may have changed unit. Many of its amounts are over 10 times larger than the usual old ones, but there's too little to tell.",
+  ]
+  expect wording(cents, dollars)[1].contains(" over 10 times smaller than ")
 }
 
 type Price = Int where 100 <= it <= 999

@@ -65,17 +65,19 @@ fn Field.amounts_as(self, form: Form) -> List<F64> {
 fn Field.sample_weight(self, form: Form) -> Int { max(@tally.of_form(form), sampling.sample_size) }
 
 // The sort of value that shows what a finding is about.
-pub type Wanted = anything | real | blank | amounts(List<F64>)
+pub type Wanted = real | blank | amounts(List<F64>)
 
-// Returns the typical examples, with one more if none of them is of the `wanted` sort.
-pub fn Field.examples(self, wanted: Wanted) -> List<Example> {
+// Returns the typical examples, with one more for each `wanted` sort that none of them is.
+pub fn Field.examples(self, wanted: [Wanted]) -> List<Example> {
   claim every example in result { @sample.has(example) }
   claim result.is_empty() == @sample.is_empty()
 
   var examples = @typical_examples()
-  if not examples.any(example => example.is_wanted(wanted))
-      and @sample.first_where(example => example.is_wanted(wanted)) is some(found) {
-    examples.push(found)
+  for sort in wanted {
+    if not examples.any(example => example.is_wanted(sort))
+        and @sample.first_where(example => example.is_wanted(sort)) is some(found) {
+      examples.push(found)
+    }
   }
 
   examples
@@ -83,7 +85,6 @@ pub fn Field.examples(self, wanted: Wanted) -> List<Example> {
 
 fn Example.is_wanted(self, wanted: Wanted) -> Bool {
   match wanted {
-    :anything => true
     :real => not @value.is_blank()
     :blank => @value.is_blank()
     :amounts(amounts) => @value.amount() is some(amount) and amounts.has(amount)

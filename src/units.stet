@@ -133,6 +133,34 @@ fn chance_of(strays: [F64], old_levels: [F64], new_count: Int) -> F64 {
   chance
 }
 
+pub type Direction = larger | smaller
+
+// New amounts that are all over `leap_factor` times larger than every old one, or all that much
+// smaller.
+pub data Leap { direction: Direction, amounts: List<F64> }
+
+pub const leap_factor = 10.0
+
+// Returns none unless a quarter of the new amounts have leapt. Unlike a switch, that needs no known
+// unit, and no likeness between the two releases' sales. No amount may be 0.
+pub fn find_leap(before: [F64], after: [F64]) -> Leap? {
+  old_levels = sorted_levels(before)
+  (lowest, highest) = (try old_levels.first(), try old_levels.last())
+  larger = after.filter(amount => is_over(level_of(amount) - highest, leap_factor))
+  smaller = after.filter(amount => is_over(lowest - level_of(amount), leap_factor))
+  leap = if larger.size >= smaller.size {
+    Leap { direction: :larger, amounts: larger }
+  } else {
+    Leap { direction: :smaller, amounts: smaller }
+  }
+
+  // This is 25% to the nearest percent, since thinning a rarer form leaves a quarter as 33 of 133.
+  if 1_000 * leap.amounts.size >= 245 * after.size { leap } else { none }
+}
+
+// Returns whether two levels with this gap are over `factor` apart, by more than their rounding.
+fn is_over(gap: F64, factor: F64) -> Bool { gap > factor.log10() + 1e-12 }
+
 // Selling more of the dear products moves the average, but a new unit also moves the cheapest
 // amounts and the dearest. The ends are noisier, so they get more slack.
 //
