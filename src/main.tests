@@ -1146,6 +1146,23 @@ test "prices that grew over tenfold are doubted, though the factor is no known u
   expect revenue([(100, "5")], [(100, "40")]) == "ok"
 }
 
+test "a release that sends undefined as a third of its ids keeps those purchases" {
+  with_server(() => {
+    declare("revenue", `{"purchase":["price"]}`)
+    send_records("shop v1 purchase", 600, i => {
+      "'event_id':'o{i + 1}','price':{10 + (i + 1) % 90}.99"
+    })
+
+    lines = List.filled_by(600, i => {
+      (id, point) = if (i + 1) % 3 == 0 { ("undefined", "") } else { ("n{i + 1}", ".") }
+      with_id(id, "shop v2 purchase").replace("19.99", "{10 + (i + 1) % 90}{point}99")
+    })
+
+    expect send_all("shop", lines) == confirmations(List.filled_by(600, i => i + 1))
+    expect verdicts() == ["revenue unsure, purchase undecided price"]
+  })
+}
+
 // ## Access
 
 test "a connection that doesn't begin with a valid token is closed" {

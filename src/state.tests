@@ -250,6 +250,24 @@ test "a record that an earlier build saved has no id" {
     == [:saved(2), :resent(2), :saved(3)]
 }
 
+test "a text for a lost value is no id, even where an earlier build saved it as one" {
+  (lost, real) = (`{"event_id":"undefined","price":9.99}`, `{"event_id":"a1","price":9.99}`)
+  var state = State()
+  for text in [lost, real] { state.send("v1", text) }
+
+  state.ids.put((key_of("v1"), "undefined"), Identified { record: 1 })
+
+  twice = ["null", "NULL", "0"].flat_map(id => List.filled(2, `{"event_id":"I"}`.replace("I", id)))
+  batch = [lost, lost, real, `{"event_id":"a1","price":5}`].map(text => "{text}") + twice
+  outcomes = state.collect_batch(
+    batch.map(text => records.parse(key_of("v1"), text)),
+    Int.max_value(),
+    Moment.epoch(),
+  )
+  expect outcomes[..4] == [:saved(3), :saved(4), :resent(2), :conflict]
+  expect outcomes[4..] == [:saved(5), :saved(6), :saved(7), :resent(7), :saved(8), :resent(8)]
+}
+
 test "a field that a full profile has no room for costs only its share of the record" {
   var state = State()
   for first in [0, 200, 400] {
