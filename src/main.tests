@@ -464,7 +464,14 @@ test "whatever fails during a batch, each confirmed number is its own record's" 
 type Source = shop | other
 type Release = v1 | v10
 type Member = a | ab | b
-type Tag = x | xy  // A record's event_id.
+
+// A record's event_id.
+table Tag   | sent: Str         | is_id: Bool {
+  x         | "x"               | true
+  xy        | "xy"              | true
+  undefined | "undefined"       | false
+  object    | "[object Object]" | false
+}
 
 // A large record takes a third of the `room` that each source is left.
 data Sent { source: Source, release: Release, members: Set<Member>, is_large: Bool, tag: Tag? }
@@ -488,7 +495,7 @@ fn fill_quota(source: Source, leaving: Int) {
 // Each member's value is `id`, so that a record can't be mistaken for another.
 fn Sent.to_saved(self, id: Int) -> Saved {
   var members = @members.map(member => "\"{member}\":{id}")
-  if @tag is some(tag) { members.push("\"event_id\":\"{tag}\"") }
+  if @tag is some(tag) { members.push("\"event_id\":\"{tag.sent}\"") }
   padding = if @is_large { " ".repeat(room / 3) } else { "" }
   text = "\{{members.join(",")}{padding}}"
   Saved { labels: "{@source} {@release} buy", members: @members, id, tag: @tag, text }
@@ -509,8 +516,8 @@ fn total_charge(own: [Saved]) -> Int {
 
     if record.tag is some(tag) {
       if earlier.all(each => each.tag is none) { total += 32 * (16 + "event_id".size) }
-      total += 16 + labels + "event_id".size + tag.name.size  // for its sample
-      total += 16 + labels + tag.name.size
+      total += 16 + labels + "event_id".size + tag.sent.size  // for its sample
+      if tag.is_id { total += 16 + labels + tag.sent.size }
     }
   }
 
@@ -521,7 +528,7 @@ fn total_charge(own: [Saved]) -> Int {
 fn offer(edit own: List<Saved>, source: Source, record: Saved) -> Text {
   if not record.labels.starts_with("{source} ") { return "ERR forbidden" }
   for i, earlier in own.filter(each => each.labels == record.labels) {
-    if record.tag is not none and record.tag == earlier.tag {
+    if record.tag?.is_id == true and record.tag == earlier.tag {
       return if record.text == earlier.text { "OK {i + 1}" } else { "ERR conflict" }
     }
   }

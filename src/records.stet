@@ -17,6 +17,10 @@ pub type Record {
   pub readonly id: Id?,
   pub readonly fields: Map<Text, List<Value>>,
 }
+  // What a site sends for a value that it has lost never makes two records the same one.
+  claim if @id is some(id) {
+    id != "undefined" and id != "null" and id != "NaN" and id != "[object Object]"
+  }
 
 pub fn parse(key: ProfileKey, text: Str) -> Record {
   claim if succeeds { result.key == key and result.original == text }

@@ -48,6 +48,16 @@ test "an id is a top-level event_id that's a text, which is still a field" {
   expect paths_of(`{"event_id":"a1"}`) == ["event_id"]
 }
 
+test "a text for a lost value is no id, but only if it's spelled exactly" {
+  lost = each("undefined", "null", "NaN", "[object Object]")
+  expect id_in("\"{lost}\"") is none
+  for other in [lost.upper_ascii(), "{lost} ", "a-{lost}", "0"] {
+    expect id_in("\"{other}\"") == other
+  }
+
+  expect id_in(`"\u006eull"`) is none
+}
+
 test "an id has 1 to 100 bytes, once its escapes are decoded" {
   expect id_in(`""`) is none
   for (written, decoded) in [("x", "x"), ("é", "é"), (`\u00e9`, "é")] {

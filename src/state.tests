@@ -268,6 +268,26 @@ test "a text for a lost value is no id, even where an earlier build saved it as 
   expect outcomes[4..] == [:saved(5), :saved(6), :saved(7), :resent(7), :saved(8), :resent(8)]
 }
 
+table LostId | sent: Str {
+  undefined  | "undefined"
+  null       | "null"
+  nan        | "NaN"
+  object     | "[object Object]"
+}
+
+test "records whose ids were lost are saved, numbered and charged like any without an id" (
+  purchases: List<(LostId, Bool)>,
+) {
+  var lost = State(), plain = State()
+  for i, (id, is_dear) in purchases {
+    text = "\{\"event_id\":\"{id.sent}\",\"price\":{if is_dear { 20 } else { 5 }}}"
+    lost.send("v1", text)
+    plain.send("v1", text.replace("event_id", "event_no"))
+    expect lost.original(key_of("v1"), i + 1) == text
+    expect lost.usage.get("shop") == plain.usage.get("shop")
+  }
+}
+
 test "a field that a full profile has no room for costs only its share of the record" {
   var state = State()
   for first in [0, 200, 400] {
