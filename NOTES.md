@@ -1,12 +1,7 @@
 # Notes
 
 ## Open questions
-- **What should a record get if its id is saved, but with another text?** The ticket calls it a
-  resend, which gets `OK n`. That would confirm a record and then lose it, against rule 4: a release
-  that sent "undefined" as every id would be told that all was saved. So today it gets
-  `ERR conflict`. As the ticket asks, it changes nothing. A site that stamps each try with a new
-  time gets that error too, and is still counted once. If the id alone should decide, rule 4 needs
-  an exception.
+None.
 
 ## Rules that must always hold
 1. A rare field or event is never called gone or blanked on a small sample, and chance in a sample
@@ -56,8 +51,8 @@
 - A profile counts the first 500 fields that it meets. Records with others are still saved, the
   profile and the comparison say that some are uncounted, and those are never called missing.
 - A record is refused if it repeats a name, is over 100 levels deep, or has a path over 256 bytes.
-- An id is measured and compared once its JSON escapes are decoded, and half a surrogate pair is
-  then U+FFFD. A resend's whole text is compared byte for byte, including its spaces.
+- An id is measured and compared once its JSON escapes are decoded, so "\u006eull" is no id, and half
+  a surrogate pair is U+FFFD. A resend's whole text is compared byte for byte, including its spaces.
 - A line that isn't a valid record gets its usual error, whatever id it has.
 - Records that were saved before ids were remembered have none, and no id is ever forgotten.
 - An example's value is cut after 100 bytes. RECORD has all of it.

@@ -93,9 +93,12 @@ A record that got `down` or no reply may have been saved. To be able to send it 
 | Saved there with another text | `ERR conflict` | Nothing. If it really is another record, send it with a new id |
 
 Ids are kept for good, through restarts and crashes, and a resend is answered even when the quota is
-used up. A record with any other `event_id`, or none, has no id, and is counted each time that it's
-sent. Records that were saved before the server remembered ids have none either, so the first resend
-of one is counted again. Those earlier builds can't open the data once this one has used it.
+used up. A record with any other `event_id`, or none, has no id, and is saved, numbered and charged
+each time that it's sent. The texts "undefined", "null", "NaN" and "[object Object]", spelled
+exactly, are no id either, even where an earlier build saved one as an id.
+
+Records that were saved before the server remembered ids have none, so the first resend of one is
+counted again. Those earlier builds can't open the data once this one has used it.
 
 ## The quota
 
@@ -205,6 +208,7 @@ release or report gets `ERR missing`.
 
 **Collecting** (src/batches.stet, src/state.stet, src/resends.stet, src/profiles.stet)
 - A record is saved with the labels and the text of its line.
+- A record's id is never "undefined", "null", "NaN" or "[object Object]".
 - A new record is saved if its charge fits the quota. Its source pays that charge, which is more than
   the record's size, and it gets its profile's next number. If the charge doesn't fit, it's refused
   and changes nothing.

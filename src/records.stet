@@ -6,7 +6,8 @@ import ./values { Value }
 
 pub const max_path_size = 256
 
-// What a site calls one of its records, so that it can send it again.
+// What a site calls one of its records, so that it can send it again. Saved data may have ids such
+// as "undefined", so this type has to allow them, though no record has one now.
 pub type Id = Text where 1 <= it.size <= 100
 
 // A field is named by its path, such as `cart.total` or `items[].price`. It has several values if
@@ -37,7 +38,10 @@ pub fn parse(key: ProfileKey, text: Str) -> Record {
 }
 
 // This doesn't go by the record's fields, whose long values are cut.
-fn id_of(record: json.Node) -> Id? { Id.of(try record.get("event_id")?.as_text()) }
+fn id_of(record: json.Node) -> Id? {
+  text = try record.get("event_id")?.as_text()
+  if values.is_placeholder(text) { none } else { Id.of(text) }
+}
 
 // allow(may-not-terminate): each level makes the path longer, and its size is limited.
 fn add_fields(edit fields: Map<Text, List<Value>>, path: Str, node: json.Node) {

@@ -28,13 +28,16 @@ pub fn Value.amount(self) -> F64? {
   if number == 0.0 { none } else { number }
 }
 
-const blank_texts: List<Text> = ["", "undefined", "null", "NaN", "[object Object]"]
+// Returns whether this is what a site's code writes for a value that it doesn't have.
+pub fn is_placeholder(text: Str) -> Bool {
+  text is "" | "undefined" | "null" | "NaN" | "[object Object]"
+}
 
 // A blank is what a site sends when it has lost a value. Every other value is real.
 pub fn Value.is_blank(self) -> Bool {
   match @form {
     :zero => true
-    :text => blank_texts.has(@text) or amounts.parse(@text) == 0.0
+    :text => is_placeholder(@text) or amounts.parse(@text) == 0.0
     :number | :numeral | :boolean => false
   }
 }
