@@ -1170,6 +1170,25 @@ test "a release that sends undefined as a third of its ids keeps those purchases
   })
 }
 
+// The first `present` of the purchases have a price.
+fn prices_in(present: Int, purchases: Int) -> List<(Int, Str)> {
+  [(present, "19.99"), (purchases - present, "")]
+}
+
+test "a price that lost most of its records breaks revenue" {
+  expect revenue(prices_in(97, 100), prices_in(30, 100)) == "broken rarer"
+  expect revenue(prices_in(45, 100), prices_in(3, 100)) == "broken rarer"
+  expect revenue(prices_in(1_000, 10_000), prices_in(2, 200)) == "broken rarer"
+  expect revenue([(97, "19.99"), (3, "0")], [(30, "19.99"), (70, "0")]) == "broken blanked"
+}
+
+test "a loss that's less sure, or on a small sample, is doubted, but not one that may well be chance" {
+  expect revenue(prices_in(30, 100), prices_in(7, 100)) == "unsure undecided"
+  expect revenue(prices_in(30, 100), prices_in(15, 100)) == "ok"
+  expect revenue(prices_in(16, 100), [(10_000, "")]) == "unsure undecided"
+  expect revenue(prices_in(10, 1_000), [(100, "")]) == "unsure undecided"
+}
+
 // ## Access
 
 test "a connection that doesn't begin with a valid token is closed" {
