@@ -1,5 +1,5 @@
 import random
-import ./fixtures { release, uniform }
+import ./fixtures { release, shuffle_odds, uniform }
 
 fn changes(before: SampledProfile, after: SampledProfile) -> List<Text> {
   compare(before, after).map(finding => match finding.change {
@@ -94,6 +94,24 @@ test "blanks count as absent, but only in a field with no finding about its pres
   expect changes(with_blanks(100, 0), with_blanks(0, 1)) == ["user missing"]
   expect changes(with_blanks(0, 100), with_blanks(100, 0)).is_empty()
   expect changes(with_blanks(100, 0), uniform(99, "'user':''")) == ["user undecided(blanks)"]
+}
+
+test "real values that fell by half beyond chance are found, whether they're absent or blank" {
+  old_real = each(25, 45, 60, 80, 97)
+  new_real = each(0, 3, 7, 15, 28, 45)
+  new_blank = each(0, 7, 28, 55)
+  if 2 * new_real > old_real { return }
+
+  found = changes(with_blanks(old_real, 0), with_blanks(new_real, new_blank))
+  chance = shuffle_odds(old_real + new_real, 100, 100)[new_real]
+  if chance < 1e-4 { expect found.size == 1 }
+  if chance < 1e-6 {
+    expect found[0][..] is "user missing" | "user rarer" | "user blanked"
+  }
+}
+
+test "a doubt about a field's presence doesn't hide that it has turned blank" {
+  expect changes(with_blanks(60, 0), with_blanks(0, 28)) == ["user blanked"]
 }
 
 test "a rare field that's now always sent, and always blank, is both blanked and added" {

@@ -56,7 +56,7 @@ fn odds_of_declaring(old_rate: F64, new_rate: F64, total: Size) -> F64 {
 const nearly_all = 0.999_999
 
 test "a rate that hasn't changed is declared to have fallen under once in 100,000 times" {
-  total = each(3_000, 1_000_000_000)
+  total = each(200, 1_000, 3_000, 1_000_000_000)
   rate = each(0.000_1, 0.003, 0.03, 0.06, 0.08, 0.1, 0.15, 0.3, 0.5, 0.8, 0.85, 0.9, 0.97)
   expect odds_of_declaring(rate, rate, total) < 1e-5
 
@@ -69,6 +69,23 @@ test "a rate that hasn't changed is declared to have fallen under once in 100,00
   }
 
   expect odds < 1e-5
+}
+
+// A rarer text can look gone, which is always a doubt.
+test "a rate of 10% or more that hasn't changed is doubted under once in 250 times" {
+  old_total = each(100, 200, 300, 1_000, 10_000)
+  new_total = each(100, 200, 300, 1_000, 10_000)
+  odds_of = binomial_odds(100, each(0.1, 0.2, 0.3))
+  var odds = 0.0
+  for old_hits, old_chance in odds_of {
+    for new_hits, new_chance in odds_of {
+      if trend(sampled(old_hits, old_total), sampled(new_hits, new_total)) is not :kept {
+        odds += old_chance * new_chance
+      }
+    }
+  }
+
+  expect odds < 0.004
 }
 
 test "a fall that's just too small is seldom declared, and a large one nearly always is" {

@@ -1,4 +1,4 @@
-import ./fixtures { binomial_odds }
+import ./fixtures { binomial_odds, shuffle_odds }
 
 fn presence(old_hits: Size, old_total: Size, new_hits: Size, new_total: Size) -> Trend {
   presence_trend(
@@ -39,21 +39,41 @@ test "a field that nearly every record had is rarer once a fifth of them lack it
   expect presence(99, 99, 60, 100) == :kept
 }
 
+test "a fall by half is declared or doubted whenever its chance is small enough" {
+  old_total = each(100, 150, 1_000, 1_000_000_000)
+  new_total = each(100, 150, 1_000, 1_000_000_000)
+  for hits in 1..=min(200, old_total + new_total) {
+    for new_hits, chance in shuffle_odds(hits, old_total, new_total) {
+      old_hits = hits - new_hits
+      if old_hits > old_total or 2 * new_hits * old_total > old_hits * new_total { continue }
+
+      found = presence(old_hits, old_total, new_hits, new_total)
+      is_small = old_hits < 17 or old_hits * new_total < 12 * old_total
+      if chance < 1e-6 and not is_small { expect found is :gone | :rarer }
+      if chance < 1e-4 { expect found is not :kept }
+      if is_small { expect found is :kept | :unsure }
+    }
+  }
+}
+
 // This adds up the exact odds of every pair of counts, so it shares nothing with the margins above.
 test "a field whose rate hasn't changed is declared missing or rarer under once in 100,000 times" {
   old_total = each(100, 1_000, 20_000)
   new_total = each(100, 1_000, 20_000)
   rate = each(0.0005, 0.002, 0.01, 0.05, 0.12, 0.2, 0.5, 0.8, 0.85, 0.9, 0.92, 0.95, 0.98)
   new_odds = binomial_odds(new_total, rate)
-  var false_alarms = 0.0
+  var false_alarms = 0.0, false_doubts = 0.0
   for old_hits, old_chance in binomial_odds(old_total, rate) {
     if old_chance < 1e-15 { continue }
     for new_hits, new_chance in new_odds {
       if new_chance < 1e-15 { continue }
-      if presence(old_hits, old_total, new_hits, new_total) is :kept | :unsure { continue }
-      false_alarms += old_chance * new_chance
+      found = presence(old_hits, old_total, new_hits, new_total)
+      looks_gone = 20 * new_hits * old_total <= old_hits * new_total
+      if found is :gone | :rarer { false_alarms += old_chance * new_chance }
+      if found is :unsure and not looks_gone { false_doubts += old_chance * new_chance }
     }
   }
 
   expect false_alarms < 1e-5
+  expect false_doubts < 1e-4
 }

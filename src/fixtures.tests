@@ -36,3 +36,21 @@ pub fn binomial_odds(total: Size, rate: F64) -> List<F64> {
 
   odds
 }
+
+// Deals some hits out one at a time among both releases' records. Returns the chance that the new
+// release gets at most each number of them.
+pub fn shuffle_odds(hits: Size, old_total: Size, new_total: Size) -> List<F64> {
+  var odds: List<F64> = [1.0]
+  for dealt in 0..hits {
+    var next = List.filled(dealt + 2, 0.0)
+    for new_hits, chance in odds {
+      to_new = F64(new_total - new_hits) / F64(old_total + new_total - dealt)
+      next[new_hits] += chance * (1.0 - to_new)
+      next[new_hits + 1] += chance * to_new
+    }
+
+    odds = next
+  }
+
+  List.filled_by(odds.size, most => odds[..most + 1].sum())
+}
