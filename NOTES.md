@@ -1,7 +1,10 @@
 # Notes
 
 ## Open questions
-None.
+- **Should `event_missing` go by the same odds as `missing`?** It's defined as what would be
+  `missing` if it were a field, so today it does. An event that was 100 of 1,000 records is missing
+  after 141 new ones without it, where the ticket for CHECK had a case that took 200. The limits on
+  a small sample are the same.
 
 ## Rules that must always hold
 1. A rare field or event is never called gone or blanked on a small sample, and chance in a sample
@@ -19,6 +22,8 @@ None.
     both releases, and COMPARE shows nothing against it.
 11. However often a record with an id is resent, it's counted and charged once.
 12. A record without an id is never taken for a resend, and pays nothing for an id.
+13. Chance alone hardly ever makes a report `broken` or `unsure`.
+14. A change that an earlier build found is still found, also in releases that are already saved.
 
 ## Other rules
 - A null, an empty list and an empty object hold no value. So a field that becomes always null is
@@ -29,6 +34,7 @@ None.
 - The space beside a currency sign may be a no-break one. Which sign it is makes no difference.
 - A number's one sign, + or -, may stand right before its currency sign, as in "-$5.00".
 - A blank text has to be spelled exactly, so "NULL" and " " are real. "$0.00" is an amount of 0.
+- A field that's `blanked` gets no `undecided` line about its presence.
 - A field that's `added` can also be `blanked`, as a rare coupon that's now always 0 is.
 - A record counts once for each field. Of a field's values in a list, one is picked at random.
 - A renamed field is also checked for a new type and a new unit, and its findings name the reports

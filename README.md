@@ -124,14 +124,25 @@ and checks that none leaves twice as much as ordinary ones.
 
 | Finding | When |
 |-|-|
-| `missing` | The field is at most a twentieth as common as it was. Both releases have 100 records, and the fall is far beyond chance. A field that was in 100 of 10,000 records needs 2,000 new ones |
+| `missing` | The field is at most a twentieth as common as it was. Both releases have 100 records, the sample isn't small, and the fall is beyond chance (below). A field that was in 100 of 10,000 records needs 1,475 new ones |
 | `rarer` | The same, but it only fell by half or more. Or both releases have 100 records, and it went from at least 98% of them to at most 80% |
 | `renamed` | A missing field and a new one are about as common, and are alike in name, values or both. The best pairs are taken first, and each has a `confidence` |
 | `blanked` | It isn't missing, rarer or renamed, but would be `missing` or `rarer` if its blanks (below) were absent |
 | `type_changed` | One of its kinds (number, text or boolean) has become much commoner or rarer, beyond chance |
 | `unit_changed` | Nearly all of its amounts moved by about 100, 1,000 or 1,000,000 times, up or down. Each release has 30 amounts other than 0 |
 | `added` | The old release's records seldom or never had the field, and it replaces nothing. If they're few, it may just be rare |
-| `undecided` | It looks missing or blanked, or seems to have a new type or unit, but there's too little to go on. Or some of its amounts fit a new unit, but not all, or many moved over tenfold (below) |
+| `undecided` | It looks missing, rarer or blanked, or seems to have a new type or unit, but there's too little to go on. Or some of its amounts fit a new unit, but not all, or many moved over tenfold (below) |
+
+A change's chance is the odds of a split at least this uneven in its direction, if both releases'
+records were shuffled together. Where both have 100 records, a fall by half or more is:
+- `missing`, `rarer`, `renamed` or `blanked` if its chance is under one in a million, unless the
+  sample is small. It's small if the field was seen under 17 times, or at its old rate would be in
+  under 12 of the new records.
+- otherwise at least `undecided` if its chance is under one in 10,000.
+
+So 97 of 100 records to 30 is `rarer`, 30 to 7 is `undecided`, and 30 to 15 is nothing. A fall by
+half is also beyond chance if it remains with each count moved by four times its square root, and 12
+more in the new one.
 
 Counts are exact. Usual values, units and renames go by a random sample of up to 100 values of each
 form (src/values.stet), so renames and units are informed guesses: read their examples.
@@ -196,8 +207,8 @@ has any other reason, and `ok` if it has none. They come in that order, and then
 release or report gets `ERR missing`.
 
 `ok` means that nothing above was found, and not that nothing changed. It can't see:
-- a smaller loss, such as a field that went from all of the records to 85%, or from 90% to 50%, or
-  blanks that the samples don't show
+- a smaller loss, such as a field that went from all of the records to 85%, or from 90% to 50%, a
+  fall by half that may be chance, or blanks that the samples don't show
 - a new way to write the same kind of value, such as a price text that gains a "$"
 - wrong values that aren't blank, such as a flag that's now always false, a user that's always
   "guest", or prices that doubled
@@ -252,9 +263,9 @@ Two more rules are proved of a step on the way, and not of the finished findings
 called `undecided`. And a likely rename is only left out if one of its fields is in another rename
 that scores at least as well.
 
-No other change is proved to be found, and some large ones aren't: a field that goes from 97 of 100
-records to 30 gets no finding (see REVIEWS.md). These are only tested:
-- finding other losses, blanks, new types and new units, and not mistaking chance for them
+No other change is proved to be found. These are only tested:
+- finding other losses, blanks, new types and new units, working out their chance, and not mistaking
+  chance for them
 - which renames are likely and how they score, which texts are amounts, and which values are blank
 - which reports a finding names, and which paths are `unmatched`
 - that the examples include a blank or a switched amount where they should

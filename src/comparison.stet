@@ -19,7 +19,7 @@ pub type Change =
 
 // What may have happened, though the evidence doesn't show it.
 pub type Doubt =
-  | presence         // The field may be gone.
+  | presence         // The field may be gone, or much rarer.
   | blanks           // Its values may have turned blank.
   | kind             // Its type may have changed.
   | unit             // Its unit may have changed.
@@ -66,7 +66,8 @@ pub fn compare(before: SampledProfile, after: SampledProfile) -> List<Finding> {
     if presence_change(before.profile, after.profile, path) is some(change) {
       any finding in result {
         finding.path == path
-          and (finding.change == change or (change is :missing and finding.change is :renamed(_)))
+          and (finding.change.settles(change)
+            or (change is :missing and finding.change is :renamed(_)))
       }
     }
   }
@@ -182,7 +183,7 @@ fn old_field_findings(
   claim every path, _ in before.fields {
     if presence_change(before.profile, after.profile, path) is some(change)
         and not renamed.any(rename => rename.from == path) {
-      any finding in result { finding.path == path and finding.change == change }
+      any finding in result { finding.path == path and finding.change.settles(change) }
     }
   }
 
@@ -243,7 +244,14 @@ fn added_fields(before: SampledProfile, after: SampledProfile, renamed: [Rename]
 }
 
 fn fate_of(before: SampledProfile, after: SampledProfile, path: Str) -> Change? {
-  presence_change(before.profile, after.profile, path) else blank_change(before, after, path)
+  change = presence_change(before.profile, after.profile, path)
+    else return blank_change(before, after, path)
+
+  // A doubt about the records that lack the field mustn't hide what's known of those that have it.
+  is_blanked = change is :undecided(:presence)
+    and after.fields.has(path)
+    and blank_change(before, after, path) is some(:blanked)
+  if is_blanked { :blanked } else { change }
 }
 
 fn presence_change(before: Profile, after: Profile, path: Str) -> Change? {
@@ -342,6 +350,11 @@ fn unit_change(before: [F64], after: [F64]) -> Change? {
 }
 
 // ## What the claims mean
+
+// Whether this is that change of presence, or a surer finding in place of a doubt about it.
+spec fn Change.settles(self, presence: Change) -> Bool {
+  self == presence or (self is :blanked and presence is :undecided(:presence))
+}
 
 pub spec fn Finding.tells_fate_of(self, path: Str) -> Bool {
   @path == path

@@ -126,8 +126,8 @@ test "a rare field that's now always sent, and always blank, is both blanked and
 
 test "a rare amount is only blanked once the new release has enough records" {
   before = release(10_000, (i, _) => if i % 100 == 99 { "'discount':5" } else { "'discount':0" })
-  expect changes(before, uniform(1_999, "'discount':0")) == ["discount undecided(blanks)"]
-  expect changes(before, uniform(2_000, "'discount':0")) == ["discount blanked"]
+  expect changes(before, uniform(1_474, "'discount':0")) == ["discount undecided(blanks)"]
+  expect changes(before, uniform(each(1_475, 2_000), "'discount':0")) == ["discount blanked"]
 }
 
 fn with_rare_coupons(seed: Int) -> SampledProfile {

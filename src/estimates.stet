@@ -52,15 +52,23 @@ pub fn trend(before: Estimate, after: Estimate) -> Trend {
   }
 
   likely = evidence.presence_trend(before.share(), after.share())
-  if likely is :kept | :unsure { return likely }
+  if likely is :kept { return :kept }
 
-  is_sure = bad_luck.all(((old_errors, new_errors)) => {
-    evidence.presence_trend(before.share(-old_errors), after.share(new_errors)) is :gone | :rarer
+  unlucky = bad_luck.map(((old_errors, new_errors)) => {
+    evidence.presence_trend(before.share(-old_errors), after.share(new_errors))
   })
 
-  if is_sure { return likely }
+  if likely is not :unsure and unlucky.all(each => each is :gone | :rarer) { return likely }
+  if evidence.looks_gone(before.share(), after.share()) { return :unsure }
 
-  // Two samples of something rare often differ by half, which is no reason for doubt.
-  samples_differ = not before.share(-2.0).is_within(1, after.share(2.0))
-  if likely is :gone or samples_differ { :unsure } else { :kept }
+  // A fall that would only be a doubt if the estimates were counts has to stay one if they're off.
+  if likely is :unsure {
+    return if unlucky.has(:kept) { :kept } else { :unsure }
+  }
+
+  // Two samples of something rare often differ by half, which is no reason for doubt. The chance of
+  // a split takes the estimates for counts, so a fall that rests on that alone has to be wider.
+  errors = if evidence.is_plain_fall(before.share(), after.share()) { 2.0 } else { 3.0 }
+  samples_differ = not before.share(-errors).is_within(1, after.share(errors))
+  if samples_differ { :unsure } else { :kept }
 }

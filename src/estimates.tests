@@ -13,8 +13,8 @@ test "a sample of the whole pool is as good as a count" {
   expect trend(sampled(98, 100), sampled(80, 100)) == :rarer
   expect trend(sampled(97, 100), sampled(80, 100)) == :kept
   expect trend(sampled(98, 100), sampled(81, 100)) == :kept
-  expect trend(counted(100, 10_000), counted(0, 1_999)) == :unsure
-  expect trend(counted(100, 10_000), counted(0, 2_000)) == :gone
+  expect trend(counted(100, 10_000), counted(0, 1_474)) == :unsure
+  expect trend(counted(100, 10_000), counted(0, each(1_475, 2_000))) == :gone
 }
 
 test "a fall is declared if the samples' luck can't explain it, and is otherwise a doubt" {
@@ -27,6 +27,14 @@ test "a fall is declared if the samples' luck can't explain it, and is otherwise
   expect trend(sampled(17), sampled(0)) == :gone
   expect trend(sampled(15), sampled(0)) == :unsure
   expect trend(sampled(6), sampled(2)) == :kept
+}
+
+test "in a release of a few hundred, a fall by half gets the same allowance" {
+  expect trend(sampled(97, 300), sampled(30, 300)) == :rarer
+  expect trend(sampled(70, 300), sampled(34, 300)) == :unsure
+  expect trend(sampled(45, 300), sampled(20, 300)) == :unsure
+  expect trend(sampled(30, 300), sampled(15, 300)) == :kept
+  expect trend(counted(90, 300), counted(45, 300)) == :unsure
 }
 
 type Hits = Int where 0 <= it <= 100

@@ -8,7 +8,7 @@ pub data Share { hits: Size, total: Size } where hits <= total
 
 pub type Trend =
   | kept    // Nothing shows that it's become much rarer.
-  | unsure  // It looks gone, but there are too few tries to tell.
+  | unsure  // It looks gone or much rarer, but there are too few tries to tell.
   | rarer   // It's at most half as common as it was, or it's a field that's been partly lost.
   | gone    // It's at most a twentieth as common, so that a few stragglers don't hide the change.
 
@@ -19,12 +19,49 @@ pub fn Share.is_within(self, parts: u8, of: Share) -> Bool {
 
 pub fn Share.is_negligible_beside(self, other: Share) -> Bool { @is_within(20, other) }
 
+pub fn looks_gone(before: Share, after: Share) -> Bool {
+  before.hits > 0 and after.is_negligible_beside(before)
+}
+
 pub fn Share.is_comparable_to(self, other: Share) -> Bool {
   not @is_within(3, other) and not other.is_within(3, self)
 }
 
+// How well the counts show that a rate has fallen by half or more.
+pub type Fall = unseen | suspected | clear
+
+pub fn fall(before: Share, after: Share) -> Fall {
+  if before.hits == 0 or not after.is_within(2, before) { return :unseen }
+  if has_clearly_fallen(before, after) { return :clear }
+  chance = chance_of_split(before, after)
+  if chance < 1e-6 { :clear } else if chance < 1e-4 { :suspected } else { :unseen }
+}
+
+// Returns the chance that `after` would get this few of the hits, if all of the tries were shuffled
+// together. That's Fisher's exact test. The rate has to have halved, so each term is under half of
+// the last, and few are needed.
+fn chance_of_split(before: Share, after: Share) -> F64 {
+  hits = before.hits + after.hits
+  ln_splits = ln_choices(before.total + after.total, hits)
+  var chance = 0.0
+  for later in reverse max(hits - before.total, 0)..=after.hits {
+    ln_ways = ln_choices(before.total, hits - later) + ln_choices(after.total, later)
+    term = (ln_ways - ln_splits).exp()
+    chance += term
+    if term <= chance * F64.epsilon() { break }
+  }
+
+  chance
+}
+
+// The logarithm of the number of ways to choose some of `count` things.
+fn ln_choices(count: Int, chosen: Int) -> F64 {
+  F64(count + 1).ln_gamma() - F64(chosen + 1).ln_gamma() - F64(count - chosen + 1).ln_gamma()
+}
+
 // Returns whether the rate fell even if `before` was lucky and `after` unlucky. The 12 is for
-// counts near 0: something that's due 12 times fails to appear about once in 160,000 tries.
+// counts near 0: something that's due 12 times fails to appear about once in 160,000 tries. This
+// isn't just a shortcut, since it also holds of a few falls whose chance is over one in a million.
 fn has_clearly_fallen(before: Share, after: Share) -> Bool {
   least_before = before.hits - margin(before.hits)
   most_after = after.hits + margin(after.hits) + 12
@@ -45,7 +82,7 @@ pub fn trend(before: Share, after: Share) -> Trend {
 }
 
 // The trend of a field, from the share of each release's records that have it. The first records
-// of a release may all be from one visitor or one page, so this waits for more than `trend` does.
+// of a release may all be from one visitor or one page, so this waits for a large sample.
 pub fn presence_trend(before: Share, after: Share) -> Trend {
   // **Small samples.** Nothing is declared on a small sample, or of a field that could easily have
   // been missed in a sample of this size.
@@ -71,12 +108,27 @@ pub fn presence_trend(before: Share, after: Share) -> Trend {
     result is :gone
   }
 
-  found = trend(before, after)
   if before.total < min_records or after.total < min_records {
-    return if found is :gone | :unsure { :unsure } else { :kept }
+    return if looks_gone(before, after) { :unsure } else { :kept }
   }
 
-  if found is not :gone and is_partly_lost(before, after) { :rarer } else { found }
+  found = fall(before, after)
+  if found is :clear and is_often_due(before, after.total) {
+    return if looks_gone(before, after) { :gone } else { :rarer }
+  }
+
+  if is_partly_lost(before, after) { return :rarer }
+  if found is not :unseen or looks_gone(before, after) { :unsure } else { :kept }
+}
+
+// Returns whether a field was seen 17 times, and at that rate would be in 12 of these records.
+fn is_often_due(before: Share, records: Size) -> Bool {
+  before.hits >= 17 and i128(before.hits) * records >= i128(before.total) * 12
+}
+
+// Returns whether a fall that's been found can be seen without working out its chance.
+pub fn is_plain_fall(before: Share, after: Share) -> Bool {
+  has_clearly_fallen(before, after) or is_partly_lost(before, after)
 }
 
 // A field that nearly every record had needn't fall by half to break a report.

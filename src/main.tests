@@ -4,6 +4,7 @@ import tasks
 import server/scenarios {
   close, kill, power_loss, set_disk_fault, start, wait, write_bytes, write_bytes_until,
 }
+import ./fixtures { shuffle_odds }
 
 with scenarios
 
@@ -960,7 +961,7 @@ test "an event is missing once the new release has sent enough of the old one's 
     declare("orders", `{"purchase":[]}`)
     send_records("shop v1 view", 900, _ => "")
     send_records("shop v1 purchase", 100, _ => "")
-    send_records("shop v2 view", 199, _ => "")
+    send_records("shop v2 view", 140, _ => "")
     send_records("shop v2 scroll", 5_000, _ => "")
     expect verdicts() == ["orders unsure, purchase too_few"]
 
@@ -1029,9 +1030,11 @@ fn expected_shortage(event: Event, earlier: Site, later: Site) -> Text? {
   old_total = 1 + known.sum(each => Int(earlier[each].count))
   new_total = 1 + known.sum(each => Int(later.get(each)?.count else 0))
   least = old_count - (16 * old_count).isqrt()
-  if new_count == 0 and min(old_total, new_total) >= 100 and least * new_total >= 12 * old_total {
-    return "event_missing"
-  }
+  is_clear = least * new_total >= 12 * old_total
+    or (old_count >= 17
+      and old_count * new_total >= 12 * old_total
+      and shuffle_odds(old_count, old_total, new_total)[0] < 1e-6)
+  if new_count == 0 and min(old_total, new_total) >= 100 and is_clear { return "event_missing" }
 
   if min(old_count, new_count) < 100 { "too_few" } else { none }
 }

@@ -65,7 +65,8 @@ test "a report is unsure until both releases have 100 records of its event" {
 test "an event is only missing if it would have been seen among the new release's records" {
   for (records, before, after, expected) in [
     (100, 1_000, 200, "broken: event_missing"),
-    (100, 1_000, 199, "unsure: too_few"),
+    (100, 1_000, 141, "broken: event_missing"),
+    (100, 1_000, 140, "unsure: too_few"),
     (100, 100, 0, "unsure: too_few"),
     (50, 100, 100, "broken: event_missing"),
     (50, 99, 1_000_000, "unsure: too_few"),
