@@ -1192,6 +1192,18 @@ test "a loss that's less sure, or on a small sample, is doubted, but not one tha
   expect revenue(prices_in(10, 1_000), [(100, "")]) == "unsure undecided"
 }
 
+test "prices that partly turned into texts break revenue, or raise a doubt" {
+  for (texts, numbers, expected) in [
+    (34, 66, "broken type_changed"),
+    (20, 80, "broken type_changed"),
+    (15, 85, "unsure undecided"),
+    (1_100, 8_900, "unsure undecided"),
+    (1, 99, "ok"),
+  ] {
+    expect revenue([(100, "19.99")], [(texts, "'19.99'"), (numbers, "19.99")]) == expected
+  }
+}
+
 // ## Access
 
 test "a connection that doesn't begin with a valid token is closed" {
