@@ -167,6 +167,39 @@ test "a type that only some pages changed is found, but a stray value isn't a ch
     .is_empty()
 }
 
+type Count = Int where 0 <= it <= 60
+type Kinds = (Count, Count, Count) where it.0 + it.1 + it.2 > 0
+
+fn tally_of(kinds: Kinds) -> Tally {
+  Tally { numbers: kinds.0, texts: kinds.1, booleans: kinds.2 }
+}
+
+// The least chance of any kind's split, among those whose share has halved.
+fn least_chance(before: Tally, after: Tally) -> F64 {
+  var least = 1.0
+  for kind in Kind.all {
+    (old_hits, new_hits) = (before.of_kind(kind), after.of_kind(kind))
+    if 2 * new_hits * before.total() <= old_hits * after.total() {
+      least = min(least, shuffle_odds(old_hits + new_hits, before.total(), after.total())[new_hits])
+    }
+  }
+
+  least
+}
+
+test "a kind whose share has doubled or halved is judged by its chance" (
+  earlier: Kinds,
+  later: Kinds,
+) {
+  (before, after) = (tally_of(earlier), tally_of(later))
+  chance = min(least_chance(before, after), least_chance(after, before))
+  found = type_change(before, after)
+  if chance < 1e-6 { expect found is some(:type_changed) }
+  if chance < 1e-4 { expect found is not none }
+  if chance > 1e-5 { expect found is not some(:type_changed) }
+  if chance > 1e-4 and before.main_kind() == after.main_kind() { expect found is none }
+}
+
 test "a few values of another type leave it undecided" {
   expect changes(uniform(100, "'id':7"), uniform(5, "'id':'7'")) == ["id undecided(kind)"]
 }
