@@ -128,7 +128,7 @@ and checks that none leaves twice as much as ordinary ones.
 | `rarer` | The same, but it only fell by half or more. Or both releases have 100 records, and it went from at least 98% of them to at most 80% |
 | `renamed` | A missing field and a new one are about as common, and are alike in name, values or both. The best pairs are taken first, and each has a `confidence` |
 | `blanked` | It isn't missing, rarer or renamed, but would be `missing` or `rarer` if its blanks (below) were absent |
-| `type_changed` | One of its kinds (number, text or boolean) has become much commoner or rarer, beyond chance |
+| `type_changed` | The share of one of its kinds (number, text or boolean) has at least doubled or halved, beyond chance |
 | `unit_changed` | Nearly all of its amounts moved by about 100, 1,000 or 1,000,000 times, up or down. Each release has 30 amounts other than 0 |
 | `added` | The old release's records seldom or never had the field, and it replaces nothing. If they're few, it may just be rare |
 | `undecided` | It looks missing, rarer or blanked, or seems to have a new type or unit, but there's too little to go on. Or some of its amounts fit a new unit, but not all, or many moved over tenfold (below) |
@@ -143,6 +143,10 @@ records were shuffled together. Where both have 100 records, a fall by half or m
 So 97 of 100 records to 30 is `rarer`, 30 to 7 is `undecided`, and 30 to 15 is nothing. A fall by
 half is also beyond chance if it remains with each count moved by four times its square root, and 12
 more in the new one.
+
+A kind whose share of a field's values has at least doubled or halved goes by the same odds, however
+many records there are. It's `type_changed` under one in a million, and at least `undecided` under
+one in 10,000. So of 100 numbers, 20 that turn into texts are `type_changed`, and 15 `undecided`.
 
 Counts are exact. Usual values, units and renames go by a random sample of up to 100 values of each
 form (src/values.stet), so renames and units are informed guesses: read their examples.

@@ -313,18 +313,18 @@ fn value_changes(before: Field, after: Field) -> List<Change> {
 // A type has changed if any kind has become much rarer or much commoner. That also finds a change
 // that only some of a site's pages made.
 fn type_change(before: Tally, after: Tally) -> Change? {
-  trends = Kind.all.flat_map(kind => {
+  shares = Kind.all.flat_map(kind => {
     old_share = before.share_of(kind)
     new_share = after.share_of(kind)
-    [evidence.trend(old_share, new_share), evidence.trend(new_share, old_share)]
+    [(old_share, new_share), (new_share, old_share)]
   })
 
-  if trends.any(trend => trend is :gone | :rarer) { return :type_changed }
-  if trends.has(:unsure) and before.main_kind() != after.main_kind() {
-    :undecided(:kind)
-  } else {
-    none
-  }
+  falls = shares.map(((from, to)) => evidence.fall(from, to))
+  if falls.has(:clear) { return :type_changed }
+
+  looks_replaced = before.main_kind() != after.main_kind()
+    and shares.any(((from, to)) => evidence.looks_gone(from, to))
+  if falls.has(:suspected) or looks_replaced { :undecided(:kind) } else { none }
 }
 
 fn unit_change(before: [F64], after: [F64]) -> Change? {

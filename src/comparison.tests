@@ -201,7 +201,8 @@ test "a kind whose share has doubled or halved is judged by its chance" (
 }
 
 test "a few values of another type leave it undecided" {
-  expect changes(uniform(100, "'id':7"), uniform(5, "'id':'7'")) == ["id undecided(kind)"]
+  expect changes(uniform(100, "'id':7"), uniform(each(1, 3), "'id':'7'")) == ["id undecided(kind)"]
+  expect changes(uniform(100, "'id':7"), uniform(each(4, 5), "'id':'7'")) == ["id type_changed"]
 }
 
 // ## Units

@@ -71,16 +71,6 @@ fn has_clearly_fallen(before: Share, after: Share) -> Bool {
 // A count varies by about its square root, and this allows four times that.
 fn margin(count: Size) -> Int { (16 * count).isqrt() }
 
-pub fn trend(before: Share, after: Share) -> Trend {
-  if before.hits == 0 or not after.is_within(2, before) { return :kept }
-  match (after.is_negligible_beside(before), has_clearly_fallen(before, after)) {
-    (true, true) => :gone
-    (true, false) => :unsure
-    (false, true) => :rarer
-    (false, false) => :kept
-  }
-}
-
 // The trend of a field, from the share of each release's records that have it. The first records
 // of a release may all be from one visitor or one page, so this waits for a large sample.
 pub fn presence_trend(before: Share, after: Share) -> Trend {

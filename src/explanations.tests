@@ -23,10 +23,10 @@ test "each verdict on a field is worded with its evidence" {
 }
 
 test "on a small sample, each change is worded as a doubt" {
-  expect wording(uniform(100, "'coupon':'X','id':7,'price':5"), uniform(5, "'id':'7','price':500"))
+  expect wording(uniform(100, "'coupon':'X','id':7,'price':5"), uniform(3, "'id':'7','price':500"))
     == [
       "3 findings.",
-      "undecided: coupon is in 100 of 100 old records and 0 of 5 new ones, which is too few to judge by.",
+      "undecided: coupon is in 100 of 100 old records and 0 of 3 new ones, which is too few to judge by.",
       "undecided: id may have changed type, but has too few values to tell.",
       "undecided: price may have changed unit, but has too few amounts to tell.",
     ]
