@@ -131,6 +131,28 @@ fn priced(amounts: [F64]) -> SampledProfile {
   release(amounts.size, (i, _) => "'price':{amounts[i]}")
 }
 
+// Returns the factor and the summary for prices of i to this power, once they're multiplied.
+fn scaled(power: Int, by: F64) -> Text {
+  before = List.filled_by(100, i => F64((i + 1).pow(power)))
+  after = before.map(price => price * by)
+  lines = compare("buy", priced(before), priced(after), [])?.explanations else []
+  [line] = lines else panic("there should be one finding")
+  "{line.finding} {line.factor else 0.0}: {line.summary}"
+}
+
+test "a switch that's far from its factor is given its own ratio, and no unit" {
+  expect scaled(1, 60.0)
+    == "unit_changed 100: price is now about 60 times larger, but the unit is uncertain."
+  expect scaled(2, 35.0)
+    == "unit_changed 100: price is now about 35 times larger, but the unit is uncertain."
+  expect scaled(2, 3_600.0)
+    == "unit_changed 1000: price is now about 3,600 times larger, but the unit is uncertain."
+  expect scaled(1, 1.0 / 60.0)
+    == "unit_changed 0.01: price is now about 60 times smaller, but the unit is uncertain."
+  expect scaled(2, each(100.0 / 1.5, 120.0, 150.0))
+    == "unit_changed 100: price is now about 100 times larger, as if it switched from dollars to cents."
+}
+
 type Amount = Int where -1_000_000 <= it <= 1_000_000 and it != 0
 type Amounts = List<Amount> where 1 <= it.size <= 8
 type MovedPercent = Int where 25 <= it <= 100
