@@ -153,6 +153,42 @@ test "a switch that's far from its factor is given its own ratio, and no unit" {
     == "unit_changed 100: price is now about 100 times larger, as if it switched from dollars to cents."
 }
 
+type Power = Int where 1 <= it <= 3
+type Drift = Int where 30 <= it <= 400  // The percentage of a known factor that the prices move by.
+type Exponent = Int where -300 <= it <= 300
+
+// One new price is also moved by 10 to the power `outlier`.
+data Rescaling { power: Power, shift: Shift, drift: Drift, outlier: Exponent, has_refunds: Bool }
+
+test "the ratio that a summary states is how far the amounts really moved" (
+  rescaling: Rescaling,
+  sales: Sales,
+) {
+  Rescaling { power, shift, drift, outlier, has_refunds } = rescaling
+  factor = F64(10).powi(shift) * F64(drift) / 100.0
+  before = List.filled_by(sales, i => F64((i + 1).pow(power)))
+  after = List.filled_by(sales, i => {
+    sign = if has_refunds and i % 3 == 0 { -1.0 } else { 1.0 }
+    sign * before[i] * factor * if i == 0 { F64(10).powi(outlier) } else { 1.0 }
+  })
+
+  ratio = factor * F64(10).pow(F64(outlier) / F64(sales))
+
+  for line in compare("buy", priced(before), priced(after), [])?.explanations else [] {
+    known = line.factor else continue
+    words = line.summary.words().list()
+    times = words[4].replace(",", "").to_float() else panic("it's a number")
+    stated = if words[6].starts_with("larger") { times } else { 1.0 / times }
+    if max(ratio / known, known / ratio) > 1.500_001 {
+      expect stated.is_near(ratio, 0.053 * ratio)
+      expect (times.decimal_digits()?.0 else 100) < 100
+      expect line.summary.contains("uncertain") and not line.summary.contains("cents")
+    } else if max(ratio / known, known / ratio) < 1.499_999 {
+      expect stated.is_near(known, 1e-9 * known) and not line.summary.contains("uncertain")
+    }
+  }
+}
+
 type Amount = Int where -1_000_000 <= it <= 1_000_000 and it != 0
 type Amounts = List<Amount> where 1 <= it.size <= 8
 type MovedPercent = Int where 25 <= it <= 100
