@@ -48,6 +48,7 @@
 - Any number is checked for a new unit, so a counter such as an order id can be `undecided` once it
   has grown 10 times, and `unit_changed` at 100.
 - The quarter of the amounts that has to move over tenfold is 25% to the nearest percent.
+- A ratio under 1 is worded by its inverse, as in "about 60 times smaller".
 - "Dollars to cents" is only said of a field whose name suggests money. The currency isn't known.
 - An event that one release hasn't sent gets a heading that says so and names its reports, and no
   findings. Its `unmatched` goes by the other release's fields.

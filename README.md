@@ -174,6 +174,12 @@ standard errors off, and is `undecided` if they only suggest it. For large relea
   were, and silent if none was. So a text that's real in 3% of the records is `undecided` by chance
   in about 1 of 20 comparisons, and more records don't settle it.
 
+A `unit_changed` line's `factor` is whichever of 100, 1,000, 1,000,000 and their inverses fits best.
+If the ratio of the two samples' geometric means, signs ignored, is over 1.5 times off that, the
+summary gives the ratio to two significant digits and names no unit. So minutes to seconds has the
+factor 100, and is "about 60 times larger, but the unit is uncertain". Read the summary before you
+divide by `factor`.
+
 Where each release has 30 amounts, and a quarter or more of the new sample is over 10 times larger
 than every amount in the old one, the field is `unit_changed` or `undecided`. That holds whatever
 the factor and however the other amounts moved, and the same goes for smaller. Signs are ignored,

@@ -29,7 +29,7 @@ pub data Explanation {
   field: Text,
   new_field: Text?,
   confidence: Confidence?,
-  factor: F64?,  // What the amounts were multiplied by.
+  factor: F64?,  // The known unit's factor that the amounts fit best.
   summary: Text,
   reports: List<Text>,  // Those that depend on the field, by its old name or its new one.
   before: Side,
@@ -171,7 +171,8 @@ fn explain(
     :added => ("added", "{path} is new. It's in {counts}.")
     :type_changed =>
       ("type_changed", "{path} was {kinds(before, path)}, and is now {kinds(after, new_path)}.")
-    :unit_changed(shift) => ("unit_changed", describe_shift(path, shift))
+    :unit_changed(shift) =>
+      ("unit_changed", describe_shift(path, shift, before.fields[path], after.fields[new_path]))
     :undecided(:unit) =>
       ("undecided", "{path} may have changed unit, but has too few amounts to tell.")
     :undecided(:mixed_unit) => (
@@ -228,7 +229,13 @@ fn wanted_examples(
   }
 }
 
-fn describe_shift(path: Str, shift: Shift) -> Text {
+fn describe_shift(path: Str, shift: Shift, before: Field, after: Field) -> Text {
+  // An outlier can pull the mean either way, so the direction is the ratio's own.
+  if units.move_unlike(shift, before.amounts(), after.amounts()) is some(moved) {
+    way = if moved > 0.0 { "larger" } else { "smaller" }
+    return "{path} is now about {to_two_digits(moved.abs())} times {way}, but the unit is uncertain."
+  }
+
   direction = if shift > 0 { "larger" } else { "smaller" }
   guess = match (names.is_money(names.words_of(path)), shift) {
     (true, 2) => ", as if it switched from dollars to cents"
@@ -237,6 +244,15 @@ fn describe_shift(path: Str, shift: Shift) -> Text {
   }
 
   "{path} is now about {Int(10).pow(shift.abs()).with_commas()} times {direction}{guess}."
+}
+
+// Writes 10 to this power to two significant digits, as in "3.5", "3,600" or "3.6e+30".
+fn to_two_digits(power: F64) -> Text {
+  exponent = (power.floor().to_int() else panic("an amount's logarithm is small")) - 1
+  digits = F64(10).pow(power - F64(exponent)).round().to_int() else panic("it's from 10 to 100")
+  rounded = F64.from_decimal(digits, exponent)
+  if rounded < 10.0 { return rounded.to_fixed(1) }
+  rounded.to_int()?.with_commas() else "{rounded}"
 }
 
 fn sightings(release: SampledProfile, path: Str) -> Text {

@@ -153,6 +153,12 @@ test "a switch that's far from its factor is given its own ratio, and no unit" {
     == "unit_changed 100: price is now about 100 times larger, as if it switched from dollars to cents."
 }
 
+test "a ratio of any size is written to two significant digits" {
+  ratios = [1.0, 3.46, 9.96, 34.9, 99.6, 3_649.0, 2.5e18, 3.6e30]
+  expect ratios.map(ratio => to_two_digits(ratio.log10()))
+    == ["1.0", "3.5", "10", "35", "100", "3,600", "2,500,000,000,000,000,000", "3.6e+30"]
+}
+
 type Power = Int where 1 <= it <= 3
 type Drift = Int where 30 <= it <= 400  // The percentage of a known factor that the prices move by.
 type Exponent = Int where -300 <= it <= 300

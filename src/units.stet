@@ -59,6 +59,16 @@ pub fn find_shift(before: Spread, after: Spread) -> Shift? {
     .max_by(shift => before.overlap(after, shift, price_drift))
 }
 
+// Returns the base-10 logarithm of the ratio of the new amounts' geometric mean to the old ones',
+// or none if that's near enough to the shift for it to be stated as fact. Each list has an amount,
+// and none may be 0.
+pub fn move_unlike(shift: Shift, before: [F64], after: [F64]) -> F64? {
+  moved = mean_level(after) - mean_level(before)
+  if is_over((moved - F64(shift)).abs(), price_drift) { moved } else { none }
+}
+
+fn mean_level(amounts: [F64]) -> F64 { sorted_levels(amounts).sum() / F64(amounts.size) }
+
 // This is weaker than finding a shift. It also holds if some pages kept the old unit, or if sales
 // moved to a product that costs 100 times as much.
 pub fn has_mostly_moved(before: Spread, after: Spread) -> Bool {
