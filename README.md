@@ -166,13 +166,19 @@ examples and a blank among its new ones. `present` and `kinds` count blanks too.
 
 Blank numbers are counted exactly. Where a field has over 100 plain texts, the blank ones are
 estimated from its sample. Then it's only `blanked` if it still would be with the samples three
-standard errors off, and is `undecided` if they only suggest it. For large releases:
+standard errors off, and is `undecided` if they only suggest it. For a field that's in every record
+of two large releases:
 - Texts that were all real are `blanked` once 32 of the 100 sampled are blank, and `undecided` from
   20. An old sample with no blank is taken at its word, though 1 in 20 have none when 3% are blank.
   If it has even one, real values may have to fall by half for more than `undecided`.
 - Texts that are now all blank are `blanked` if 17 of the old sample were real, `undecided` if fewer
   were, and silent if none was. So a text that's real in 3% of the records is `undecided` by chance
   in about 1 of 20 comparisons, and more records don't settle it.
+
+Neither holds of an optional field, whose real values have to fall by half as a share of all the
+records. If a coupon is in half of each release's records and was always real, it's `undecided` once
+50 of the 100 sampled are blank, and `blanked` from 65. If it was in a tenth of them, and is now a
+blank text in all, it's only `undecided`, since the new sample could have missed that many real ones.
 
 A `unit_changed` line's `factor` is whichever of 100, 1,000, 1,000,000 and their inverses fits best.
 If the ratio of the two samples' geometric means, signs ignored, is over 1.5 times off that, the
@@ -217,13 +223,39 @@ has any other reason, and `ok` if it has none. They come in that order, and then
 release or report gets `ERR missing`.
 
 `ok` means that nothing above was found, and not that nothing changed. It can't see:
+- **refused records.** Only the site hears of them. If 900 of a release's 1,000 purchases get an
+  `ERR`, as `"price":NaN` does, CHECK judges the other 100 and can say `ok`
 - a smaller loss, such as a field that went from all of the records to 85%, or from 90% to 50%, a
   fall by half that may be chance, or blanks that the samples don't show
+- a loss among a list's items, such as three of each cart's four losing their price, since a record
+  counts once
+- a value that becomes an object or a list in under a fifth of the records, or in under half for an
+  optional field, which is at most `added`
+- a change of type that may be chance, or where no kind's share doubles or halves
+- a switch of unit by a small share of the amounts, such as a tenth, or one that lands near an old
+  amount. One old outlier can so hide a switch by half of the pages
+- a switch in amounts that it doesn't read, such as "19.99 USD", "R$19.99", "1 019,99 €" or "19,9"
 - a new way to write the same kind of value, such as a price text that gains a "$"
 - wrong values that aren't blank, such as a flag that's now always false, a user that's always
   "guest", or prices that doubled
 - an event that's sent much less often, once it has 100 records
 - a field that the report reads but didn't declare.
+
+## Other limits
+
+- "0,250" is read as 250, and "1.299 €" as 1.299. So a new way to write those can be a false
+  `unit_changed`, and a real switch can be missed.
+- A number is no id, so each copy of `{"event_id":7}` is counted. Any other text that a broken
+  release sends as every id, such as "0", loses all but its first record to resends and conflicts.
+- Names that are data, such as product ids, can fill a profile's 500 fields. A field that came too
+  late to be counted is then only `undecided`.
+- If a source's only event is renamed, its reports stay `unsure`, by `too_few`.
+- One source can hold every connection, and the others then get `ERR busy`. With 256 MB there's room
+  for 128.
+- Very many long reports, such as 1,000 that each list 2,000 paths, run COMPARE, CHECK and REPORTS out
+  of memory with 256 MB. The connection is reset with no reply, and the server stays up.
+- COMPARE reads the reports again for each event, and took 23 s for 20,000 events and 1,000 reports.
+- A source's 1,001st report gets `ERR quota`, whose message speaks of the source's quota.
 
 ## What's proved
 

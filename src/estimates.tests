@@ -37,6 +37,19 @@ test "in a release of a few hundred, a fall by half gets the same allowance" {
   expect trend(counted(90, 300), counted(45, 300)) == :unsure
 }
 
+// `hits` of 100 sampled ones were hits, in a pool of this many among 10,000 tries.
+fn optional(hits: Size, pool: Size) -> Estimate {
+  Estimate { total: 10_000, certain: 0, pool, sample: Share { hits, total: 100 } }
+}
+
+test "an optional text has to fall by half, even allowing for how often it's now sent" {
+  expect trend(optional(100, 5_000), optional(51, 5_000)) == :kept
+  expect trend(optional(100, 5_000), optional(each(50, 36), 5_000)) == :unsure
+  expect trend(optional(100, 5_000), optional(35, 5_000)) == :rarer
+  expect trend(optional(100, 1_000), optional(0, 1_000)) == :gone
+  expect trend(optional(100, 1_000), optional(0, 10_000)) == :unsure
+}
+
 type Hits = Int where 0 <= it <= 100
 type Pool = Int where 100 <= it <= 1_000_000_000_000
 
