@@ -58,8 +58,9 @@
 - A profile counts the first 500 fields that it meets. Records with others are still saved, the
   profile and the comparison say that some are uncounted, and those are never called missing.
 - A record is refused if it repeats a name, is over 100 levels deep, or has a path over 256 bytes.
-- An id is measured and compared once its JSON escapes are decoded, so "\u006eull" is no id, and half
-  a surrogate pair is U+FFFD. A resend's whole text is compared byte for byte, including its spaces.
+- An id is measured and compared once its JSON escapes are decoded, so "\u006eull" is no id, and
+  half a surrogate pair is U+FFFD.
+- A resend's whole text is compared byte for byte, including its spaces.
 - A line that isn't a valid record gets its usual error, whatever id it has.
 - Records that were saved before ids were remembered have none, and no id is ever forgotten.
 - An example's value is cut after 100 bytes. RECORD has all of it.

@@ -175,10 +175,10 @@ of two large releases:
   were, and silent if none was. So a text that's real in 3% of the records is `undecided` by chance
   in about 1 of 20 comparisons, and more records don't settle it.
 
-Neither holds of an optional field, whose real values have to fall by half as a share of all the
+An optional field can take more, since its real values have to fall by half as a share of all the
 records. If a coupon is in half of each release's records and was always real, it's `undecided` once
 50 of the 100 sampled are blank, and `blanked` from 65. If it was in a tenth of them, and is now a
-blank text in all, it's only `undecided`, since the new sample could have missed that many real ones.
+blank text in all, it's only `undecided`, since the new sample could have missed too many real ones.
 
 A `unit_changed` line's `factor` is whichever of 100, 1,000, 1,000,000 and their inverses fits best.
 If the ratio of the two samples' geometric means, signs ignored, is over 1.5 times off that, the
@@ -252,9 +252,9 @@ release or report gets `ERR missing`.
 - If a source's only event is renamed, its reports stay `unsure`, by `too_few`.
 - One source can hold every connection, and the others then get `ERR busy`. With 256 MB there's room
   for 128.
-- Very many long reports, such as 1,000 that each list 2,000 paths, run COMPARE, CHECK and REPORTS out
-  of memory with 256 MB. The connection is reset with no reply, and the server stays up.
-- COMPARE reads the reports again for each event, and took 23 s for 20,000 events and 1,000 reports.
+- Very many long reports, such as 1,000 that each list 2,000 paths, run COMPARE, CHECK and REPORTS
+  out of memory with 256 MB. The connection is reset with no reply, and the server stays up.
+- COMPARE reads the reports again for each event. It took 23 s for 20,000 events and 1,000 reports.
 - A source's 1,001st report gets `ERR quota`, whose message speaks of the source's quota.
 
 ## What's proved
@@ -310,7 +310,8 @@ No other change is proved to be found. These are only tested:
   chance for them
 - which renames are likely and how they score, which texts are amounts, and which values are blank
 - which reports a finding names, and which paths are `unmatched`
-- that the examples include a blank or a switched amount where they should
+- that the examples include a blank, or a switched or moved amount, where they should
+- the ratio in a summary, and when it calls a unit uncertain
 - the list of events, `kinds`, `absent_from`, the rest of the wording, and writing the JSON.
 
 **Checking** (src/verdicts.stet). These hold of the steps that turn COMPARE's findings into verdicts.

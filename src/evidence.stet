@@ -19,12 +19,13 @@ pub fn Share.is_within(self, parts: u8, of: Share) -> Bool {
 
 pub fn Share.is_negligible_beside(self, other: Share) -> Bool { @is_within(20, other) }
 
-pub fn looks_gone(before: Share, after: Share) -> Bool {
-  before.hits > 0 and after.is_negligible_beside(before)
-}
-
 pub fn Share.is_comparable_to(self, other: Share) -> Bool {
   not @is_within(3, other) and not other.is_within(3, self)
+}
+
+// This says nothing of chance, so it also holds of something that was seen just once.
+pub fn looks_gone(before: Share, after: Share) -> Bool {
+  before.hits > 0 and after.is_negligible_beside(before)
 }
 
 // How well the counts show that a rate has fallen by half or more.

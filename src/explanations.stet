@@ -232,8 +232,9 @@ fn wanted_examples(
 fn describe_shift(path: Str, shift: Shift, before: Field, after: Field) -> Text {
   // An outlier can pull the mean either way, so the direction is the ratio's own.
   if units.move_unlike(shift, before.amounts(), after.amounts()) is some(moved) {
+    times = to_two_digits(moved.abs())
     way = if moved > 0.0 { "larger" } else { "smaller" }
-    return "{path} is now about {to_two_digits(moved.abs())} times {way}, but the unit is uncertain."
+    return "{path} is now about {times} times {way}, but the unit is uncertain."
   }
 
   direction = if shift > 0 { "larger" } else { "smaller" }
