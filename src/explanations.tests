@@ -1,4 +1,4 @@
-import ./fixtures { release, uniform }
+import ./fixtures { many_members, object, release, uniform }
 import ./labels { ProfileKey }
 import ./records
 import ./reports
@@ -34,8 +34,7 @@ test "on a small sample, each change is worded as a doubt" {
 
 test "a field that wasn't counted is shown with no count, and no record that's said to lack it" {
   before = uniform(101, "'price':1")
-  skus = List.filled_by(500, i => "'sku{i}':1").join(",")
-  after = release(101, (i, _) => if i == 0 { skus } else { "'price':1" })
+  after = release(101, (i, _) => if i == 0 { many_members(500) } else { "'price':1" })
   expect wording(before, after)[..2] == [
     "501 findings. The event has too many fields, so some weren't compared.",
     "undecided: The new release has too many fields to count price.",
@@ -358,7 +357,7 @@ test "unmatched paths are listed once, as declared, even if one release hasn't s
 }
 
 test "no path is called unmatched if it may be a field that wasn't counted" {
-  crowded = uniform(1, List.filled_by(501, i => "'sku{i}':1").join(","))
+  crowded = uniform(1, many_members(501))
   plain = uniform(1, "'id':1")
   expect unmatched_in(crowded, plain, reports_on(["typo"])) is none
   expect unmatched_in(plain, crowded, reports_on(["typo"])) is none
@@ -418,7 +417,7 @@ test "any two releases can be compared, and what's shown is true of their record
 fn expect_true_of(site: Site, path: Str, shown: Side) {
   key = ProfileKey { source: "shop", release: "v", event: "buy" }
   sent = List.filled_by(site.records, i => {
-    records.parse(key, "\{{site.members(i).replace("'", "\"")}}").fields.get(path) else List()
+    records.parse(key, object(site.members(i))).fields.get(path) else List()
   })
 
   expect shown.present == sent.count(found => not found.is_empty())

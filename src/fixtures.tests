@@ -1,12 +1,22 @@
-// Builds profiles for tests, by collecting made-up records.
+// What the tests share: made-up records, the profiles that they give, and exact odds.
 import random
 import ./fields { SampledProfile }
 import ./labels { ProfileKey }
 import ./records
 import ./state { State }
 
+// ## Records and profiles
+
+// Returns the JSON object with these members, which are written with ' for each ".
+pub fn object(members: Str) -> Text { "\{{members.replace("'", "\"")}}" }
+
+// Returns the members sku0, sku1 and so on. A profile has room for 500.
+pub fn many_members(count: Int, first: Int = 0) -> Text {
+  List.filled_by(count, i => "'sku{first + i}':1").join(",")
+}
+
 // `members` is given each record's position and a source of randomness, and returns the members of
-// its object, with ' for each ".
+// its `object`.
 pub fn release(
   count: Int,
   members: fn(Int, edit random.Rng) -> Text,
@@ -15,7 +25,7 @@ pub fn release(
   key = ProfileKey { source: "shop", release: "v", event: "buy" }
   var state = State(), rng = random.new(seed)
   for i in 0..count {
-    text = "\{{members(i, edit rng).replace("'", "\"")}}"
+    text = object(members(i, edit rng))
     record = records.parse(key, text) catch _ { panic("not a record: {text}") }
     _ = state.collect(record, Int.max_value(), Moment.epoch())
   }
@@ -25,6 +35,8 @@ pub fn release(
 
 // A release whose records are all the same.
 pub fn uniform(count: Int, members: Str) -> SampledProfile { release(count, (_, _) => members) }
+
+// ## Odds
 
 // Returns the chance of each number of hits in this many tries.
 pub fn binomial_odds(total: Size, rate: F64) -> List<F64> {

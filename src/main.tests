@@ -4,7 +4,7 @@ import tasks
 import server/scenarios {
   close, kill, power_loss, set_disk_fault, start, wait, write_bytes, write_bytes_until,
 }
-import ./fixtures { shuffle_odds }
+import ./fixtures { many_members, object, shuffle_odds }
 
 with scenarios
 
@@ -71,9 +71,9 @@ fn settle_after_faults() {
 }
 
 // Sends records with these labels, without waiting for each reply. `members` is given each record's
-// position, and returns the members of its object, with ' for each ".
+// position, and returns the members of its `object`.
 fn send_records(labels: Str, count: Int, members: fn(Int) -> Text) {
-  lines = List.filled_by(count, i => "EVENT {labels} \{{members(i).replace("'", "\"")}}")
+  lines = List.filled_by(count, i => "EVENT {labels} {object(members(i))}")
   expect send_all(labels.cut(' ').0, lines).count("OK ") == count
 }
 
@@ -388,7 +388,7 @@ test "a profile shows each field's usual values" {
 test "a profile says when its records came, and whether it has counted every field" {
   with_server(() => {
     names = ["fields", "has_uncounted_fields", "first_seen", "last_seen"]
-    send_records("shop v1 buy", 1, _ => List.filled_by(500, i => "'sku{i}':1").join(","))
+    send_records("shop v1 buy", 1, _ => many_members(500))
     full = query("PROFILES", names)[0].words().list()
     expect full[..2] == ["500", "false"] and full[2] == full[3]
 
@@ -979,10 +979,10 @@ test "an event is missing once the new release has sent enough of the old one's 
 
 test "a report's events come in the order of their names, even one that nobody has sent" {
   with_server(() => {
-    members = List.filled_by(501, i => "'k{i}':1").join(",")
+    members = many_members(501)
     for release in ["v1", "v2"] { send_records("shop {release} wide", 100, _ => members) }
 
-    declare("both", `{"wide":["k0"],"signup":["x"]}`)
+    declare("both", `{"wide":["sku0"],"signup":["x"]}`)
     expect verdicts() == ["both unsure, signup too_few, wide uncounted"]
   }, quota_mb: 10)
 }

@@ -1,4 +1,5 @@
 import ./explanations
+import ./fixtures { many_members, object }
 import ./records
 
 fn key_of(release: Label) -> ProfileKey { ProfileKey { source: "shop", release, event: "buy" } }
@@ -215,9 +216,7 @@ test "a record is charged for what it adds, before its samples are full and afte
 
 test "an id is charged by its bytes, even where event_id goes uncounted" {
   var state = State()
-  if each(false, true) {
-    state.expect_plain_charge("\{{List.filled_by(501, i => "\"k{i}\":1").join(",")}}")
-  }
+  if each(false, true) { state.expect_plain_charge(object(many_members(501))) }
 
   for value in [`"a"`, `"\u00e9"`, `"X"`, `"Xx"`, `""`, "7"] {
     state.expect_plain_charge(`{"event_id":V}`.replace("V", value.replace("X", "x".repeat(100))))
@@ -290,9 +289,7 @@ test "records whose ids were lost are saved, numbered and charged like any witho
 
 test "a field that a full profile has no room for costs only its share of the record" {
   var state = State()
-  for first in [0, 200, 400] {
-    state.expect_plain_charge("\{{List.filled_by(400, i => "\"k{first + i}\":1").join(",")}}")
-  }
+  for first in [0, 200, 400] { state.expect_plain_charge(object(many_members(400, first))) }
 }
 
 test "what a source was charged under the earlier rule stands" {

@@ -1,5 +1,5 @@
 import ./fields { SampledProfile }
-import ./fixtures { release, uniform }
+import ./fixtures { many_members, object, release, uniform }
 import ./reports
 
 // Returns the verdict on a report that reads these paths of one event.
@@ -9,7 +9,7 @@ fn verdict_on(
   after: SampledProfile?,
   traffic: Traffic = Traffic { before: 1_000, after: 1_000 },
 ) -> Verdict {
-  declared = [reports.parse("sales", "\{\"buy\":[{paths.replace("'", "\"")}]}")]
+  declared = [reports.parse("sales", object("'buy':[{paths}]"))]
   var events = Map<Text, Objections>()
   if explanations.compare("buy", before, after, declared) is some(compared) {
     events["buy"] = objections(compared, traffic)
@@ -83,12 +83,12 @@ test "events that only the new release has sent aren't part of its traffic" {
 }
 
 test "uncounted fields in either release make a report unsure" {
-  crowded = uniform(100, List.filled_by(501, i => "'k{i}':1").join(","))
-  plain = uniform(100, "'k0':1")
-  expect verdict_on("'k0'", crowded, plain).brief() == "unsure: uncounted"
-  expect verdict_on("'k0'", plain, crowded).brief() == "unsure: uncounted"
-  expect verdict_on("'k0'", none, crowded).brief() == "unsure: too_few uncounted"
-  expect verdict_on("'k0'", crowded, none).brief() == "broken: event_missing uncounted"
+  crowded = uniform(100, many_members(501))
+  plain = uniform(100, "'sku0':1")
+  expect verdict_on("'sku0'", crowded, plain).brief() == "unsure: uncounted"
+  expect verdict_on("'sku0'", plain, crowded).brief() == "unsure: uncounted"
+  expect verdict_on("'sku0'", none, crowded).brief() == "unsure: too_few uncounted"
+  expect verdict_on("'sku0'", crowded, none).brief() == "broken: event_missing uncounted"
 }
 
 test "each reason is worded with its evidence" {
