@@ -85,7 +85,7 @@ fn with_blanks(real: Int, blank: Int) -> SampledProfile {
   })
 }
 
-test "blanks count as absent, but only in a field with no finding about its presence" {
+test "blanks count as absent, unless the field is missing or rarer anyway" {
   expect changes(with_blanks(98, 2), with_blanks(80, 20)) == ["user blanked"]
   expect changes(with_blanks(100, 0), with_blanks(80, 1)) == ["user blanked"]
   expect changes(with_blanks(97, 3), with_blanks(80, 20)).is_empty()

@@ -12,6 +12,8 @@ const shop_token = "token-for-the-shop-0123"
 const other_token = "token-for-another-01234"
 const analyst_token = "token-for-an-analyst-01"
 
+// ## The server and its connections
+
 // The connections "shop", "other" and "analyst" are signed in.
 fn with_server(scenario: fn(), quota_mb: Int = 1) {
   tokens = "source.shop:{shop_token},source.other:{other_token},analyst.ann:{analyst_token}"
@@ -70,6 +72,8 @@ fn settle_after_faults() {
   sign_in("analyst", analyst_token)
 }
 
+// ## What a source sends
+
 // Sends records with these labels, without waiting for each reply. `members` is given each record's
 // position, and returns the members of its `object`.
 fn send_records(labels: Str, count: Int, members: fn(Int) -> Text) {
@@ -77,16 +81,77 @@ fn send_records(labels: Str, count: Int, members: fn(Int) -> Text) {
   expect send_all(labels.cut(' ').0, lines).count("OK ") == count
 }
 
-// Sends a query, and returns the named members of each line in its reply, with spaces between them.
-fn query(request: Str, names: [Str]) -> List<Text> {
+// Sends a purchase for each price, which is in JSON with ' for each ", or is "" if it has none.
+fn send_prices(release: Str, prices: [Text]) {
+  send_records("shop {release} purchase", prices.size, i => {
+    if prices[i].is_empty() { "" } else { "'price':{prices[i]}" }
+  })
+}
+
+// Repeats each price the number of times that comes with it.
+fn runs(counted: [(Int, Str)]) -> List<Text> {
+  counted.flat_map(((count, price)) => List.filled(count, "{price}"))
+}
+
+// Returns the line that sends a purchase with this event_id.
+fn with_id(id: Str, labels: Str = "shop v1 purchase") -> Text {
+  "EVENT {labels} \{\"event_id\":\"{id}\",\"price\":19.99}"
+}
+
+fn confirmations(numbers: [Int]) -> Text { numbers.map(number => "OK {number}\n").join("") }
+
+// Returns each line of some replies as "OK n" or "ERR word".
+fn without_messages(replies: Str) -> List<Text> {
+  replies.lines().map(line => line.words().list()[..2].join(" "))
+}
+
+// Sends 20 records, which use up all but `leaving` bytes of a quota of 1 MB.
+fn fill_quota(source: Str, leaving: Int) {
+  labels = "{source}v0fill".size
+  for number in 1..=20 {
+    new_profile = if number == 1 { 16 + labels } else { 0 }
+    padding = " ".repeat((1_000_000 - leaving) / 20 - new_profile - labels - "\{}".size)
+    expect send(source, "EVENT {source} v0 fill \{{padding}}") == "OK {number}"
+  }
+}
+
+// ## What an analyst asks
+
+fn declare(name: Str, reads: Str, source: Str = "shop") {
+  expect send("analyst", "REPORT {source} {name} {reads}") == "OK"
+}
+
+// Sends a query, and returns the lines before its closing OK.
+fn reply_lines(request: Str) -> List<Text> {
   var lines = send("analyst", request).lines().map(line => "{line}")
   expect lines.pop() == "OK"
-  lines.map(line => {
+  lines
+}
+
+// Sends a query, and returns the named members of each line in its reply, with spaces between them.
+fn query(request: Str, names: [Str]) -> List<Text> {
+  reply_lines(request).map(line => {
     document = json.parse(line)
     members = names.filter_map(name => document.root().get(name))
     members
       .map(member => if member.as_text() is some(text) { "{text}" } else { member.json() })
       .join(" ")
+  })
+}
+
+data ShownVerdict is json.Json { report: Text, status: Text, reasons: List<ShownReason> }
+data ShownReason { event: Text, why: Text, field: Text?, new_field: Text?, summary: Text }
+
+// Returns each verdict as its report and status, and then its reasons without their summaries.
+fn verdicts(arguments: Str = "shop v1 v2") -> List<Text> {
+  reply_lines("CHECK {arguments}").map(line => {
+    verdict = json.decode_strict<ShownVerdict>(line)
+    reasons = verdict.reasons.map(reason => {
+      paths = [reason.field, reason.new_field].filter_map(path => path.map(each => " {each}"))
+      ", {reason.event} {reason.why}{paths.join("")}"
+    })
+
+    "{verdict.report} {verdict.status}{reasons.join("")}"
   })
 }
 
@@ -151,7 +216,7 @@ test "records that are sent without waiting are answered in order, and a bad one
       `EVENT shop v1 buy {"n":6}`,
       `EVENT shop v1 buy {"n":7}`,
     ]
-    replies = send("shop", lines.join("\n")).lines().map(line => line.words().list()[..2].join(" "))
+    replies = without_messages(send("shop", lines.join("\n")))
     expect replies == ["OK 1", "OK 1", "ERR forbidden", "OK 2", "ERR record", "OK 3", "OK 4"]
     expect send("analyst", "RECORD shop v2 buy 1") == "\{\"n\":2}\nOK"
     expect query("RECORD shop v1 buy 4", ["n"]) == ["7"]
@@ -162,7 +227,7 @@ test "records that are sent without waiting are answered in order, and a bad one
 test "a line that's too long is refused behind others too" {
   with_server(() => {
     lines = [60_000, 0, 65_537, 0].map(size => "EVENT shop v1 buy \{}".pad_end(size))
-    replies = send("shop", lines.join("\n")).lines().map(line => line.words().list()[..2].join(" "))
+    replies = without_messages(send("shop", lines.join("\n")))
     expect replies == ["OK 1", "OK 2", "ERR too_long", "OK 3"]
   })
 }
@@ -200,7 +265,7 @@ test "records that arrive at once each get a number of their own" {
 
 test "a source that has used up its quota doesn't stop the others" {
   with_server(() => {
-    fill_quota(:shop, leaving: 0)
+    fill_quota("shop", leaving: 0)
     expect send("shop", `EVENT shop v2 buy {}`) == "ERR quota the source has used up its quota"
     expect send("shop", `EVENT shop v0 fill {}`).starts_with("ERR quota")
     expect send("other", `EVENT other v1 buy {}`) == "OK 1"
@@ -209,12 +274,6 @@ test "a source that has used up its quota doesn't stop the others" {
 }
 
 // ## Resending
-
-fn with_id(id: Str, labels: Str = "shop v1 purchase") -> Text {
-  "EVENT {labels} \{\"event_id\":\"{id}\",\"price\":19.99}"
-}
-
-fn confirmations(numbers: [Int]) -> Text { numbers.map(number => "OK {number}\n").join("") }
 
 test "a resent record gets its first number, and changes nothing in its profile" {
   with_server(() => {
@@ -354,6 +413,36 @@ test "whatever fails, sending everything again saves each record once, under its
   })
 }
 
+test "one purchase that's caught in a retry loop doesn't break a report" {
+  with_server(() => {
+    declare("promos", `{"purchase":["coupon"]}`)
+    send_records("shop v1 purchase", 300, i => {
+      "'event_id':'p{i + 1}','price':19.99{if i % 2 == 1 { ",'coupon':'SAVE'" } else { "" }}"
+    })
+
+    send_records("shop v2 purchase", 150, _ => "'event_id':'a1','price':19.99")
+    expect query("PROFILES shop v2", ["records"]) == ["1"]
+    expect verdicts() == ["promos unsure, purchase too_few, purchase undecided coupon"]
+  })
+}
+
+test "a release that sends undefined as a third of its ids keeps those purchases" {
+  with_server(() => {
+    declare("revenue", `{"purchase":["price"]}`)
+    send_records("shop v1 purchase", 600, i => {
+      "'event_id':'o{i + 1}','price':{10 + (i + 1) % 90}.99"
+    })
+
+    lines = List.filled_by(600, i => {
+      (id, point) = if (i + 1) % 3 == 0 { ("undefined", "") } else { ("n{i + 1}", ".") }
+      with_id(id, "shop v2 purchase").replace("19.99", "{10 + (i + 1) % 90}{point}99")
+    })
+
+    expect send_all("shop", lines) == confirmations(List.filled_by(600, i => i + 1))
+    expect verdicts() == ["revenue unsure, purchase undecided price"]
+  })
+}
+
 // ## Profiles
 
 test "releases that run together keep separate profiles" {
@@ -484,15 +573,6 @@ data Saved { labels: Text, members: Set<Member>, id: Int, tag: Tag?, text: Text 
 
 const room = 6_000
 
-fn fill_quota(source: Source, leaving: Int) {
-  labels = "{source}v0fill".size
-  for number in 1..=20 {
-    new_profile = if number == 1 { 16 + labels } else { 0 }
-    padding = " ".repeat((1_000_000 - leaving) / 20 - new_profile - labels - "\{}".size)
-    expect send(source.name, "EVENT {source} v0 fill \{{padding}}") == "OK {number}"
-  }
-}
-
 // Each member's value is `id`, so that a record can't be mistaken for another.
 fn Sent.to_saved(self, id: Int) -> Saved {
   var members = @members.map(member => "\"{member}\":{id}")
@@ -565,7 +645,7 @@ fn expect_profile(labels: Str, saved: [Saved]) {
 test "the server agrees with a plain list of each source's records" (actions: Actions) {
   set_time_limit(120s)
   with_server(() => {
-    for source in Source.all { fill_quota(source, leaving: room) }
+    for source in Source.all { fill_quota(source.name, leaving: room) }
 
     var model = [List<Saved>(), List<Saved>()], id = 0
     var history = [List<Saved>(), List<Saved>()]
@@ -599,9 +679,7 @@ test "the server agrees with a plain list of each source's records" (actions: Ac
         2,
         at => write_bytes(Source.all[at].name, requests[at].join(""), 1s).bytes().utf8_lossy(),
       )
-      for at, reply in replies {
-        expect reply.lines().map(line => line.words().list()[..2].join(" ")) == expected[at]
-      }
+      for at, reply in replies { expect without_messages(reply) == expected[at] }
     }
 
     for source in Source.all {
@@ -669,17 +747,12 @@ test "a changed type is shown with a count of each kind" {
   })
 }
 
-// Sends 300 purchases in v1 and v2, whose members in v2 are given by their count from 1.
-fn send_purchases(later: fn(Int) -> Text) {
-  send_records("shop v1 buy", 300, i => purchase(i + 1))
-  send_records("shop v2 buy", 300, i => later(i + 1))
-}
-
 fn purchase(i: Int) -> Text { "'price':{10 + i % 90}.99,'user':'u{i}','gift':true" }
 
 test "fields that are now always 0 or undefined are blanked, and still count as present" {
   with_server(() => {
-    send_purchases(_ => "'price':0,'user':'undefined','gift':false")
+    send_records("shop v1 buy", 300, i => purchase(i + 1))
+    send_records("shop v2 buy", 300, _ => "'price':0,'user':'undefined','gift':false")
     expect query("COMPARE shop v1 v2", ["finding", "field"])[1..]
       == ["blanked price", "blanked user"]
     expect query("COMPARE shop v1 v2", ["old"])[1..]
@@ -693,7 +766,8 @@ test "fields that are now always 0 or undefined are blanked, and still count as 
 
 test "a number that's now NaN is both blanked and of a new type" {
   with_server(() => {
-    send_purchases(_ => "'price':'NaN','user':'undefined','gift':false")
+    send_records("shop v1 buy", 300, i => purchase(i + 1))
+    send_records("shop v2 buy", 300, _ => "'price':'NaN','user':'undefined','gift':false")
     expect query("COMPARE shop v1 v2", ["finding", "field"])[1..]
       == ["blanked price", "type_changed price", "blanked user"]
   })
@@ -702,10 +776,10 @@ test "a number that's now NaN is both blanked and of a new type" {
 test "a text that's now empty in two of every five records is blanked" {
   first = each(0..5)
   with_server(() => {
-    send_purchases(i => if (i + first) % 5 < 2 {
-      purchase(i).replace("u{i}", "")
-    } else {
-      purchase(i)
+    send_records("shop v1 buy", 300, i => purchase(i + 1))
+    send_records("shop v2 buy", 300, i => {
+      n = i + 1
+      if (n + first) % 5 < 2 { purchase(n).replace("u{n}", "") } else { purchase(n) }
     })
 
     expect query("COMPARE shop v1 v2", ["finding", "field"])[1..] == ["blanked user"]
@@ -728,43 +802,39 @@ test "only money is said to have switched from dollars to cents" {
 test "a switch to cents on every second or fourth page is doubted, with an example of it" {
   period = each(2, 4)
   with_server(() => {
-    send_records("shop v1 buy", 1000, i => "'price':{10 + i % 90}.99")
-    send_records(
-      "shop v2 buy",
-      1000,
-      i => "'price':{10 + i % 90}{if i % period == 0 { "" } else { "." }}99",
+    send_prices("v1", List.filled_by(1000, i => "{10 + i % 90}.99"))
+    send_prices(
+      "v2",
+      List.filled_by(1000, i => "{10 + i % 90}{if i % period == 0 { "" } else { "." }}99"),
     )
     expect query("COMPARE shop v1 v2", ["finding", "field"])[1..] == ["undecided price"]
     expect example_values("new").any(value => (value.to_float() else 0.0) >= 1099.0)
 
-    send_records("shop v3 buy", 1000, i => "'price':{10 + (i + 45) % 90}.99")
+    send_prices("v3", List.filled_by(1000, i => "{10 + (i + 45) % 90}.99"))
     expect query("COMPARE shop v1 v3", ["summary"]) == ["0 findings."]
   })
 }
 
-// Sends the 100 prices that `pattern` gives with 1 to 100 for its N, or 001 to 100 for its NNN.
-fn send_prices(release: Str, pattern: Str) {
-  send_records("shop {release} buy", 100, i => {
-    "'price':'{pattern.replace("NNN", (i + 1).zero_pad(3)).replace("N", "{i + 1}")}'"
-  })
-}
+// Returns the 100 texts that `pattern` gives with 1 to 100 for its N, or 001 to 100 for its NNN.
+fn spelled(pattern: Str) -> List<Text> { List.filled_by(100, i => "'{spell(pattern, i + 1)}'") }
+
+fn spell(pattern: Str, n: Int) -> Text { pattern.replace("NNN", n.zero_pad(3)).replace("N", "{n}") }
 
 test "a switch to cents is found in prices that had a currency sign or commas" {
   (earlier, later) = each(("$N.99", "N99"), ("N,99 €", "N99"), ("1,NNN.50", "1NNN50"))
   with_server(() => {
-    send_prices("v1", earlier)
-    send_prices("v2", later)
+    send_prices("v1", spelled(earlier))
+    send_prices("v2", spelled(later))
     expect query("COMPARE shop v1 v2", ["finding", "factor"])[1..] == ["unit_changed 100"]
-    expect query("PROFILE shop v1 buy", ["kinds"])[1] == `{"text":100}`
-    expect example_values("old")
-      == [11, 51, 91].map(n => earlier.replace("NNN", n.zero_pad(3)).replace("N", "{n}"))
+    expect query("PROFILE shop v1 purchase", ["kinds"])[1] == `{"text":100}`
+    expect example_values("old") == [11, 51, 91].map(n => spell(earlier, n))
   })
 }
 
 test "a switch to cents is found in refunds whose minus came before the currency sign" {
   with_server(() => {
-    send_prices("v1", "-$N.99")
-    send_prices("v2", "-N99")
+    send_prices("v1", spelled("-$N.99"))
+    send_prices("v2", spelled("-N99"))
     expect query("COMPARE shop v1 v2", ["finding", "factor"])[1..] == ["unit_changed 100"]
   })
 }
@@ -772,8 +842,8 @@ test "a switch to cents is found in refunds whose minus came before the currency
 test "another way to write the same prices, or a text that isn't an amount, is no switch" {
   (earlier, later) = each(("AN.99", "N99"), ("-$-N.99", "-N99"), ("1,NNN.50", "1.NNN,50"))
   with_server(() => {
-    send_prices("v1", earlier)
-    send_prices("v2", later)
+    send_prices("v1", spelled(earlier))
+    send_prices("v2", spelled(later))
     expect query("COMPARE shop v1 v2", ["summary"]) == ["0 findings."]
   })
 }
@@ -803,15 +873,11 @@ test "every finding is sent, in the order of the fields" {
 
 test "each finding names the reports that depend on its field" {
   with_server(() => {
-    for declaration in [
-      `shop revenue {"buy":["price","cur"]}`,
-      `shop markets {"buy":["currency"],"view":["price"]}`,
-      `shop orders {"buy":[]}`,
-      `other revenue-2 {"buy":["price"]}`,
-      `shop2 revenue-3 {"buy":["price"]}`,
-    ] {
-      expect send("analyst", "REPORT {declaration}") == "OK"
-    }
+    declare("revenue", `{"buy":["price","cur"]}`)
+    declare("markets", `{"buy":["currency"],"view":["price"]}`)
+    declare("orders", `{"buy":[]}`)
+    declare("revenue-2", `{"buy":["price"]}`, source: "other")
+    declare("revenue-3", `{"buy":["price"]}`, source: "shop2")
 
     send_records("shop v1 buy", 100, _ => "'cur':'USD','price':5,'note':'x'")
     send_records("shop v2 buy", 100, _ => "'currency':'USD','price':500")
@@ -833,7 +899,7 @@ fn switch_listed_prices() {
     ("typo", "items[].prise"),
     ("whole", "items"),
   ] {
-    expect send("analyst", "REPORT shop {name} \{\"purchase\":[\"{path}\"]}") == "OK"
+    declare(name, object("'purchase':['{path}']"))
   }
 
   send_records("shop v1 purchase", 100, i => "'items':[\{'price':{i + 1}.99}]")
@@ -865,9 +931,7 @@ test "a heading lists the declared paths that match no field, which aren't findi
 
 test "a report can be replaced and retired" {
   with_server(() => {
-    for body in [`{"buy":["price"]}`, `{"buy":["cents"]}`] {
-      expect send("analyst", "REPORT shop revenue {body}") == "OK"
-    }
+    for body in [`{"buy":["price"]}`, `{"buy":["cents"]}`] { declare("revenue", body) }
 
     restart_after_power_loss()
     expect send("analyst", "REPORTS shop")
@@ -879,26 +943,6 @@ test "a report can be replaced and retired" {
 }
 
 // ## Checking
-
-data ShownVerdict is json.Json { report: Text, status: Text, reasons: List<ShownReason> }
-data ShownReason { event: Text, why: Text, field: Text?, new_field: Text?, summary: Text }
-
-// Returns each verdict as its report and status, and then its reasons without their summaries.
-fn verdicts(arguments: Str = "shop v1 v2") -> List<Text> {
-  var lines = send("analyst", "CHECK {arguments}").lines().map(line => "{line}")
-  expect lines.pop() == "OK"
-  lines.map(line => {
-    verdict = json.decode_strict<ShownVerdict>(line)
-    reasons = verdict.reasons.map(reason => {
-      paths = [reason.field, reason.new_field].filter_map(path => path.map(each => " {each}"))
-      ", {reason.event} {reason.why}{paths.join("")}"
-    })
-
-    "{verdict.report} {verdict.status}{reasons.join("")}"
-  })
-}
-
-fn declare(name: Str, reads: Str) { expect send("analyst", "REPORT shop {name} {reads}") == "OK" }
 
 test "each report gets a verdict with its reasons, and the broken ones come first" {
   with_server(() => {
@@ -932,22 +976,9 @@ test "each report gets a verdict with its reasons, and the broken ones come firs
   })
 }
 
-test "one purchase that's caught in a retry loop doesn't break a report" {
-  with_server(() => {
-    declare("promos", `{"purchase":["coupon"]}`)
-    send_records("shop v1 purchase", 300, i => {
-      "'event_id':'p{i + 1}','price':19.99{if i % 2 == 1 { ",'coupon':'SAVE'" } else { "" }}"
-    })
-
-    send_records("shop v2 purchase", 150, _ => "'event_id':'a1','price':19.99")
-    expect query("PROFILES shop v2", ["records"]) == ["1"]
-    expect verdicts() == ["promos unsure, purchase too_few, purchase undecided coupon"]
-  })
-}
-
 test "a source with no reports gets no verdicts, whatever reports the others have" {
   with_server(() => {
-    expect send("analyst", `REPORT other sales {"buy":[]}`) == "OK"
+    declare("sales", `{"buy":[]}`, source: "other")
     for release in ["v1", "v2"] { send_records("shop {release} buy", 1, _ => "") }
 
     expect send("analyst", "CHECK shop v1 v2") == "OK"
@@ -1023,7 +1054,7 @@ data ComparedLine is json.Json {
 
 data UnmatchedPath { report: Text, path: Text }
 
-// The ticket's rule for an event's first reason, with README.md's rule for a missing field.
+// README.md's rule for `event_missing` and `too_few`, with its rule for a missing field.
 fn expected_shortage(event: Event, earlier: Site, later: Site) -> Text? {
   (old_count, new_count) = (earlier.get(event)?.count else 0, later.get(event)?.count else 0)
   known = Event.all.filter(each => (earlier.get(each)?.count else 0) > 0)
@@ -1085,10 +1116,7 @@ test "CHECK agrees with what an analyst would piece together from COMPARE" (
       declare("r{i}", "\{{events.join(",")}}")
     }
 
-    lines = send("analyst", "COMPARE shop v1 v2")
-      .trim_suffix("OK")
-      .lines()
-      .map(line => json.decode<ComparedLine>(line))
+    lines = reply_lines("COMPARE shop v1 v2").map(line => json.decode<ComparedLine>(line))
     expected =
       List.filled_by(agency.size, i => expected_verdict("r{i}", agency[i], earlier, later, lines))
     expect verdicts() == ["broken", "unsure", "ok"].flat_map(
@@ -1119,22 +1147,13 @@ test "a check sees one moment, while records arrive and its report is replaced" 
 
 // ## Whether revenue can be trusted
 
-// Each run is a number of purchases and their price in JSON, or "" if they have none.
-fn send_runs(release: Str, runs: [(Int, Str)]) {
-  for (count, price) in runs {
-    send_records("shop {release} purchase", count, _ => {
-      if price.is_empty() { "" } else { "'price':{price}" }
-    })
-  }
-}
-
 // Returns the status of a report that reads price, and then COMPARE's findings.
 fn revenue(earlier: [(Int, Str)], later: [(Int, Str)]) -> Text {
   var words = List<Text>()
   with_server(() => {
     declare("revenue", `{"purchase":["price"]}`)
-    send_runs("v1", earlier)
-    send_runs("v2", later)
+    send_prices("v1", runs(earlier))
+    send_prices("v2", runs(later))
     words = query("CHECK shop v1 v2", ["status"])
     words.extend(query("COMPARE shop v1 v2", ["finding"])[1..])
   })
@@ -1154,23 +1173,6 @@ test "prices that grew over tenfold are doubted, though the factor is no known u
   expect revenue([(100, "29.99")], [(100, "1949")]) == "unsure undecided"
   expect revenue([(100, "1999")], [(100, "19990000")]) == "unsure undecided"
   expect revenue([(100, "5")], [(100, "40")]) == "ok"
-}
-
-test "a release that sends undefined as a third of its ids keeps those purchases" {
-  with_server(() => {
-    declare("revenue", `{"purchase":["price"]}`)
-    send_records("shop v1 purchase", 600, i => {
-      "'event_id':'o{i + 1}','price':{10 + (i + 1) % 90}.99"
-    })
-
-    lines = List.filled_by(600, i => {
-      (id, point) = if (i + 1) % 3 == 0 { ("undefined", "") } else { ("n{i + 1}", ".") }
-      with_id(id, "shop v2 purchase").replace("19.99", "{10 + (i + 1) % 90}{point}99")
-    })
-
-    expect send_all("shop", lines) == confirmations(List.filled_by(600, i => i + 1))
-    expect verdicts() == ["revenue unsure, purchase undecided price"]
-  })
 }
 
 // The first `present` of the purchases have a price.
@@ -1277,7 +1279,7 @@ test "a source is told the same whether or not another has sent anything" {
 
   beside_another = replies_to_shop(() => {
     send_records("other v1 buy", 3, _ => "'a':1")
-    expect send("analyst", `REPORT other sales {"launch":["a"]}`) == "OK"
+    declare("sales", `{"launch":["a"]}`, source: "other")
     replies =
       List.filled_by(17, _ => send("other", "EVENT other secret launch \{{" ".repeat(60_000)}}"))
     expect replies[15] == "OK 16" and replies[16].starts_with("ERR quota")
