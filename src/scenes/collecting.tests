@@ -47,6 +47,15 @@ test "a bad request is rejected, and the connection carries on" {
   })
 }
 
+fn nested(depth: Int) -> Text { "{`{"a":`.repeat(depth)}1{"}".repeat(depth)}" }
+
+test "a record may be 100 objects deep, and no deeper" {
+  with_server(() => {
+    expect send("shop", "EVENT shop v1 purchase {nested(100)}") == "OK 1"
+    expect send("shop", "EVENT shop v1 purchase {nested(101)}").starts_with("ERR record ")
+  })
+}
+
 test "a line that isn't a command closes the connection, and the lines after it aren't run" {
   with_server(() => {
     reply = write_bytes("shop", "HELLO\nEVENT shop v1 buy \{}\n", 1s)

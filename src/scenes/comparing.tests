@@ -5,14 +5,15 @@ import /src/main { query, send, send_prices, send_records, with_server }
 
 with scenarios
 
-// Returns the values that the first finding shows for "old" or "new".
-fn example_values(side: Str) -> List<Text> {
-  shown = json.decode<ShownSide>(query("COMPARE shop v1 v2", [side])[1])
-  shown.examples.map(example => example.value)
+// Returns the examples that the first finding shows for "old" or "new".
+fn examples(side: Str) -> List<ShownValue> {
+  json.decode<ShownSide>(query("COMPARE shop v1 v2", [side])[1]).examples
 }
 
+fn example_values(side: Str) -> List<Text> { examples(side).map(example => example.value) }
+
 data ShownSide is json.Json { examples: List<ShownValue> }
-data ShownValue { value: Text }
+data ShownValue { record: Int, value: Text }
 
 test "a missing field comes with examples from both releases" {
   with_server(() => {
@@ -30,6 +31,17 @@ test "a missing field comes with examples from both releases" {
         + `{"record":21,"kind":"text","value":"C0"},{"record":2,"kind":"text","value":"C1"}]}`
     expect query("COMPARE shop v1 v2 buy", ["new"])[1]
       == `{"present":0,"kinds":{},"examples":[],"absent_from":100}`
+  })
+}
+
+test "a long example is cut, and its record has all of it" {
+  with_server(() => {
+    note = "x".repeat(150)
+    send_records("shop v1 purchase", 100, _ => "'note':'{note}'")
+    send_records("shop v2 purchase", 100, _ => "")
+    expect query("COMPARE shop v1 v2", ["finding", "field"])[1..] == ["missing note"]
+    expect example_values("old") == ["{"x".repeat(100)}…"]
+    expect query("RECORD shop v1 purchase {examples("old")[0].record}", ["note"]) == [note]
   })
 }
 

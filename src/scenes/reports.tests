@@ -75,3 +75,14 @@ test "a report can be replaced and retired" {
     expect send("analyst", "REPORTS shop") == "OK"
   })
 }
+
+test "a source may have 1,000 reports, and retiring one makes room for another" {
+  with_server(() => {
+    reads = `{"purchase":["price"]}`
+    for i in 1..=1_000 { declare("r{i}", reads) }
+
+    expect send("analyst", "REPORT shop r1001 {reads}").starts_with("ERR quota ")
+    expect send("analyst", "RETIRE shop r1") == "OK"
+    declare("r1001", reads)
+  })
+}

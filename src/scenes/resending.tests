@@ -4,6 +4,7 @@ import server/scenarios { kill, power_loss, set_disk_fault, wait, write_bytes }
 import /src/main {
   confirmations, declare, query, restart_after_power_loss, send, send_all, send_records,
   settle_after_faults, shop_token, sign_in, start_again, verdicts, with_id, with_server,
+  without_messages,
 }
 
 with scenarios
@@ -33,6 +34,20 @@ test "a different record with a saved id is refused, since confirming it would l
       == "OK 1\n{refusal}OK 1\n{refusal}OK 2\n"
     expect query("RECORD shop v1 purchase 1", ["price"]) == ["19.99"]
     expect query("PROFILES", ["records"]) == ["2"]
+  })
+}
+
+test "a bad record gets its usual error whatever its id, and an id is known through its escapes" {
+  with_server(() => {
+    replies = [
+      `{"event_id":"a1"}`,
+      `{"event_id":"a1","a":1,"a":2}`,
+      `{"event_id":"a1","N":1}`.replace("N", "n".repeat(257)),
+      `{"event_id":"\u00611"}`,
+      `{"event_id":"a1"}`,
+    ].map(record => send("shop", "EVENT shop v1 purchase {record}"))
+    expect without_messages(replies.join("\n"))
+      == ["OK 1", "ERR record", "ERR path", "ERR conflict", "OK 1"]
   })
 }
 

@@ -1,14 +1,16 @@
 // What becomes of a report on revenue when its prices change.
 import server/scenarios
-import /src/main { declare, query, runs, send_prices, with_server }
+import /src/main { declare, query, runs, send_prices, send_records, verdicts, with_server }
 
 with scenarios
+
+fn declare_revenue() { declare("revenue", `{"purchase":["price"]}`) }
 
 // Returns the status of a report that reads price, and then COMPARE's findings.
 fn revenue(earlier: [(Int, Str)], later: [(Int, Str)]) -> Text {
   var words = List<Text>()
   with_server(() => {
-    declare("revenue", `{"purchase":["price"]}`)
+    declare_revenue()
     send_prices("v1", runs(earlier))
     send_prices("v2", runs(later))
     words = query("CHECK shop v1 v2", ["status"])
@@ -51,6 +53,17 @@ test "a loss that's less sure, or on a small sample, is doubted, but not one tha
   expect revenue(prices_in(10, 1_000), [(100, "")]) == "unsure undecided"
 }
 
+test "prices that were partly lost are still checked for a new unit" {
+  (lost, finding) = each(("", "rarer"), ("0", "blanked"))
+  with_server(() => {
+    declare_revenue()
+    send_prices("v1", runs([(100, "19.99")]))
+    send_prices("v2", runs([(40, "1999"), (60, lost)]))
+    expect query("COMPARE shop v1 v2", ["finding", "factor"])[1..] == [finding, "unit_changed 100"]
+    expect verdicts() == ["revenue broken, purchase {finding} price, purchase unit_changed price"]
+  })
+}
+
 test "prices that partly turned into texts break revenue, or raise a doubt" {
   for (texts, numbers, expected) in [
     (34, 66, "broken type_changed"),
@@ -61,4 +74,29 @@ test "prices that partly turned into texts break revenue, or raise a doubt" {
   ] {
     expect revenue([(100, "19.99")], [(texts, "'19.99'"), (numbers, "19.99")]) == expected
   }
+}
+
+test "a price that moved into an object was renamed, which breaks revenue" {
+  with_server(() => {
+    declare_revenue()
+    send_prices("v1", runs([(100, "19.99")]))
+    send_prices("v2", runs([(100, "\{'amount':19.99}")]))
+    expect query("COMPARE shop v1 v2", ["finding", "field", "new_field", "confidence"])[1..]
+      == ["renamed price price.amount medium"]
+    expect verdicts() == ["revenue broken, purchase renamed price price.amount"]
+  })
+}
+
+test "a renamed price that grew over tenfold gets both findings, and each counts against revenue" {
+  with_server(() => {
+    declare_revenue()
+    send_prices("v1", runs([(100, "29.99")]))
+    send_records("shop v2 purchase", 100, _ => "'Price':1949")
+    names = ["finding", "field", "new_field", "confidence", "reports"]
+    expect query("COMPARE shop v1 v2", names)[1..]
+      == [`renamed price Price medium ["revenue"]`, `undecided price Price ["revenue"]`]
+    expect query("COMPARE shop v1 v2", ["summary"])[2].contains("over 10 times larger")
+    expect verdicts()
+      == ["revenue broken, purchase renamed price Price, purchase undecided price Price"]
+  })
 }
