@@ -12,7 +12,7 @@ import tempfile
 import time
 
 sys.path.insert(0, os.path.join(os.path.dirname(os.path.abspath(__file__)), "..", "test"))
-from quota import fill_quota, folder_mb, fresh_server, ordinary_records
+from harness import fill_quota, folder_mb, fresh_server, ordinary_records
 
 rng = random.Random(1)
 

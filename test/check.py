@@ -3,26 +3,21 @@
 import json
 import time
 
-from quota import Client, fresh_server
+from harness import Client, fresh_server
 
 EVENTS = [f"e{i:02}" for i in range(20)]
 FIELDS = [f"f{i:02}" for i in range(100)]
 
 
-def send_all(client, lines):
-    for at in range(0, len(lines), 100):
-        assert all(reply.startswith("OK") for reply in client.send(lines[at : at + 100]))
-
-
 def send_release(release, value):
     records = [json.dumps({"cart": dict.fromkeys(FIELDS, value(i))}) for i in range(1, 101)]
     lines = [f"EVENT shop {release} {event} {each}" for event in EVENTS for each in records]
-    send_all(Client("source.shop"), lines)
+    Client("source.shop").send_all(lines)
 
 
 def declare_reports(reads):
     body = json.dumps(reads, separators=(",", ":"))
-    send_all(Client("analyst.ann"), [f"REPORT shop r{i:03} {body}" for i in range(1_000)])
+    Client("analyst.ann").send_all([f"REPORT shop r{i:03} {body}" for i in range(1_000)])
 
 
 def timed(request):

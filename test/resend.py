@@ -3,7 +3,7 @@
 import shutil
 from concurrent.futures import ThreadPoolExecutor
 
-from quota import Client, fresh_server, running_server
+from harness import Client, fresh_server, running_server
 
 
 def check_a_full_quota():

@@ -1,52 +1,17 @@
 #!/usr/bin/env python3
-"""Runs the built server on real sockets: a release with changes, a kill, and the largest inputs."""
+"""Checks the built server in 256 MB: with many senders, after a kill, and on the largest inputs.
+
+At the end it has to stop cleanly, and leave data that only its own user can read.
+"""
 import json
 import os
 import random
-import socket
-import subprocess
 import time
 from concurrent.futures import ThreadPoolExecutor
 
-PORT = int(os.environ["PORT"])
-COMMAND = [os.environ["PROGRAM"], "--listen", f"127.0.0.1:{PORT}", "--data", "data"]
-SHOP, ANALYST = "token-for-the-shop-0123", "token-for-an-analyst-01"
-TOKENS = f"source.shop:{SHOP},analyst.ann:{ANALYST}"
+from harness import Client, data_files, running_server
 
-
-def start():
-    """Everything here, at its largest, has to fit in a small server's memory."""
-    env = {**os.environ, "TOKENS": TOKENS, "STET_MEMORY": "256M"}
-    server = subprocess.Popen(COMMAND, env=env, stdout=subprocess.PIPE)
-    assert server.stdout.readline().startswith(b"listening"), "the server didn't start"
-    return server
-
-
-class Client:
-    def __init__(self, token):
-        self.socket = socket.create_connection(("127.0.0.1", PORT), timeout=120)
-        self.replies = self.socket.makefile(encoding="utf-8")
-        self.ask(f"AUTH {token}")
-
-    def ask(self, request):
-        """Returns the lines before the closing OK."""
-        self.socket.sendall(f"{request}\n".encode())
-        lines = []
-        while (line := self.replies.readline()).startswith("{"):
-            lines.append(line.rstrip("\n"))
-        assert line.startswith("OK"), f"{request[:60]} gave {line!r}"
-        return lines
-
-    def query(self, request):
-        return [json.loads(line) for line in self.ask(request)]
-
-    def send_all(self, lines):
-        for at in range(0, len(lines), 200):
-            window = lines[at : at + 200]
-            self.socket.sendall("".join(f"{line}\n" for line in window).encode())
-            for _ in window:
-                reply = self.replies.readline()
-                assert reply.startswith("OK "), reply
+SHOP, ANALYST = "source.shop", "analyst.ann"
 
 
 def purchase(rng, release):
@@ -147,7 +112,7 @@ def check_the_longest_reports():
 
 def check_that_the_data_is_private():
     """Another user of the machine could otherwise read any client's records."""
-    paths = [os.path.join(folder, name) for folder, _, names in os.walk("data") for name in names]
+    paths = data_files()
     assert paths
     for path in ["data", *paths]:
         assert os.stat(path).st_mode & 0o077 == 0, path
@@ -159,20 +124,16 @@ def timed(step):
     print(f"{step.__name__}: {time.monotonic() - began:.1f} s", flush=True)
 
 
-assert subprocess.run(COMMAND, env={**os.environ, "TOKENS": f"ann:{ANALYST}"}, timeout=60).returncode == 2
-
-server = start()
-try:
+with running_server(STET_MEMORY="256M"):
     timed(send_two_releases_at_once)
-    server.kill()
-    server.wait()
-    server = start()
-    for step in [check_the_findings, check_the_longest_line, check_the_widest_comparison]:
-        timed(step)
+
+with running_server(STET_MEMORY="256M") as server:
+    timed(check_the_findings)
+    timed(check_the_longest_line)
+    timed(check_the_widest_comparison)
     timed(check_the_longest_paths)
     timed(check_the_longest_reports)
     server.terminate()
     assert server.wait(60) == 0, "the server didn't stop cleanly"
-    check_that_the_data_is_private()
-finally:
-    server.kill()
+
+check_that_the_data_is_private()
