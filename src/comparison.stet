@@ -4,7 +4,7 @@ import ./evidence
 import ./fields { Field, SampledProfile }
 import ./profiles { Profile, Tally }
 import ./renames { Grounds, Rename }
-import ./units { Direction, Shift }
+import ./units { MovedAmounts, Suspicion, Switch }
 import ./values { Kind }
 
 pub type Change =
@@ -14,18 +14,16 @@ pub type Change =
   | blanked
   | added
   | type_changed
-  | unit_changed(Shift)
+  | unit_changed(Switch, MovedAmounts)
   | undecided(Doubt)
 
 // What may have happened, though the evidence doesn't show it.
 pub type Doubt =
-  | presence         // The field may be gone, or much rarer.
-  | blanks           // Its values may have turned blank.
-  | kind             // Its type may have changed.
-  | unit             // Its unit may have changed.
-  | mixed_unit       // Some of its amounts fit a new unit, but not all.
-  | leap(Direction)  // Many of its amounts are far beyond all of the old ones.
-  | uncounted        // The new profile had no room to count the field.
+  | presence                       // The field may be gone, or much rarer.
+  | blanks                         // Its values may have turned blank.
+  | kind                           // Its type may have changed.
+  | unit(Suspicion, MovedAmounts)  // Its unit may have changed.
+  | uncounted                      // The new profile had no room to count the field.
 
 // `new_path` is the same as `path` unless the field was renamed.
 pub data Finding { path: Text, new_path: Text, change: Change }
@@ -301,12 +299,12 @@ fn is_new(before: Profile, after: Profile, path: Str) -> Bool {
 
 fn value_changes(before: Field, after: Field) -> List<Change> {
   claim every change in result {
-    change is :type_changed | :unit_changed(_) | :undecided(:kind | :unit | :mixed_unit | :leap(_))
+    change is :type_changed | :unit_changed(_, _) | :undecided(:kind | :unit(_, _))
   }
 
   var changes = List<Change>()
   if type_change(before.tally, after.tally) is some(change) { changes.push(change) }
-  if unit_change(before.amounts(), after.amounts()) is some(change) { changes.push(change) }
+  if unit_change(before, after) is some(change) { changes.push(change) }
   changes
 }
 
@@ -327,26 +325,12 @@ fn type_change(before: Tally, after: Tally) -> Change? {
   if falls.has(:suspected) or looks_replaced { :undecided(:kind) } else { none }
 }
 
-fn unit_change(before: [F64], after: [F64]) -> Change? {
-  old_spread = try units.spread_of(before)
-  new_spread = try units.spread_of(after)
-  some_fit = units.has_mostly_moved(old_spread, new_spread)
-    or not units.switched_amounts(before, after).is_empty()
-  if min(before.size, after.size) < units.min_amounts {
-    return if some_fit { :undecided(:unit) } else { none }
+fn unit_change(before: Field, after: Field) -> Change? {
+  found = try units.compare(before.amounts(), after.amounts())
+  match found.conclusion {
+    :switched(switch) => :unit_changed(switch, found.moved)
+    :suspected(suspicion) => :undecided(:unit(suspicion, found.moved))
   }
-
-  if some_fit and units.find_shift(old_spread, new_spread) is some(shift) {
-    return :unit_changed(shift)
-  }
-
-  // A switch by some pages says more than a leap does, but it can't explain a leap by all.
-  if units.find_leap(before, after) is some(leap)
-      and (not some_fit or leap.amounts.size == after.size) {
-    return :undecided(:leap(leap.direction))
-  }
-
-  if some_fit { :undecided(:mixed_unit) } else { none }
 }
 
 // ## What the claims mean
@@ -377,7 +361,7 @@ pub spec fn is_supported(finding: Finding, before: Profile, after: Profile) -> B
     :renamed(_) =>
       has_fallen(before, after, finding.path, 20) and has_arrived(before, after, finding.new_path)
     :added => has_arrived(before, after, finding.new_path)
-    :type_changed | :unit_changed(_) | :undecided(_) => true
+    :type_changed | :unit_changed(_, _) | :undecided(_) => true
   }
 }
 

@@ -4,6 +4,8 @@ import ./fixtures { release, shuffle_odds, uniform }
 fn changes(before: SampledProfile, after: SampledProfile) -> List<Text> {
   compare(before, after).map(finding => match finding.change {
     :renamed(grounds) => "{finding.path} to {finding.new_path} {grounds.confidence}"
+    :unit_changed(switch, _) => "{finding.path} unit_changed({switch.shift})"
+    :undecided(:unit(suspicion, _)) => "{finding.path} undecided({suspicion})"
     else => "{finding.path} {finding.change}"
   })
 }
@@ -206,6 +208,8 @@ test "a few values of another type leave it undecided" {
 }
 
 // ## Units
+//
+// These begin with records. units.tests has how often a unit is found or doubted.
 
 fn cents(edit rng: random.Rng) -> Int { 500 + rng.below(20_000) }
 
@@ -240,128 +244,22 @@ test "a switch is found in a negative amount that's nearly always 0" {
 }
 
 test "a few large amounts leave it undecided" {
-  expect changes(uniform(100, "'price':5"), uniform(29, "'price':500")) == ["price undecided(unit)"]
-  expect changes(uniform(29, "'price':5"), uniform(100, "'price':500")) == ["price undecided(unit)"]
+  expect changes(uniform(100, "'price':5"), uniform(29, "'price':500"))
+    == ["price undecided(few_amounts)"]
+  expect changes(uniform(29, "'price':5"), uniform(100, "'price':500"))
+    == ["price undecided(few_amounts)"]
 }
 
-type Price = Int where 1 <= it <= 1_000_000
-type Prices = List<Price> where 1 <= it.size <= 40
-
-test "a unit that four in five amounts switched to is never passed over" (
-  prices: Prices,
-  shift: Shift,
-) {
-  before = prices.flat_map(price => [F64(price); 5])
-  var after = copy before
-  for i, edit amount in after {
-    if i % 5 != 0 { amount *= F64(10).powi(shift) }
-  }
-
-  expect unit_change(before, after) is some(:unit_changed(_) | :undecided(_))
-}
-
-test "a switch is passed over in under 1% of the smallest samples that are judged" {
-  cheap_percent = each(3, 15, 50, 85, 97)
-  var rng = random.new(7), passed_over = 0
-  for _ in 0..1_000 {
-    sales = List.filled_by(60, _ => if rng.below(100) < cheap_percent { 1.0 } else { 299.0 })
-    if unit_change(sales[..30], sales[30..].map(price => price * 100.0)) is none {
-      passed_over += 1
-    }
-  }
-
-  expect passed_over < 10
-}
-
-test "chance or a change of prices raises no doubt about a unit" {
-  cheap_percent = each(3, 15, 50, 85, 97)
-  factor = each(0.5, 1.0, 2.0)
-  var rng = random.new(7)
-  for _ in 0..1_000 {
-    sales = List.filled_by(200, _ => if rng.below(100) < cheap_percent { 1.0 } else { 100.0 })
-    expect unit_change(sales[..100], sales[100..].map(price => price * factor)) is none
-  }
-}
-
-test "a switch by a quarter of a large release is passed over in under 1% of full samples" {
-  factor = each(0.001, 0.01, 100.0, 1_000_000.0)
-  var rng = random.new(7), passed_over = 0
-  for _ in 0..1_000 {
-    sales = List.filled_by(200, _ => 10.0 + 90.0 * rng.float())
-    later = sales[100..].map(price => if rng.below(4) == 0 { price * factor } else { price })
-    if unit_change(sales[..100], later) is none { passed_over += 1 }
-  }
-
-  expect passed_over < 10
-}
-
-test "a switch by some pages is doubted where it lands between two old prices" {
-  before = List.filled_by(100, i => if i < 50 { 5.0 } else { 5_000.0 })
-  after = List.filled_by(100, i => if i < 25 { 500.0 } else { before[i] })
-  expect unit_change(before, after) is some(:undecided(:mixed_unit))
-}
-
-test "a switch by some pages is doubted though their sales grew, or the other prices doubled" {
-  before = List.filled_by(90, i => 11.0 + F64(i))
-  for after in [
-    List.filled_by(90, i => if i % 2 == 0 { 1_100.0 } else { before[i] }),
-    List.filled_by(90, i => before[i] * if i % 4 == 0 { 100.0 } else { 2.0 }),
-  ] {
-    expect unit_change(before, after) is some(:undecided(:mixed_unit))
-  }
-}
-
-// The old sample can miss a dear product that the new one has several times.
-test "a rare, dear product raises a doubt in under 1 of 200 samples of any size" {
-  (old_size, new_size) = each((30, 30), (30, 100), (100, 30), (100, 100), (12, 100))
-  dear_percent = each(2, 5, 10, 15)
-  var rng = random.new(7), doubted = 0
-  for _ in 0..2_000 {
-    sales = List.filled_by(old_size + new_size, _ => if rng.below(100) < dear_percent {
-      100.0
-    } else {
-      1.0
-    })
-
-    if unit_change(sales[..old_size], sales[old_size..]) is not none { doubted += 1 }
-  }
-
-  expect doubted < 10
-}
-
-test "a few stray amounts, or prices that all moved up to tenfold, raise no doubt" {
-  lowest = each(2.0, 11.0)
-  before = List.filled_by(90, i => lowest + F64(i))
-  for factor in [0.1, 0.2, 5.0, 10.0] {
-    expect unit_change(before, before.map(price => price * factor)) is none
-  }
-
-  expect unit_change(before, before + before.last_items(8).map(price => price * 100.0)) is none
-}
-
-test "a leap takes 30 amounts in each release, and a quarter that moved over tenfold" {
-  before = List.filled(100, 19.99)
-  leapt = Change.undecided(:leap(:larger))
-  expect unit_change(before, before[..75] + List.filled(25, 200.0)) == leapt
-  expect unit_change(before, before[..76] + List.filled(24, 200.0)) is none
-  expect unit_change(before[..30], List.filled(30, 200.0)) == leapt
-  expect unit_change(before[..29], List.filled(30, 200.0)) is none
-  expect unit_change(before[..30], List.filled(29, 200.0)) is none
-
+test "a leap by a quarter of the amounts is found though their form is the rarer one" {
   quarter = release(2000, (i, _) => if i % 4 == 0 { "'price':'200'" } else { "'price':19.99" })
   expect changes(uniform(2000, "'price':19.99"), quarter)
     == ["price type_changed", "price undecided(leap(larger))"]
 }
 
-test "a price that moved exactly tenfold hasn't leapt, however it's rounded" (price: Price) {
-  (low, high) = (List.filled(30, F64(price) / 100.0), List.filled(30, F64(price) / 10.0))
-  expect unit_change(low, high) is none and unit_change(high, low) is none
-}
-
 test "amounts count by how often they're sent, though a rare form is sampled as fully" {
   before = uniform(2000, "'price':5")
   quarter = release(2000, (i, _) => if i % 4 == 0 { "'price':'500'" } else { "'price':5" })
-  expect changes(before, quarter) == ["price type_changed", "price undecided(mixed_unit)"]
+  expect changes(before, quarter) == ["price type_changed", "price undecided(mixed_units)"]
   few = release(2000, (i, _) => if i % 20 == 0 { "'price':'500'" } else { "'price':5" })
   expect changes(before, few) == ["price type_changed"]
 }
@@ -411,7 +309,7 @@ test "prices with a currency sign are amounts wherever bare ones are" {
     if i % 4 == 0 { "'price':'{cents(edit rng)}'" } else { "'price':'${dollars(edit rng)}'" }
   })
 
-  expect changes(before, partly) == ["price undecided(mixed_unit)"]
+  expect changes(before, partly) == ["price undecided(mixed_units)"]
 
   seldom =
     release(800, (i, rng) => "'tip':'${if i % 20 == 0 { dollars(edit rng) } else { "0.00" }}'")

@@ -7,7 +7,7 @@ import ./profiles { Profile }
 import ./renames { Confidence }
 import ./reports { covering_paths, Reading, Report }
 import ./summaries
-import ./units { Shift }
+import ./units { Switch }
 import ./values { Kind }
 
 // Comes before an event's findings. An event that one release hasn't sent has no findings.
@@ -171,15 +171,14 @@ fn explain(
     :added => ("added", "{path} is new. It's in {counts}.")
     :type_changed =>
       ("type_changed", "{path} was {kinds(before, path)}, and is now {kinds(after, new_path)}.")
-    :unit_changed(shift) =>
-      ("unit_changed", describe_shift(path, shift, before.fields[path], after.fields[new_path]))
-    :undecided(:unit) =>
+    :unit_changed(switch, _) => ("unit_changed", describe_switch(path, switch))
+    :undecided(:unit(:few_amounts, _)) =>
       ("undecided", "{path} may have changed unit, but has too few amounts to tell.")
-    :undecided(:mixed_unit) => (
+    :undecided(:unit(:mixed_units, _)) => (
       "undecided",
       "{path} may have changed unit. Some of its amounts fit a new one, but too few to tell.",
     )
-    :undecided(:leap(direction)) => (
+    :undecided(:unit(:leap(direction), _)) => (
       "undecided",
       "{path} may have changed unit. Many of its amounts are over {units.leap_factor} times {direction} than the usual old ones, but there's too little to tell.",
     )
@@ -194,7 +193,7 @@ fn explain(
   }
 
   covering = covering_paths(path) + covering_paths(new_path)
-  (old_wanted, new_wanted) = wanted_examples(finding, before, after)
+  (old_wanted, new_wanted) = wanted_examples(change)
 
   Explanation {
     event,
@@ -202,7 +201,7 @@ fn explain(
     field: path,
     new_field: if new_path == path { none } else { new_path },
     confidence: if change is :renamed(grounds) { grounds.confidence } else { none },
-    factor: if change is :unit_changed(shift) { F64(10).powi(shift) } else { none },
+    factor: if change is :unit_changed(switch, _) { F64(10).powi(switch.shift) } else { none },
     summary,
     reports: readings.filter_map(each => if each.has_any(covering) { each.report } else { none }),
     before: side(before, path, old_wanted),
@@ -211,27 +210,20 @@ fn explain(
 }
 
 // Returns what the old examples and the new ones have to include, for a finding to be believed.
-fn wanted_examples(
-  finding: Finding,
-  before: SampledProfile,
-  after: SampledProfile,
-) -> (List<Wanted>, List<Wanted>) {
-  match finding.change {
+fn wanted_examples(change: Change) -> (List<Wanted>, List<Wanted>) {
+  match change {
     :blanked | :undecided(:blanks) => ([:real], [:blank])
-    :unit_changed(_) | :undecided(:unit | :mixed_unit | :leap(_)) => {
-      old_amounts = before.fields[finding.path].amounts()
-      new_amounts = after.fields[finding.new_path].amounts()
-      switched = units.switched_amounts(old_amounts, new_amounts)
-      leapt = units.find_leap(old_amounts, new_amounts)?.amounts else []
-      ([], [:amounts(switched), :amounts(leapt)])
-    }
+    :unit_changed(_, moved) | :undecided(:unit(_, moved)) =>
+      ([], [:amounts(moved.switched), :amounts(moved.leapt)])
     else => ([], [])
   }
 }
 
-fn describe_shift(path: Str, shift: Shift, before: Field, after: Field) -> Text {
+fn describe_switch(path: Str, switch: Switch) -> Text {
+  Switch { shift, true_move } = switch
+
   // An outlier can pull the mean either way, so the direction is the ratio's own.
-  if units.move_unlike(shift, before.amounts(), after.amounts()) is some(moved) {
+  if true_move is some(moved) {
     times = to_two_digits(moved.abs())
     way = if moved > 0.0 { "larger" } else { "smaller" }
     return "{path} is now about {times} times {way}, but the unit is uncertain."
@@ -334,7 +326,7 @@ spec fn word_for(change: Change) -> Str {
     :blanked => "blanked"
     :added => "added"
     :type_changed => "type_changed"
-    :unit_changed(_) => "unit_changed"
+    :unit_changed(_, _) => "unit_changed"
     :undecided(_) => "undecided"
   }
 }

@@ -2,6 +2,7 @@ import ./fixtures { many_members, object, release, uniform }
 import ./labels { ProfileKey }
 import ./records
 import ./reports
+import ./units { Shift }
 
 // Returns the heading's summary, and then each finding's word and summary.
 fn wording(before: SampledProfile, after: SampledProfile) -> List<Text> {
