@@ -241,15 +241,18 @@ fn added_fields(before: SampledProfile, after: SampledProfile, renamed: [Rename]
   findings
 }
 
+// What became of an old field that wasn't renamed. A finding about its presence comes first, then
+// `blanked`, then a doubt about its presence, and last a doubt about its blanks.
 fn fate_of(before: SampledProfile, after: SampledProfile, path: Str) -> Change? {
-  change = presence_change(before.profile, after.profile, path)
-    else return blank_change(before, after, path)
+  presence = presence_change(before.profile, after.profile, path)
+  if presence is some(:missing | :rarer | :undecided(:uncounted)) { return presence }
+
+  // If the new release hasn't sent the field at all, it has no values that could be blank.
+  if not after.fields.has(path) { return presence }
 
   // A doubt about the records that lack the field mustn't hide what's known of those that have it.
-  is_blanked = change is :undecided(:presence)
-    and after.fields.has(path)
-    and blank_change(before, after, path) is some(:blanked)
-  if is_blanked { :blanked } else { change }
+  blanks = blank_change(before, after, path)
+  if blanks is some(:blanked) { blanks } else { presence else blanks }
 }
 
 fn presence_change(before: Profile, after: Profile, path: Str) -> Change? {
@@ -317,12 +320,12 @@ fn type_change(before: Tally, after: Tally) -> Change? {
     [(old_share, new_share), (new_share, old_share)]
   })
 
-  falls = shares.map(((from, to)) => evidence.fall(from, to))
-  if falls.has(:clear) { return :type_changed }
+  halvings = shares.map(((from, to)) => evidence.halving(from, to))
+  if halvings.has(:beyond_chance) { return :type_changed }
 
   looks_replaced = before.main_kind() != after.main_kind()
     and shares.any(((from, to)) => evidence.looks_gone(from, to))
-  if falls.has(:suspected) or looks_replaced { :undecided(:kind) } else { none }
+  if halvings.has(:suspected) or looks_replaced { :undecided(:kind) } else { none }
 }
 
 fn unit_change(before: Field, after: Field) -> Change? {

@@ -39,7 +39,9 @@ fn moved_rate(sample: Share, errors: F64) -> F64 {
 // Three standard errors in all, whether they're in the old sample, in both or in the new one.
 const bad_luck: [(F64, F64); 3] = [(3.0, 0.0), (2.1, 2.1), (0.0, 3.0)]
 
-// This is `evidence.presence_trend`, except that a fall which may be the samples' luck is `unsure`.
+// This is `evidence.presence_trend` of the likeliest counts, with an allowance for the samples'
+// luck. A fall is only declared if it still would be with each sort of `bad_luck`. Any other fall
+// is `unsure` if it's worth a doubt, and `kept` if it isn't.
 pub fn trend(before: Estimate, after: Estimate) -> Trend {
   // **Small samples.** A fall is only declared if the counts leave room for one.
   claim if result is :gone | :rarer {
@@ -58,17 +60,30 @@ pub fn trend(before: Estimate, after: Estimate) -> Trend {
     evidence.presence_trend(before.share(-old_errors), after.share(new_errors))
   })
 
-  if likely is not :unsure and unlucky.all(each => each is :gone | :rarer) { return likely }
-  if evidence.looks_gone(before.share(), after.share()) { return :unsure }
+  if likely is :gone | :rarer and unlucky.all(each => each is :gone | :rarer) { return likely }
+  if is_worth_a_doubt(before, after, likely, unlucky) { :unsure } else { :kept }
+}
+
+fn is_worth_a_doubt(before: Estimate, after: Estimate, likely: Trend, unlucky: [Trend]) -> Bool {
+  // What looks gone is always doubted, as it is where the counts are exact.
+  if evidence.looks_gone(before.share(), after.share()) { return true }
 
   // A fall that would only be a doubt if the estimates were counts has to stay one if they're off.
-  if likely is :unsure {
-    return if unlucky.has(:kept) { :kept } else { :unsure }
-  }
+  if likely is :unsure { return not unlucky.has(:kept) }
 
-  // Two samples of something rare often differ by half, which is no reason for doubt. The chance of
-  // a split takes the estimates for counts, so a fall that rests on that alone has to be wider.
-  errors = if evidence.is_plain_fall(before.share(), after.share()) { 2.0 } else { 3.0 }
-  samples_differ = not before.share(-errors).is_within(1, after.share(errors))
-  if samples_differ { :unsure } else { :kept }
+  // One that would be declared may still be two samples of something rare, which often differ by
+  // half.
+  do_samples_differ(before, after)
+}
+
+// Two samples differ if the old one is still the higher when each is moved this many standard
+// errors toward the other. A fall's odds take the estimates for counts, so one that rests on its
+// odds alone needs the wide gap.
+const usual_gap = 2.0
+const wide_gap = 3.0
+
+fn do_samples_differ(before: Estimate, after: Estimate) -> Bool {
+  needs_wide_gap = evidence.rests_on_odds_alone(before.share(), after.share())
+  errors = if needs_wide_gap { wide_gap } else { usual_gap }
+  not before.share(-errors).is_within(1, after.share(errors))
 }

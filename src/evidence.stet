@@ -1,7 +1,15 @@
 // Decides whether something has really become rarer, or whether that could be chance.
 
-// No field is declared missing or rarer until both releases have this many records.
+// No field is declared missing or rarer on a small sample. Both releases need `min_records`. The
+// old one has to have sent the field `min_sightings` times, and at that rate it has to be due
+// `min_times_due` times in the new one.
 pub const min_records = 100
+const min_sightings = 17
+const min_times_due = 12
+
+// A halving is beyond chance under the first of these odds, and is suspected under the second.
+const beyond_chance_odds = 1e-6
+const suspected_odds = 1e-4
 
 // Something happened `hits` times in `total` tries.
 pub data Share { hits: Size, total: Size } where hits <= total
@@ -28,49 +36,7 @@ pub fn looks_gone(before: Share, after: Share) -> Bool {
   before.hits > 0 and after.is_negligible_beside(before)
 }
 
-// How well the counts show that a rate has fallen by half or more.
-pub type Fall = unseen | suspected | clear
-
-pub fn fall(before: Share, after: Share) -> Fall {
-  if before.hits == 0 or not after.is_within(2, before) { return :unseen }
-  if has_clearly_fallen(before, after) { return :clear }
-  chance = chance_of_split(before, after)
-  if chance < 1e-6 { :clear } else if chance < 1e-4 { :suspected } else { :unseen }
-}
-
-// Returns the chance that `after` would get this few of the hits, if all of the tries were shuffled
-// together. That's Fisher's exact test. The rate has to have halved, so each term is under half of
-// the last, and few are needed.
-fn chance_of_split(before: Share, after: Share) -> F64 {
-  hits = before.hits + after.hits
-  ln_splits = ln_choices(before.total + after.total, hits)
-  var chance = 0.0
-  for later in reverse max(hits - before.total, 0)..=after.hits {
-    ln_ways = ln_choices(before.total, hits - later) + ln_choices(after.total, later)
-    term = (ln_ways - ln_splits).exp()
-    chance += term
-    if term <= chance * F64.epsilon() { break }
-  }
-
-  chance
-}
-
-// The logarithm of the number of ways to choose some of `count` things.
-fn ln_choices(count: Int, chosen: Int) -> F64 {
-  F64(count + 1).ln_gamma() - F64(chosen + 1).ln_gamma() - F64(count - chosen + 1).ln_gamma()
-}
-
-// Returns whether the rate fell even if `before` was lucky and `after` unlucky. The 12 is for
-// counts near 0: something that's due 12 times fails to appear about once in 160,000 tries. This
-// isn't just a shortcut, since it also holds of a few falls whose chance is over one in a million.
-fn has_clearly_fallen(before: Share, after: Share) -> Bool {
-  least_before = before.hits - margin(before.hits)
-  most_after = after.hits + margin(after.hits) + 12
-  least_before > 0 and i128(most_after) * before.total <= i128(least_before) * after.total
-}
-
-// A count varies by about its square root, and this allows four times that.
-fn margin(count: Size) -> Int { (16 * count).isqrt() }
+// ## The rule for a fall
 
 // The trend of a field, from the share of each release's records that have it. The first records
 // of a release may all be from one visitor or one page, so this waits for a large sample.
@@ -103,29 +69,83 @@ pub fn presence_trend(before: Share, after: Share) -> Trend {
     return if looks_gone(before, after) { :unsure } else { :kept }
   }
 
-  found = fall(before, after)
-  if found is :clear and is_often_due(before, after.total) {
+  halved = halving(before, after)
+  if halved is :beyond_chance and is_often_due(before, after.total) {
     return if looks_gone(before, after) { :gone } else { :rarer }
   }
 
   if is_partly_lost(before, after) { return :rarer }
-  if found is not :unseen or looks_gone(before, after) { :unsure } else { :kept }
+  if halved is :beyond_chance | :suspected or looks_gone(before, after) { :unsure } else { :kept }
 }
 
-// Returns whether a field was seen 17 times, and at that rate would be in 12 of these records.
+// Returns whether a field was seen often enough, and is due often enough in this many new records.
 fn is_often_due(before: Share, records: Size) -> Bool {
-  before.hits >= 17 and i128(before.hits) * records >= i128(before.total) * 12
-}
-
-// Returns whether a fall that's been found can be seen without working out its chance.
-pub fn is_plain_fall(before: Share, after: Share) -> Bool {
-  has_clearly_fallen(before, after) or is_partly_lost(before, after)
+  before.hits >= min_sightings and i128(before.hits) * records >= i128(before.total) * min_times_due
 }
 
 // A field that nearly every record had needn't fall by half to break a report.
 fn is_partly_lost(before: Share, after: Share) -> Bool {
   100 * before.hits >= 98 * before.total and 100 * after.hits <= 80 * after.total
 }
+
+// Of a fall that `presence_trend` has declared, returns whether only its odds showed it.
+pub fn rests_on_odds_alone(before: Share, after: Share) -> Bool {
+  not outlasts_margins(before, after) and not is_partly_lost(before, after)
+}
+
+// ## Whether a halving could be chance
+
+// How well the counts show that a rate has fallen by half or more.
+pub type Halving = unseen | suspected | beyond_chance
+
+// Either of two tests puts a halving beyond chance: its margins, or its odds. The margins aren't
+// just a shortcut, since a few halvings outlast them whose odds are over `beyond_chance_odds`.
+pub fn halving(before: Share, after: Share) -> Halving {
+  if before.hits == 0 or not after.is_within(2, before) { return :unseen }
+  if outlasts_margins(before, after) { return :beyond_chance }
+
+  odds = odds_of_split(before, after)
+  if odds < beyond_chance_odds { return :beyond_chance }
+  if odds < suspected_odds { :suspected } else { :unseen }
+}
+
+// Returns whether the rate fell even if `before` was lucky and `after` unlucky, each by its margin.
+fn outlasts_margins(before: Share, after: Share) -> Bool {
+  least_before = before.hits - margin(before.hits)
+  most_after = after.hits + margin(after.hits) + extra_new_margin
+  least_before > 0 and i128(most_after) * before.total <= i128(least_before) * after.total
+}
+
+// A count varies by about its square root, and this allows four times that.
+fn margin(count: Size) -> Int { (16 * count).isqrt() }
+
+// A new count near 0 has next to no margin, so it gets this much more. Something that's due 12
+// times fails to appear about once in 160,000 tries.
+const extra_new_margin = 12
+
+// Returns the chance that `after` would get this few of the hits, if all of the tries were shuffled
+// together. That's Fisher's exact test. The rate has to have halved, so each term is under half of
+// the last, and few are needed.
+fn odds_of_split(before: Share, after: Share) -> F64 {
+  hits = before.hits + after.hits
+  ln_splits = ln_choices(before.total + after.total, hits)
+  var chance = 0.0
+  for later in reverse max(hits - before.total, 0)..=after.hits {
+    ln_ways = ln_choices(before.total, hits - later) + ln_choices(after.total, later)
+    term = (ln_ways - ln_splits).exp()
+    chance += term
+    if term <= chance * F64.epsilon() { break }
+  }
+
+  chance
+}
+
+// The logarithm of the number of ways to choose some of `count` things.
+fn ln_choices(count: Int, chosen: Int) -> F64 {
+  F64(count + 1).ln_gamma() - F64(chosen + 1).ln_gamma() - F64(count - chosen + 1).ln_gamma()
+}
+
+// ## What the claims mean
 
 // Both releases have 100 records. At most 2% of the old ones lack the field, and at least 20% of
 // the new ones do.
