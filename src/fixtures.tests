@@ -1,8 +1,10 @@
 // What the tests share: made-up records, the profiles that they give, and exact odds.
 import random
+import ./event_comparisons { EventComparison }
 import ./fields { SampledProfile }
 import ./labels { ProfileKey }
 import ./records
+import ./reports { Report }
 import ./state { State }
 
 // ## Records and profiles
@@ -35,6 +37,29 @@ pub fn release(
 
 // A release whose records are all the same.
 pub fn uniform(count: Int, members: Str) -> SampledProfile { release(count, (_, _) => members) }
+
+// Returns a release of 100 records or fewer, so that its sample has all of these prices.
+pub fn priced(amounts: [F64]) -> SampledProfile {
+  release(amounts.size, (i, _) => "'price':{amounts[i]}")
+}
+
+pub type Sales = Int where 30 <= it <= 100  // enough to judge a unit by, and all of them sampled
+
+// ## Comparisons
+
+pub fn compared(
+  before: SampledProfile?,
+  after: SampledProfile?,
+  reports: [Report] = [],
+) -> EventComparison {
+  event_comparisons.compare("buy", before, after, reports) else panic("a release has records")
+}
+
+// Returns the heading's summary, and then each finding's word and summary.
+pub fn summaries_of(before: SampledProfile, after: SampledProfile) -> List<Text> {
+  found = compared(before, after)
+  [found.heading.summary] + found.explanations.map(line => "{line.finding}: {line.summary}")
+}
 
 // ## Odds
 

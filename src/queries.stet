@@ -2,7 +2,7 @@
 import json { Json }
 import server/listener
 import server/store
-import ./explanations { EventComparison }
+import ./event_comparisons { EventComparison }
 import ./fields { SampledProfile }
 import ./labels { Label, ProfileKey, Scope }
 import ./profiles { Profile }
@@ -83,13 +83,13 @@ fn compare_event(
           ProfileKey { source: releases.source, release: releases.after, event },
           after,
         )
-        and explanations.is_account_of(result, before, after)
+        and event_comparisons.is_account_of(result, before, after)
     }
   }
 
   old_key = ProfileKey { source: releases.source, release: releases.before, event }
   new_key = ProfileKey { source: releases.source, release: releases.after, event }
-  explanations.compare(
+  event_comparisons.compare(
     event,
     state.sampled_profile(old_key),
     state.sampled_profile(new_key),

@@ -29,9 +29,19 @@ pub fn Reading.has_any(self, paths: [Str]) -> Bool { @paths.any(path => paths.ha
 // list that it's inside.
 pub fn covering_paths(field: Str) -> List<Str> { step_ends(field).map(end => field[..end]) }
 
-// Returns the paths that it declares for an event and that cover no field, without repeats.
-// `covering` has the covering paths of all of the event's fields.
-pub fn Report.unmatched(self, event: Str, covering: Set<Str>) -> List<Text> {
+// A report's path that covers no field of either release, as it was declared.
+pub data Unmatched { report: Text, path: Text }
+
+// Returns the paths that these reports declare for an event, and that cover none of its fields.
+// Each report's are in the order that it declared them, without repeats.
+pub fn find_unmatched(reports: [Report], event: Str, fields: [Text]) -> List<Unmatched> {
+  covering = Set.of(fields.flat_map(field => covering_paths(field)))
+  reports.flat_map(report => {
+    report.unmatched(event, covering).map(path => Unmatched { report: report.name, path })
+  })
+}
+
+fn Report.unmatched(self, event: Str, covering: Set<Str>) -> List<Text> {
   declared = @reads.get(event) else return []
   Set.of(declared).keys().filter(path => not covering.has(without_indexes(path)))
 }

@@ -1,4 +1,4 @@
-import ./explanations
+import ./event_comparisons
 import ./fixtures { many_members, object }
 import ./records
 
@@ -98,7 +98,7 @@ test "prices that an earlier build saved as plain texts are amounts, alone or be
 
   before = state.sampled_profile(key_of("v1"))
   expect before?.fields["price"].amounts().size == 100
-  compared = explanations.compare("buy", before, state.sampled_profile(key_of("v2")), [])
+  compared = event_comparisons.compare("buy", before, state.sampled_profile(key_of("v2")), [])
     else panic("both releases have records")
   expect compared.explanations.map(line => (line.finding, line.factor))
     == [("unit_changed", some(100.0))]

@@ -1,7 +1,7 @@
 // Says whether each report can still be trusted, from the comparisons of the events that it reads.
 import json { Json }
 import ./evidence { min_records, Share }
-import ./explanations { EventComparison, Heading }
+import ./event_comparisons { EventComparison, Heading }
 import ./labels { Label }
 import ./reports { Report }
 

@@ -11,7 +11,7 @@ fn verdict_on(
 ) -> Verdict {
   declared = [reports.parse("sales", object("'buy':[{paths}]"))]
   var events = Map<Text, Objections>()
-  if explanations.compare("buy", before, after, declared) is some(compared) {
+  if event_comparisons.compare("buy", before, after, declared) is some(compared) {
     events["buy"] = objections(compared, traffic)
   }
 
