@@ -8,9 +8,20 @@ import ./reports { covering_paths, Reading }
 import ./sides { Side }
 import ./wording { is_doubt }
 
+// What an analyst calls each sort of Change. JSON has the case's name.
+pub type FindingName =
+  | renamed
+  | missing
+  | rarer
+  | blanked
+  | added
+  | type_changed
+  | unit_changed
+  | undecided
+
 pub data Explanation {
   event: Text,
-  finding: Text,
+  finding: FindingName,
   field: Text,
   new_field: Text?,
   confidence: Confidence?,
@@ -61,7 +72,7 @@ fn explain(
 ) -> Explanation {
   // **The words.** Each finding is called what it is, and one that's undecided is worded as a
   // doubt.
-  claim result.finding == word_for(finding.change)
+  claim result.finding.name == word_for(finding.change)
   claim result.field == finding.path and result.later_field() == finding.new_path
   claim if finding.change is :undecided(_) { is_doubt(result.summary) }
   claim result.shows(before, after)
@@ -84,15 +95,15 @@ fn explain(
   }
 }
 
-table name_of(change: Change) -> Str {
-  :renamed(_)         => "renamed"
-  :missing            => "missing"
-  :rarer              => "rarer"
-  :blanked            => "blanked"
-  :added              => "added"
-  :type_changed       => "type_changed"
-  :unit_changed(_, _) => "unit_changed"
-  :undecided(_)       => "undecided"
+table name_of(change: Change) -> FindingName {
+  :renamed(_)         => :renamed
+  :missing            => :missing
+  :rarer              => :rarer
+  :blanked            => :blanked
+  :added              => :added
+  :type_changed       => :type_changed
+  :unit_changed(_, _) => :unit_changed
+  :undecided(_)       => :undecided
 }
 
 // ## What the claims mean
@@ -114,16 +125,15 @@ spec fn Explanation.later_field(self) -> Str { @new_field else @field }
 
 // **Small samples,** in the analyst's words.
 pub spec fn Explanation.is_supported(self, before: Profile, after: Profile) -> Bool {
-  match @finding[..] {
-    "missing" => comparison.has_fallen(before, after, @field, 20)
-    "rarer" => comparison.has_become_rarer(before, after, @field)
-    "blanked" => comparison.has_lost_real_values(before, after, @field)
-    "renamed" => comparison.has_fallen(before, after, @field, 20)
+  match @finding {
+    :missing => comparison.has_fallen(before, after, @field, 20)
+    :rarer => comparison.has_become_rarer(before, after, @field)
+    :blanked => comparison.has_lost_real_values(before, after, @field)
+    :renamed => comparison.has_fallen(before, after, @field, 20)
       and comparison.has_arrived(before, after, @later_field())
-    "added" => comparison.has_arrived(before, after, @later_field())
-    "type_changed" | "unit_changed" => true
-    "undecided" => is_doubt(@summary)
-    else => false
+    :added => comparison.has_arrived(before, after, @later_field())
+    :type_changed | :unit_changed => true
+    :undecided => is_doubt(@summary)
   }
 }
 
@@ -133,7 +143,7 @@ pub spec fn has_one_verdict_each(lines: [Explanation]) -> Bool {
     and (every path: Text { lines.count(line => line.tells_origin_of(path)) <= 1 })
     and every line in lines {
       line.later_field() == line.field or any other in lines {
-        other.finding == "renamed"
+        other.finding is :renamed
           and other.field == line.field
           and other.later_field() == line.later_field()
       }
@@ -141,15 +151,11 @@ pub spec fn has_one_verdict_each(lines: [Explanation]) -> Bool {
 }
 
 spec fn Explanation.tells_fate_of(self, path: Str) -> Bool {
-  @field == path
-    and (@finding == "renamed"
-      or @finding == "missing"
-      or @finding == "rarer"
-      or @finding == "blanked")
+  @field == path and @finding is :renamed | :missing | :rarer | :blanked
 }
 
 spec fn Explanation.tells_origin_of(self, path: Str) -> Bool {
-  @later_field() == path and (@finding == "renamed" or @finding == "added")
+  @later_field() == path and @finding is :renamed | :added
 }
 
 pub spec fn leaves_nothing_out(
@@ -159,14 +165,12 @@ pub spec fn leaves_nothing_out(
 ) -> Bool {
   (every path, _ in before.fields {
     if comparison.is_plainly_gone(before.profile, after.profile, path) {
-      any line in lines {
-        line.field == path and (line.finding == "missing" or line.finding == "renamed")
-      }
+      any line in lines { line.field == path and line.finding is :missing | :renamed }
     }
   })
     and (every path, _ in before.fields {
       if comparison.has_lost_part(before.profile, after.profile, path) {
-        any line in lines { line.tells_fate_of(path) and line.finding != "blanked" }
+        any line in lines { line.tells_fate_of(path) and line.finding is not :blanked }
       }
     })
     and every path, _ in after.fields {

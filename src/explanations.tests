@@ -29,7 +29,7 @@ test "a unit that a quarter or more of the amounts switched to is doubted, truly
   before = release(sales, (i, _) => switch.member(i, false))
   after = release(sales, (i, _) => switch.member(i, 100 * i < switch.percent * sales))
   lines = compared(before, after).explanations.filter(line => line.summary.contains(" unit"))
-  expect lines.map(line => line.finding) == ["undecided"]
+  expect lines.map(line => line.finding) == [:undecided]
   expect not lines[0].summary.contains("Most")
   expect lines[0].after.examples.any(example => example.value.contains("e"))
 }
@@ -57,7 +57,7 @@ test "amounts that moved over tenfold are never passed over, and get a true line
   })
 
   lines = compared(priced(before), priced(after)).explanations
-  expect lines.size == 1 and lines[0].finding[..] is "unit_changed" | "undecided"
+  expect lines.size == 1 and lines[0].finding is :unit_changed | :undecided
 
   shown = lines[0].after.examples.filter_map(example => example.value.to_float())
   expect shown.any(amount => not (low <= amount.abs() <= high))

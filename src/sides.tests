@@ -9,12 +9,12 @@ test "a field that wasn't counted is shown with no count, and no record that's s
 test "a line about blanks shows a real old value and a new blank, even if they aren't typical" {
   seldom_real = release(100, (i, _) => if i == 0 { "'a':'x'" } else { "'a':''" })
   doubted = compared(seldom_real, uniform(100, "'a':''")).explanations[0]
-  expect doubted.finding == "undecided"
+  expect doubted.finding is :undecided
   expect doubted.before.examples.map(example => example.value) == ["", "x"]
 
   seldom_blank =
     release(100, (i, _) => if i == 0 { "'a':'null'" } else if i <= 80 { "'a':'x'" } else { "" })
   blanked = compared(uniform(100, "'a':'x'"), seldom_blank).explanations[0]
-  expect blanked.finding == "blanked"
+  expect blanked.finding is :blanked
   expect blanked.after.examples.map(example => example.value) == ["x", "null"]
 }

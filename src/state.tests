@@ -101,7 +101,7 @@ test "prices that an earlier build saved as plain texts are amounts, alone or be
   compared = event_comparisons.compare("buy", before, state.sampled_profile(key_of("v2")), [])
     else panic("both releases have records")
   expect compared.explanations.map(line => (line.finding, line.factor))
-    == [("unit_changed", some(100.0))]
+    == [(:unit_changed, some(100.0))]
 }
 
 // The proofs take the store's word that a walk under "a" doesn't stray into "ab".

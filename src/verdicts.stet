@@ -2,14 +2,42 @@
 import json { Json }
 import ./evidence { min_records, Share }
 import ./event_comparisons { EventComparison, Heading }
+import ./explanations { FindingName }
 import ./labels { Label }
 import ./reports { Report }
 
 pub type Status = broken | unsure | ok  // Verdicts are given in this order.
 
+// Why a report is in question, and the status that it has at best. JSON has the case's name.
+pub table Why   | status: Status {
+  event_missing | :broken
+  too_few       | :unsure
+  uncounted     | :unsure
+  renamed       | :broken
+  missing       | :broken
+  rarer         | :broken
+  blanked       | :broken
+  type_changed  | :broken
+  unit_changed  | :broken
+  undecided     | :unsure
+  unmatched     | :unsure
+}
+
+// Returns none for a finding that doesn't count against the reports that it names.
+table why_of(finding: FindingName) -> Why? {
+  :added        => none
+  :renamed      => :renamed
+  :missing      => :missing
+  :rarer        => :rarer
+  :blanked      => :blanked
+  :type_changed => :type_changed
+  :unit_changed => :unit_changed
+  :undecided    => :undecided
+}
+
 pub data Reason {
   event: Text,
-  why: Text,
+  why: Why,
   field: Text? = none,
   new_field: Text? = none,
   summary: Text,
@@ -44,12 +72,12 @@ pub fn objections(compared: EventComparison, traffic: Traffic) -> Objections {
 
   // **Small samples.** An event is only called missing where a field could be.
   claim every reason in result.to_all {
-    if reason.why == "event_missing" { has_stopped(compared.heading, traffic) }
+    if reason.why is :event_missing { has_stopped(compared.heading, traffic) }
   }
 
   // **Nothing left out.** A report has a reason of its own if COMPARE shows anything against it.
   claim every line in compared.explanations {
-    if line.finding != "added" {
+    if line.finding is not :added {
       every report in line.reports { has_reason(result.by_report, report) }
     }
   }
@@ -63,14 +91,14 @@ pub fn objections(compared: EventComparison, traffic: Traffic) -> Objections {
   if shortage(compared.heading, traffic) is some(reason) { to_all.push(Frozen.of(reason)) }
   if compared.has_uncounted_fields {
     summary = "{event} has too many fields, so some weren't compared."
-    to_all.push(Frozen.of(Reason { event, why: "uncounted", summary }))
+    to_all.push(Frozen.of(Reason { event, why: :uncounted, summary }))
   }
 
   for line in compared.explanations {
-    if line.finding == "added" { continue }
+    why = why_of(line.finding) else continue
     reason = Frozen.of(Reason {
       event,
-      why: line.finding,
+      why,
       field: line.field,
       new_field: line.new_field,
       summary: line.summary,
@@ -81,7 +109,7 @@ pub fn objections(compared: EventComparison, traffic: Traffic) -> Objections {
 
   for each in compared.heading.unmatched else [] {
     summary = "{each.path} matches no field that either release has sent."
-    reason = Reason { event, why: "unmatched", field: each.path, summary }
+    reason = Reason { event, why: :unmatched, field: each.path, summary }
     by_report.get_or_insert(each.report, []).push(Frozen.of(reason))
   }
 
@@ -96,7 +124,7 @@ fn shortage(heading: Heading, traffic: Traffic) -> Reason? {
       and evidence.presence_trend(old_share, Share { hits: 0, total: traffic.after }) is :gone {
     return Reason {
       event,
-      why: "event_missing",
+      why: :event_missing,
       summary: "{event} is no longer sent. It was {old_records} of the old release's {traffic.before} records, and the new one has sent {traffic.after} records of the same events.",
     }
   }
@@ -111,7 +139,7 @@ fn shortage(heading: Heading, traffic: Traffic) -> Reason? {
 fn too_few(event: Str, old_records: Int, new_records: Int) -> Reason {
   Reason {
     event,
-    why: "too_few",
+    why: :too_few,
     summary: "{event} has {old_records} old records and {new_records} new ones, and each release needs {min_records}.",
   }
 }
@@ -158,11 +186,7 @@ fn judge(report: Report, events: Map<Text, Objections>) -> Verdict {
 
 fn status_of(reasons: [Frozen<Reason>]) -> Status {
   if reasons.is_empty() { return :ok }
-  if reasons.all(reason => reason.is_doubt()) { :unsure } else { :broken }
-}
-
-fn Reason.is_doubt(self) -> Bool {
-  @why[..] is "too_few" | "uncounted" | "undecided" | "unmatched"
+  if reasons.any(reason => reason.why.status is :broken) { :broken } else { :unsure }
 }
 
 // ## What the claims mean
