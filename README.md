@@ -41,8 +41,8 @@ Each of the three requests gets an `OK`, and the verdict comes before the last:
     {"report":"revenue","status":"broken","reasons":[{"event":"purchase","why":"unit_changed","field":"price","summary":"price is now about 100 times larger, as if it switched from dollars to cents."}]}
     OK
 
-`COMPARE shop v1 v2` lists every change, each with the reports that depend on it and with examples
-from both releases, such as a price of 11.99 beside one of 1199.
+`COMPARE shop v1 v2` lists the changes that it finds, each with the reports that depend on it and
+with examples from both releases, such as a price of 11.99 beside one of 1199.
 
 ## How far to trust it
 
@@ -178,9 +178,10 @@ estimated from its sample. Then it's only `blanked` if it still would be with th
 standard errors off, and is `undecided` if they only suggest it. So in large releases, a text that
 was real in every record is `undecided` once 20 of the 100 sampled are blank, and `blanked` from 32.
 
-That takes an old sample with no blank at its word, though 1 in 20 have none when 3% are blank. If
-it has even one, or the field is optional, the real values may have to fall by half. A seldom real
-text that's now always blank can stay `undecided`, and is silent if the old sample had no real one.
+An old sample with no blank is taken at its word, though 1 in 20 have none when 3% are blank. If it
+has even one, or the field is optional, the real values may have to fall by half. A text that was
+seldom real and is now always blank can stay `undecided`, and gets no line if the old sample had no
+real value.
 
 ### Units
 
@@ -295,8 +296,8 @@ a record's JSON, gathering the lines that are saved together, and sending each r
 src/comparison.stet). These hold of the findings that COMPARE builds for an event.
 - The old side's count and examples come from the old release's own profile and samples, and the new
   side's from the new one's.
-- A field is never `missing`, `rarer`, `renamed` or `blanked` on a [small
-  sample](#falls-and-chance), or unless both profiles counted it.
+- A field is never `missing`, `rarer`, `renamed` or `blanked` on a small sample, as defined under
+  [Falls and chance](#falls-and-chance), or unless both profiles counted it.
 - One that's `missing` or `rarer` has fallen as far as that finding says, and one that's `renamed`
   as far as `missing` does. If a `blanked` field holds only numbers, those other than 0 have fallen
   as far as `rarer` needs. That its texts really turned blank is only tested.
